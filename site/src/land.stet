@@ -1,0 +1,63 @@
+// The land that the pigeons cross: what stands on it, what can be seen, and what flying costs.
+import ./landmarks { Countryside, Landmark }
+import ./place { Meters, Place }
+
+// In clear air, a bird can make out a landmark well enough to learn it from this far away.
+pub const sight = 400
+
+// The things that the viewer can move. A tower's radius is that of the warm air that rises round
+// it.
+pub table FeatureKind | label: Str | radius: Meters {
+  tower               | "Tower"    | 800
+  lake                | "Lake"     | 1000
+  fog                 | "Fog"      | 1200
+}
+
+pub data Feature { id: Int, kind: FeatureKind, at: Place }
+
+pub fn Feature.covers(self, place: Place) -> Bool { place.is_within(@kind.radius, @at) }
+
+pub data Land { countryside: Countryside, features: List<Feature> = [] }
+
+pub fn Land.is_under(self, kind: FeatureKind, place: Place) -> Bool {
+  @features.any(feature => feature.kind == kind and feature.covers(place))
+}
+
+// A landmark is in sight if it's there today, it's near, and there's no fog at either end.
+pub spec fn is_in_sight(land: Land, from: Place, landmark: Landmark) -> Bool {
+  is_tower = landmark.kind == :tower
+    and land.features.any(feature => feature.kind == :tower and feature.at == landmark.at)
+  is_on_dry_land =
+    land.countryside.landmarks.has(landmark) and not land.is_under(:lake, landmark.at)
+  (is_tower or is_on_dry_land)
+    and from.is_within(sight, landmark.at)
+    and not land.is_under(:fog, from)
+    and not land.is_under(:fog, landmark.at)
+}
+
+// Returns the landmark that a bird would notice from here. A tower outdoes anything nearer.
+pub fn Land.landmark_seen(self, from: Place) -> Landmark? {
+  claim if result is some(landmark) { is_in_sight(self, from, landmark) }
+
+  landmark = try @landmark_beside(from)
+  if @is_under(:fog, from) or @is_under(:fog, landmark.at) { return none }
+  landmark
+}
+
+fn Land.landmark_beside(self, place: Place) -> Landmark? {
+  tower = @features.first_where(it => it.kind == :tower and place.is_within(sight, it.at))
+  if tower is some(found) { return Landmark { kind: :tower, at: found.at } }
+
+  landmark = @countryside.landmark_near(place)
+  if not place.is_within(sight, landmark.at) or @is_under(:lake, landmark.at) { return none }
+  landmark
+}
+
+// The energy of one stroke of flight. Air sinks over water and rises round a tower, fog makes a
+// bird hesitate, and one that's alone has to keep its own watch for hawks.
+pub fn Land.effort(self, place: Place, is_alone: Bool) -> Int {
+  claim 1 <= result <= 40
+
+  air = if @is_under(:lake, place) { 30 } else if @is_under(:tower, place) { 2 } else { 10 }
+  air + (if @is_under(:fog, place) { 6 } else { 0 }) + (if is_alone { 2 } else { 0 })
+}

@@ -1,0 +1,34 @@
+import ./place { loft }
+
+const spot = Place { x: 3000, y: -1000 }
+
+fn land_with(kinds: [FeatureKind]) -> Land {
+  features = kinds.map(kind => Feature { id: Int(kind), kind, at: spot })
+  Land { countryside: Countryside(1), features }
+}
+
+test "every fixed landmark is noticed from right above it" {
+  land = land_with([])
+  expect land.countryside.landmarks.all(landmark => land.landmark_seen(landmark.at) == landmark)
+}
+
+test "a tower is noticed from 400 m away, and no farther" {
+  land = land_with([:tower])
+  expect land.landmark_seen(Place { x: 3400, y: -1000 }) == Landmark { kind: :tower, at: spot }
+  expect land.landmark_seen(Place { x: 3401, y: -1000 })?.kind != :tower
+}
+
+test "fog hides landmarks, and a lake drowns them" {
+  expect land_with([]).landmark_seen(spot) is not none
+  expect land_with([:fog, :tower]).landmark_seen(spot) is none
+  expect land_with([:lake]).landmark_seen(spot) is none
+}
+
+test "a tower makes flying cheaper, and water, fog and solitude make it dearer" {
+  expect land_with([]).effort(spot, false) == 10
+  expect land_with([]).effort(spot, true) == 12
+  expect land_with([:tower]).effort(spot, false) == 2
+  expect land_with([:lake]).effort(spot, false) == 30
+  expect land_with([:fog]).effort(spot, false) == 16
+  expect land_with([:tower, :lake, :fog]).effort(loft, false) == 10
+}
