@@ -1,0 +1,58 @@
+// What one pigeon knows. No other module can write it, so a route can't be handed from bird to
+// bird. The only way to learn one is to fly it.
+import ./flight { Flight }
+import ./land { Land, is_in_sight }
+import ./place { Place }
+
+// `route` is the flight that the bird remembers, and `flight` is the one that it's on.
+pub type Memory {
+  pub readonly site: Place,
+  pub readonly route: Flight? = none,
+  pub readonly flight: Flight,
+}
+  claim @flight.track[0] == @site
+  // A remembered route was flown all the way from the release site to the loft.
+  claim if @route is some(route) { route.track[0] == @site and route.is_home() }
+  // Whatever a bird does, it keeps its route or takes up the cheaper one that it has just flown.
+  claim every method {
+    identical(@route, old @route)
+      or (identical(@route, some(old @flight)) and is_cheaper(old @flight, old @route))
+  }
+
+// Any way home is better than none.
+spec fn is_cheaper(flight: Flight, route: Flight?) -> Bool {
+  if route is some(known) { flight.energy < known.energy } else { true }
+}
+
+pub fn Memory.new(site: Place) -> Memory {
+  claim result.route is none and result.flight.landmarks.is_empty()
+
+  Memory { site, flight: Flight(site) }
+}
+
+pub fn Memory.fly(edit self, to: Place, land: Land, is_alone: Bool) {
+  require @flight.place().is_within(flight.longest_stroke, to)
+  claim @flight.place() == to and identical(@route, old @route)
+  claim every landmark in @flight.landmarks {
+    (old @flight.landmarks).has(landmark) or is_in_sight(land, to, landmark)
+  }
+
+  @flight.advance(to, land, is_alone)
+}
+
+// Ends the flight, at the loft or short of it, and makes ready for the next. Returns whether the
+// bird took it as its route.
+pub fn Memory.finish(edit self) -> ignorable Bool {
+  claim result == (old @flight.is_home() and is_cheaper(old @flight, old @route))
+  claim identical(@route, if result { some(old @flight) } else { old @route })
+  claim @flight.track == [@site] and @flight.landmarks.is_empty() and @flight.energy == 0
+
+  // No bird is ever left without a way home, or with a dearer one than it had.
+  claim if old @route is some(before) { @route is some(after) and after.energy <= before.energy }
+
+  flown = replace(edit @flight, Flight(@site))
+  if not flown.is_home() { return false }
+  if @route is some(known) and known.energy <= flown.energy { return false }
+  @route = flown
+  true
+}

@@ -1,0 +1,64 @@
+import ./land { Feature }
+import ./landmarks { Countryside, Landmark }
+import ./place { loft }
+
+const site = Place { x: 3000, y: 0 }
+const bend = Place { x: 1500, y: 1500 }
+const tower = Landmark { kind: :tower, at: bend }
+
+fn bare_land() -> Land { Land { countryside: Countryside(1) } }
+
+fn land_with_tower() -> Land {
+  Land { countryside: Countryside(1), features: [Feature { id: 0, kind: :tower, at: bend }] }
+}
+
+// Flies straight to each stop in turn, and returns whether the flight was remembered.
+fn travel(edit memory: Memory, land: Land, stops: [Place], is_alone: Bool = false) -> Bool {
+  for stop in stops {
+    while not memory.flight.place().is_within(50, stop) {
+      here = memory.flight.place().point()
+      next = here + (stop.point() - here).normalize_or_zero() * 90.0
+      memory.fly(Place.nearest_to(next), land, is_alone)
+    }
+  }
+
+  memory.finish()
+}
+
+fn knows_tower(memory: Memory) -> Bool { memory.route?.landmarks.has(tower) == true }
+
+test "a bird keeps its first way home, and then only a cheaper one" {
+  var memory = Memory(site)
+  expect travel(edit memory, bare_land(), [bend, loft])
+  expect not travel(edit memory, bare_land(), [Place { x: 1500, y: 2500 }, loft])
+  expect travel(edit memory, bare_land(), [loft])
+  expect memory.route?.energy == 330
+}
+
+test "a tie changes nothing" {
+  var memory = Memory(site)
+  expect travel(edit memory, bare_land(), [bend, loft])
+  first = copy memory.route
+  expect not travel(edit memory, bare_land(), [Place { x: 1500, y: -1500 }, loft])
+  expect memory.route == first
+}
+
+test "a flight that stops short of home is forgotten, however cheap it was" {
+  var memory = Memory(site)
+  expect not travel(edit memory, bare_land(), [bend])
+  expect memory.route is none
+}
+
+test "a bird remembers a tower that has gone, but can't learn one" {
+  var elder = Memory(site), newcomer = Memory(site)
+  expect travel(edit elder, land_with_tower(), [bend, loft])
+  expect not travel(edit elder, bare_land(), [bend, loft])
+  expect travel(edit newcomer, bare_land(), [bend, loft])
+  expect knows_tower(elder) and not knows_tower(newcomer)
+}
+
+test "a bird doesn't learn a tower that it passed at a distance" {
+  var memory = Memory(site)
+  expect travel(edit memory, land_with_tower(), [loft])
+  expect not knows_tower(memory)
+}
