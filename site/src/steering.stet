@@ -1,0 +1,108 @@
+// Which way a bird wants to fly. The loft is at the origin, so a point's length is how far it is
+// from home.
+import random { Rng }
+import shading { Vec2, direction, noise, saturate }
+import ./flight { Flight }
+import ./land { Feature, Land }
+import ./place { Place, loft }
+
+// A tower catches the eye from much farther away than it can be learned from.
+const tower_lure: F32 = 3200
+const shore_margin: F32 = 160
+const lake_warning: F32 = 2600
+
+// The mood of one outing. `foresight` is how far along its route a bird looks, so more of it cuts
+// more corners. `phase` picks the gusts that it meets.
+pub data Whim { foresight: F32, is_lured: Bool, phase: F32 }
+
+// `daring` is the share of outings on which birds try a short cut.
+pub fn Whim.new(edit rng: Rng, daring: F64) -> Whim {
+  foresight = if rng.chance(daring) { 700 + rng.below(1500) } else { 350 }
+  Whim { foresight: F32(foresight), is_lured: rng.chance(0.4), phase: F32(rng.float() * 500.0) }
+}
+
+// Where a route's chain of landmarks first comes this near to home.
+pub fn crossing(route: Flight, from_home: F32) -> Vec2 {
+  var outer = route.track[0].point()
+  for landmark in route.landmarks {
+    inner = landmark.at.point()
+    if inner.length() < from_home { return point_between(outer, inner, from_home) }
+    outer = inner
+  }
+
+  point_between(outer, Vec2.zero(), from_home)
+}
+
+fn point_between(outer: Vec2, inner: Vec2, from_home: F32) -> Vec2 {
+  outer.mix(inner, saturate((outer.length() - from_home) / max(outer.length() - inner.length(), 1)))
+}
+
+// The point on its route that a bird makes for. One that has strayed rejoins it farther on.
+pub fn aim(route: Flight, at: Vec2, whim: Whim) -> Vec2 {
+  strayed = (crossing(route, at.length()) - at).length()
+  crossing(route, at.length() - whim.foresight - strayed * 1.5)
+}
+
+// How far apart two routes are, just ahead of a pair that's flying them.
+pub fn disagreement(a: Flight, b: Flight, at: Vec2) -> F32 {
+  (crossing(a, at.length() - 300) - crossing(b, at.length() - 300)).length()
+}
+
+// The direction to fly in. A bird with no goal, or in fog, has only its rough compass to go by.
+pub fn wish(land: Land, place: Place, goal: Vec2?, whim: Whim) -> Vec2 {
+  at = place.point()
+  gust = (noise(Vec2 { x: whim.phase, y: at.length() / 1300 }) - 0.5) * saturate(at.length() / 900)
+  by_compass = toward(at, Vec2.zero()).rotate(direction(gust * 1.7))
+  if land.is_under(:fog, place) { return by_compass }
+
+  tower = if whim.is_lured or goal is none { tower_ahead(land, at) } else { none }
+  var heading = by_compass
+  if goal is some(point) { heading = toward(at, point).rotate(direction(gust * 0.45)) }
+  if tower is some(point) { heading = toward(at, point).rotate(direction(gust * 0.45)) }
+  for feature in land.features {
+    if feature.kind == :lake { heading = skirt(feature, at, heading) }
+  }
+
+  heading
+}
+
+fn toward(from: Vec2, to: Vec2) -> Vec2 { (to - from).normalize_or_zero() }
+
+// The nearest tower that shows above the fog, and is more or less on the way home.
+fn tower_ahead(land: Land, at: Vec2) -> Vec2? {
+  var nearest: Vec2? = none, reach = min(tower_lure, at.length())
+  for feature in land.features {
+    if feature.kind != :tower { continue }
+    tower = feature.at.point()
+    distance = (tower - at).length()
+    is_on_the_way = at.length() - tower.length() > distance * 0.5
+    if 150 < distance < reach and is_on_the_way and not land.is_under(:fog, feature.at) {
+      (nearest, reach) = (tower, distance)
+    }
+  }
+
+  nearest
+}
+
+// Turns a heading that would cross a lake to graze its nearer shore. A bird that's already over the
+// water carries on, and so does one whose loft is in the lake.
+fn skirt(lake: Feature, at: Vec2, heading: Vec2) -> Vec2 {
+  offset = lake.at.point() - at
+  (distance, radius) = (offset.length(), F32(lake.kind.radius))
+  if distance < radius or distance > min(lake_warning, at.length()) or lake.covers(loft) {
+    return heading
+  }
+
+  to_center = offset / distance
+  sine = min((radius + shore_margin) / distance, 1)
+  cosine = (1 - sine * sine).sqrt()
+  if heading.dot(to_center) <= cosine { return heading }
+  side: F32 = if to_center.cross(heading) < 0 { -1 } else { 1 }
+  to_center.rotate(Vec2 { x: cosine, y: sine * side })
+}
+
+// A bird banks gently in the open, and turns tightly near the loft so as not to circle it.
+pub fn turn(heading: Vec2, wished: Vec2, at: Vec2) -> Vec2 {
+  agility: F32 = if at.length() < 500 { 0.8 } else { 0.35 }
+  heading.mix(wished, agility).normalize() else wished
+}
