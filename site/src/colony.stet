@@ -1,0 +1,194 @@
+// All the pigeons, tick by tick: they're released, they fly home, and in time they retire.
+import random { Rng }
+import shading { Vec2 }
+import ./bird { Bird, Flock, lifespan }
+import ./land { Land }
+import ./pairs { Pairs }
+import ./place { Place }
+import ./steering { Whim }
+
+pub const ticks_per_season = 144
+pub const stroke: F32 = 90
+
+// A bird that isn't home after this many strokes is picked up by its keeper. It's less than a
+// season, so every bird is in the loft at least once a season.
+const endurance = 140
+
+// `daring` is the share of outings that try a short cut. Partners whose routes are more than
+// `tolerance` meters apart separate.
+pub data Temperament { daring: F64 = 0.1, tolerance: F32 = 700 }
+
+// A bird in the air, together with its partner if it has one.
+pub data Outing { lead: Size, heading: Vec2, whim: Whim }
+
+// A bird's index in `birds` is its perch, which a newcomer takes over when it retires. Each flock
+// has a basket, in which its birds wait their turn.
+pub type Colony {
+  pub readonly birds: List<Bird>,
+  pub readonly pairs: Pairs,
+  pub readonly outings: List<Outing> = [],
+  pub readonly ticks: Int = 0,
+  pub readonly next_ring: Int,
+  pub readonly separations: Int = 0,
+  pub temperament: Temperament = Temperament {},
+  baskets: List<List<Size>>,
+  rng: Rng,
+}
+
+// The founders are of every age, and none of them knows the way.
+pub fn Colony.new(seed: Int, flock_size: Size) -> Colony {
+  var birds = List<Bird>(), baskets = List<List<Size>>()
+  for flock in Flock.all {
+    baskets.push(List.filled_by(flock_size, k => birds.size + k))
+    for k in 0..flock_size { birds.push(Bird(birds.size, flock, 1 - k % lifespan)) }
+  }
+
+  Colony { pairs: Pairs(birds.size), next_ring: birds.size, birds, baskets, rng: random.new(seed) }
+}
+
+// Seasons count from 1.
+pub fn Colony.season(self) -> Int { 1 + @ticks / ticks_per_season }
+
+pub fn Colony.partner(self, perch: Size) -> Size? { @pairs.partners[perch] }
+
+pub fn Colony.tick(edit self, land: Land) {
+  @ticks += 1
+  @bring_in_arrivals()
+  for flock in Flock.all {
+    @retire_oldest(flock)
+    @release(flock)
+  }
+
+  @separate_quarrelers()
+  for k in 0..@outings.size { @fly(k, land) }
+}
+
+// ## At the loft
+
+fn Colony.bring_in_arrivals(edit self) {
+  for outing in replace(edit @outings, []) {
+    flight = @birds[outing.lead].memory.flight
+    if not flight.is_home() and flight.track.size <= endurance {
+      @outings.push(outing)
+      continue
+    }
+
+    @bring_in(outing.lead)
+    if @partner(outing.lead) is some(partner) { @bring_in(partner) }
+  }
+}
+
+fn Colony.bring_in(edit self, perch: Size) {
+  @birds[perch].memory.finish()
+  @baskets[Int(@birds[perch].flock)].push(perch)
+}
+
+// A bird whose time is up retires when it's next at the loft, so none vanishes from the sky.
+fn Colony.retire_oldest(edit self, flock: Flock) {
+  season = @season()
+  for perch in @baskets[Int(flock)] {
+    if not @birds[perch].is_too_old(season) { continue }
+    @pairs.separate(perch)
+    @birds[perch] = Bird(@next_ring, flock, season)
+    @next_ring += 1
+  }
+}
+
+// A fuller basket empties faster, which evens the birds out into a steady stream.
+fn Colony.release(edit self, flock: Flock) {
+  for _ in 0..@baskets[Int(flock)].size.ceil_div(24) {
+    lead = @baskets[Int(flock)].first_where(perch => not @waits_for_teacher(perch)) else return
+    if @partner(lead) is none and @match_for(lead) is some(other) { @introduce(lead, other) }
+    partner = @partner(lead)
+    @baskets[Int(flock)].retain(perch => perch != lead and perch != partner)
+    heading = (flock.site.point() * -1).normalize_or_zero()
+    @outings.push(Outing { lead, heading, whim: Whim(edit @rng, @temperament.daring) })
+  }
+}
+
+// A newcomer only sets out untaught if nobody in its flock knows the way.
+fn Colony.waits_for_teacher(self, perch: Size) -> Bool {
+  bird = @birds[perch]
+  if bird.knows_the_way() or @partner(perch) is not none { return false }
+  @teacher_for(perch) is none
+    and @birds.any(other => other.flock == bird.flock and other.knows_the_way())
+}
+
+// A single bird looks in its basket for a pupil or a teacher, and failing that for any company.
+fn Colony.match_for(self, perch: Size) -> Size? {
+  singles = @singles_beside(perch)
+  best = if @birds[perch].knows_the_way() {
+    singles.first_where(other => not @birds[other].knows_the_way())
+  } else {
+    @teacher_for(perch)
+  }
+
+  best else singles.first()
+}
+
+fn Colony.singles_beside(self, perch: Size) -> List<Size> {
+  @baskets[Int(@birds[perch].flock)].filter(other => other != perch and @partner(other) is none)
+}
+
+// If no single bird can teach, a pair of old hands is parted.
+fn Colony.teacher_for(self, perch: Size) -> Size? {
+  @singles_beside(perch).first_where(other => @birds[other].knows_the_way())
+    else @baskets[Int(@birds[perch].flock)].first_where(other => @can_be_spared(other))
+}
+
+fn Colony.can_be_spared(self, perch: Size) -> Bool {
+  partner = @partner(perch) else return false
+  @birds[perch].knows_the_way() and @birds[partner].knows_the_way()
+}
+
+fn Colony.introduce(edit self, a: Size, b: Size) {
+  @pairs.join(a, b)
+  (teacher, pupil) = if @birds[a].knows_the_way() { (a, b) } else { (b, a) }
+  if @birds[teacher].knows_the_way() and not @birds[pupil].knows_the_way() {
+    @birds[pupil].teacher = @birds[teacher].ring
+    @birds[pupil].generation = @birds[teacher].generation + 1
+  }
+}
+
+// ## In the air
+
+fn Colony.separate_quarrelers(edit self) {
+  for k in 0..@outings.size {
+    outing = @outings[k]
+    partner = @partner(outing.lead) else continue
+    ours = @birds[outing.lead].memory.route else continue
+    theirs = @birds[partner].memory.route else continue
+    gap = steering.disagreement(ours, theirs, @birds[partner].place().point())
+    if gap <= @temperament.tolerance { continue }
+
+    @pairs.separate(partner)
+    @outings.push(Outing { ..outing, lead: partner })
+    @separations += 1
+  }
+}
+
+// Partners fly wing to wing, so they pay the same and see the same.
+fn Colony.fly(edit self, index: Size, land: Land) {
+  Outing { lead, heading, whim } = @outings[index]
+  place = @birds[lead].place()
+  wished = steering.wish(land, place, @goal(lead, whim), whim)
+  turned = steering.turn(heading, wished, place.point())
+  @outings[index].heading = turned
+
+  to = Place.nearest_to(place.point() + turned * stroke)
+  partner = @partner(lead)
+  @birds[lead].memory.fly(to, land, partner is none)
+  if partner is some(other) { @birds[other].memory.fly(to, land, false) }
+}
+
+// Two birds that know the way meet in the middle, and one that doesn't follows the other.
+fn Colony.goal(self, lead: Size, whim: Whim) -> Vec2? {
+  ours = @aim(lead, whim)
+  theirs = @aim(@partner(lead) else return ours, whim) else return ours
+  (ours else theirs).mix(theirs, 0.5)
+}
+
+fn Colony.aim(self, perch: Size, whim: Whim) -> Vec2? {
+  bird = @birds[perch]
+  steering.aim(try bird.memory.route, bird.place().point(), whim)
+}

@@ -1,0 +1,126 @@
+import shading { vec2 }
+import ./flight { Flight }
+import ./land { Feature, FeatureKind, is_in_sight }
+import ./landmarks { Countryside }
+import ./memory { Memory }
+import ./place { loft }
+
+fn bare_land() -> Land { Land { countryside: Countryside(1) } }
+
+fn run_seasons(edit colony: Colony, land: Land, seasons: Int) {
+  for _ in 0..seasons * ticks_per_season { colony.tick(land) }
+}
+
+test "founders find their own way home within a season" {
+  var colony = Colony(1, 10)
+  expect not colony.birds.any(bird => bird.knows_the_way())
+  for _ in 1..ticks_per_season { colony.tick(bare_land()) }
+  expect colony.birds.all(bird => bird.knows_the_way())
+}
+
+test "each season, newcomers replace the oldest fifth and nobody else" {
+  var colony = Colony(1, 10)
+  land = bare_land()
+  for _ in 1..ticks_per_season { colony.tick(land) }
+  for season in 2..=8 {
+    staying = colony.birds.filter(bird => bird.first_season > season - 5).map(bird => bird.ring)
+    run_seasons(edit colony, land, 1)
+    expect colony.birds.count(bird => bird.first_season == season) == 12
+    expect colony.birds.count(bird => staying.has(bird.ring)) == 48
+  }
+}
+
+test "every newcomer has a teacher, so the generations mount up" {
+  var colony = Colony(1, 20)
+  run_seasons(edit colony, bare_land(), 10)
+  expect colony.birds.all(bird => bird.teacher is not none or not bird.knows_the_way())
+  expect colony.birds.filter(bird => bird.knows_the_way()).all(bird => bird.generation >= 3)
+}
+
+// Gives a bird a route by flying it out to one side of the straight way, and then home.
+fn train(edit bird: Bird, land: Land, aside: F32) {
+  site = bird.flock.site.point()
+  for stop in [site * 0.5 + site.normalize_or_zero().perpendicular() * aside, vec2(0, 0)] {
+    while (stop - bird.place().point()).length() > 60 {
+      here = bird.place().point()
+      bird.memory.fly(Place.nearest_to(here + (stop - here).normalize_or_zero() * 90), land, false)
+    }
+  }
+
+  expect bird.memory.finish()
+}
+
+// Flies Ashby's only two birds halfway home, and returns how far to the side each has got.
+fn fly_pair(edit colony: Colony, first: F32, second: F32?) -> (F32, F32) {
+  land = bare_land()
+  colony.temperament.daring = 0.0
+  train(edit colony.birds[0], land, first)
+  if second is some(aside) { train(edit colony.birds[1], land, aside) }
+  for _ in 0..46 { colony.tick(land) }
+  along = Flock.ashby.site.point().normalize_or_zero()
+  (along.cross(colony.birds[0].place().point()), along.cross(colony.birds[1].place().point()))
+}
+
+test "a newcomer follows its partner's detour" {
+  var colony = Colony(1, 2)
+  (teacher, pupil) = fly_pair(edit colony, 1500, none)
+  expect teacher == pupil and pupil > 1000
+  expect colony.birds[1].teacher == 0 and colony.birds[1].generation == 2
+}
+
+test "partners that can bear their difference fly between their routes" {
+  var colony = Colony(1, 2)
+  colony.temperament.tolerance = 2000
+  (first, second) = fly_pair(edit colony, 1500, 0)
+  expect first == second and 450 < first < 1050
+  expect colony.partner(0) == 1 and colony.separations == 0
+}
+
+test "partners that disagree too much separate, and each flies its own route" {
+  var colony = Colony(1, 2)
+  (first, second) = fly_pair(edit colony, 1500, -1500)
+  expect first > 1000 and second < -1000
+  expect colony.partner(0) is none and colony.separations == 1
+}
+
+// Every bird is either in a basket or in one outing, and is beside its partner.
+fn expect_all_accounted_for(colony: Colony) {
+  var seen = colony.baskets.flat_map(basket => basket)
+  for outing in colony.outings {
+    seen.push(outing.lead)
+    if colony.partner(outing.lead) is some(partner) { seen.push(partner) }
+  }
+
+  expect seen.sorted() == List.filled_by(colony.birds.size, perch => perch)
+  for perch, bird in colony.birds {
+    partner = colony.birds[colony.partner(perch) else continue]
+    expect partner.flock == bird.flock and partner.place() == bird.place()
+  }
+}
+
+// A bird that holds the same perch has the same route or a cheaper one. A new one knows nothing.
+fn expect_fair_change(before: Bird, after: Bird) {
+  if after.ring != before.ring {
+    expect not after.knows_the_way()
+  } else if before.memory.route is some(known) and after.memory.route != known {
+    expect after.memory.route == before.memory.flight
+    expect before.memory.flight.energy < known.energy
+  }
+}
+
+data Upheaval { kind: FeatureKind, x: i8, y: i8, ticks: u8 }
+
+test "no bird is lost or cheated, however the land changes" (seed: u8, upheavals: [Upheaval; 6]) {
+  var colony = Colony(seed, 3), land = bare_land()
+  for id, change in upheavals {
+    at = Place { x: Int(change.x) * 60, y: Int(change.y) * 40 }
+    land.features.push(Feature { id, kind: change.kind, at })
+    if land.features.size > 4 { _ = land.features.remove(0) }
+    for _ in 0..Int(change.ticks) / 3 {
+      before = copy colony.birds
+      colony.tick(land)
+      expect_all_accounted_for(colony)
+      for perch, bird in colony.birds { expect_fair_change(before[perch], bird) }
+    }
+  }
+}
