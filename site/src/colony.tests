@@ -1,8 +1,6 @@
 import shading { vec2 }
-import ./flight { Flight }
 import ./land { Feature, FeatureKind, is_in_sight }
 import ./landmarks { Countryside }
-import ./memory { Memory }
 import ./place { loft }
 
 fn bare_land() -> Land { Land { countryside: Countryside(1) } }

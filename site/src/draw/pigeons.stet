@@ -1,0 +1,69 @@
+// The birds in the air, seen from above.
+import shading { Quad, Rgb, Rgba, Vec2, abs, cos, rgb, saturate, sin, vec2 }
+import ../bird { Bird }
+import ../world { World }
+import ./paint { Look, Sketch, taper }
+
+const old_hand = rgb(0.92, 0.94, 1)
+const newcomer = rgb(0.25, 1, 0.6)
+
+// `wing` is -1.0 or 1.0 for the left or right bird of a pair, and 0.0 for one that's alone. `beat`
+// is the angle that its wings have reached in their cycle.
+pub data Pigeon { at: Vec2, heading: Vec2, wing: F32, beat: F32, color: Rgb, size: F32 }
+
+pub fn in_the_air(world: World) -> List<Pigeon> {
+  var pigeons = List<Pigeon>()
+  colony = world.colony
+  for outing in colony.outings {
+    if colony.partner(outing.lead) is some(partner) {
+      pigeons.push(Pigeon.of(world, colony.birds[outing.lead], outing.heading, -1))
+      pigeons.push(Pigeon.of(world, colony.birds[partner], outing.heading, 1))
+    } else {
+      pigeons.push(Pigeon.of(world, colony.birds[outing.lead], outing.heading, 0))
+    }
+  }
+
+  pigeons
+}
+
+fn Pigeon.of(world: World, bird: Bird, heading: Vec2, wing: F32) -> Pigeon {
+  at = world.position_of(bird)
+  strokes = F32(bird.memory.flight.track.size) + world.between_ticks
+  Pigeon {
+    at,
+    heading,
+    wing,
+    beat: strokes * 1.5 + F32(bird.ring % 97),
+    color: if bird.knows_the_way() { old_hand } else { newcomer },
+    // A bird looks smaller as it climbs from its basket, and as it comes down to the loft.
+    size: saturate(0.2 + strokes / 8) * saturate(at.length() / 700),
+  }
+}
+
+// Birds grow more slowly than the map as the viewer zooms in, so that crowds open up into pairs.
+pub fn Pigeon.quad(self, look: Look) -> Quad {
+  half_span = @half_span(look)
+  right = @heading.perpendicular() * half_span
+  Quad { center: @at + right * (@wing * 0.85), across: @heading * half_span, down: right }
+}
+
+fn Pigeon.half_span(self, look: Look) -> F32 { 62 * @size / look.zoom.sqrt() }
+
+pub fn Pigeon.color_at(self, uv: Vec2, look: Look) -> Rgba {
+  at = vec2(uv.x * 2 - 1, abs(uv.y * 2 - 1))
+  spread = 0.75 + sin(@beat) * 0.2
+  wrist = vec2(0.2 + cos(@beat) * 0.08, spread * 0.45)
+  wing = min(
+    taper(at, vec2(0.05, 0), wrist, 0.19, 0.15),
+    taper(at, wrist, vec2(-0.2 + cos(@beat) * 0.16, spread), 0.15, 0.02),
+  )
+  body = taper(at, vec2(0.05, 0), vec2(0.5, 0), 0.15, 0.07)
+  tail = taper(at, vec2(-0.1, 0), vec2(-0.55, 0.04), 0.09, 0.1)
+  shape = min(wing, min(body, tail))
+
+  // A dark edge keeps a bird clear against the bright lines.
+  var sketch = Sketch { blur: look.pixel / max(@half_span(look), 1) }
+  sketch.wash(paint.dusk, saturate(0.6 - shape * 3) * 0.8)
+  sketch.fill(shape, @color * (1 - at.y * 0.5))
+  sketch.color
+}

@@ -1,0 +1,44 @@
+// Runs the world while the page is open, and draws it on each frame.
+import browser
+import gpu
+import graphics
+import shading { vec2 }
+import ./camera { Camera }
+import ./draw/scene
+import ./world { World }
+
+pub var has_gpu: Bool? = none
+pub var camera = Camera {}
+
+// A browser may take its GPU away, as after a long sleep, and then have none for a while.
+task find_gpu {
+  loop {
+    @has_gpu = await gpu.start()
+    if @has_gpu == true {
+      await gpu.lost()
+      @has_gpu = none
+    }
+
+    await sleep(2s)
+  }
+}
+
+// The world is kept on the CPU, so it outlasts a lost GPU, and waits for the next.
+pub fn play(canvas: HTMLCanvasElement) {
+  var world = World(1), seconds: F32 = 0
+  var last_frame = await Window.next_frame()
+  loop {
+    now = await Window.next_frame()
+
+    // A hidden tab gets no frames, so the gap is limited.
+    elapsed = F32(min(now - last_frame, 100.0) / 1000.0)
+    last_frame = now
+    if @has_gpu != true { continue }
+
+    seconds += elapsed
+    world.pass_time(elapsed)
+    @camera.pixels = vec2(F32(canvas.client_width), F32(canvas.client_height))
+    graphics.resize_to_display(canvas)
+    scene.draw(canvas, world, @camera, seconds)
+  }
+}
