@@ -2,6 +2,8 @@ import shading { Vec2, vec2 }
 import test_tabs { BrowserTab, TestColor, css, open_blank_tab, open_tab, wait }
 import ./bird { Flock }
 import ./camera { Camera }
+import ./landmarks { Countryside }
+import ./place { Place }
 
 with test_tabs
 
@@ -52,6 +54,35 @@ test "founders fly out over the fields" {
   look(tab)
   expect colors_near(tab, Flock.ashby.site.point() * 0.88, 4).any(is_newcomer)
   expect colors_near(tab, vec2(-5500, -3000), 1).all(is_field)
+}
+
+fn is_water(color: TestColor) -> Bool { color.b > 85 and color.b > color.r + 20 }
+
+fn is_fog(color: TestColor) -> Bool { color.r > 80 and color.r < color.b < color.r + 40 }
+
+fn is_lamp(color: TestColor) -> Bool { color.r > 240 and color.g > 200 and color.b < 210 }
+
+fn is_red_roof(color: TestColor) -> Bool { color.r > 120 and color.r > color.g + 40 }
+
+test "towers, lakes, fog and the loft are drawn where they stand" {
+  set_time_limit(2m)
+  tab = open_world()
+  look(tab)
+  expect colors_near(tab, vec2(-4500, 700 - 620), 1).any(is_lamp)
+  expect colors_near(tab, vec2(2700, -2700), 1).all(is_water)
+  expect colors_near(tab, vec2(-1200, -3400), 1).all(is_fog)
+  expect colors_near(tab, vec2(0, -360), 1).all(is_red_roof)
+}
+
+test "a cottage that birds can learn has a light in its window" {
+  set_time_limit(2m)
+  tab = open_world()
+  look(tab)
+  cottage = Countryside(1).landmarks
+      .filter(it => it.kind == :cottage)
+      .min_by(it => it.at.squared_distance(Place { x: -5500, y: -3000 }))
+    else panic("no cottage")
+  expect colors_near(tab, cottage.at.point(), 2).any(color => color.r > 90 and color.r > color.b)
 }
 
 test "the page says so if there's no GPU" {

@@ -47,7 +47,7 @@ pub fn Pigeon.quad(self, look: Look) -> Quad {
   Quad { center: @at + right * (@wing * 0.85), across: @heading * half_span, down: right }
 }
 
-fn Pigeon.half_span(self, look: Look) -> F32 { 62 * @size / look.zoom.sqrt() }
+fn Pigeon.half_span(self, look: Look) -> F32 { 54 * @size / look.zoom.sqrt() }
 
 pub fn Pigeon.color_at(self, uv: Vec2, look: Look) -> Rgba {
   at = vec2(uv.x * 2 - 1, abs(uv.y * 2 - 1))

@@ -3,10 +3,13 @@ import browser
 import gpu
 import graphics { Frame, RenderPass }
 import ../camera { Camera }
+import ../land { Land }
 import ../world { World }
+import ./buildings { Building }
 import ./fields
 import ./paint { Look }
-import ./pigeons
+import ./pigeons { Pigeon }
+import ./weather
 
 pub fn draw(canvas: HTMLCanvasElement, world: World, camera: Camera, seconds: F32) {
   frame = Frame.new(canvas)
@@ -20,12 +23,53 @@ pub fn draw(canvas: HTMLCanvasElement, world: World, camera: Camera, seconds: F3
 
   frame.render_to_screen(paint.dusk, (edit pass) => {
     pass.camera = rectangle
-    pass.fill(pixel => fields.color_at(pixel.position_2d(), look))
-    pass.draw_quads(
-      gpu.Buffer.of(pigeons.in_the_air(world)),
-      :premultiplied,
-      pigeon => pigeon.quad(look),
-      (pixel, pigeon) => pigeon.color_at(pixel.uv, look),
-    )
+    draw_ground(edit pass, world.land, look)
+    draw_buildings(edit pass, buildings.tall(world.land), look)
+    draw_pigeons(edit pass, pigeons.in_the_air(world), look)
+    draw_fog(edit pass, world.land, look)
   })
+}
+
+fn draw_ground(edit pass: RenderPass, land: Land, look: Look) {
+  pass.fill(pixel => fields.color_at(pixel.position_2d(), look))
+  draw_buildings(edit pass, buildings.low(land), look)
+  pass.draw_quads(
+    gpu.Buffer.of(weather.patches(land, :lake)),
+    :premultiplied,
+    lake => lake.quad(),
+    (pixel, lake) => lake.lake_at(pixel.position_2d(), look),
+  )
+  pass.draw_quads(
+    gpu.Buffer.of(weather.patches(land, :tower)),
+    :premultiplied,
+    tower => tower.quad(),
+    (pixel, tower) => tower.warmth_at(pixel.position_2d(), look),
+  )
+}
+
+fn draw_buildings(edit pass: RenderPass, standing: List<Building>, look: Look) {
+  pass.draw_quads(
+    gpu.Buffer.of(standing),
+    :premultiplied,
+    building => building.quad(),
+    (pixel, building) => building.color_at(pixel.position_2d(), look),
+  )
+}
+
+fn draw_pigeons(edit pass: RenderPass, flying: List<Pigeon>, look: Look) {
+  pass.draw_quads(
+    gpu.Buffer.of(flying),
+    :premultiplied,
+    pigeon => pigeon.quad(look),
+    (pixel, pigeon) => pigeon.color_at(pixel.uv, look),
+  )
+}
+
+fn draw_fog(edit pass: RenderPass, land: Land, look: Look) {
+  pass.draw_quads(
+    gpu.Buffer.of(weather.patches(land, :fog)),
+    :premultiplied,
+    fog => fog.quad(),
+    (pixel, fog) => fog.fog_at(pixel.position_2d(), look),
+  )
 }

@@ -1,0 +1,56 @@
+// The round things that lie on the land or over it: lakes, fog, and the warm air round a tower.
+import shading { Quad, Rgba, Vec2, abs, fract, noise, rgb, saturate, sin, smoothstep, vec2 }
+import ../land { FeatureKind, Land }
+import ./paint { Look, Sketch, lamplight }
+
+// `seed` gives each its own outline, which it keeps when it's moved.
+pub data Patch { at: Vec2, radius: F32, seed: F32 }
+
+pub fn patches(land: Land, kind: FeatureKind) -> List<Patch> {
+  land.features.filter(feature => feature.kind == kind).map(feature => Patch {
+    at: feature.at.point(),
+    radius: F32(kind.radius),
+    seed: F32(feature.id % 100) * 7.3,
+  })
+}
+
+pub fn Patch.quad(self) -> Quad { Quad.square(@at, @radius * 1.4) }
+
+// The birds treat a lake as a circle, so its shore only wanders a little from one.
+pub fn Patch.lake_at(self, point: Vec2, look: Look) -> Rgba {
+  at = (point - @at) / @radius
+  wander = noise(at * 1.7 + @seed) * 0.2 + noise(at * 5 + @seed) * 0.05
+  shore = at.length() - 0.84 - wander
+  drift = look.seconds * 0.25
+  ripples = noise(at * vec2(4, 34) + vec2(drift, @seed)) * noise(at * vec2(9, 21) - vec2(drift, 0))
+  sunset = smoothstep(-0.7, 1.1, at.dot(paint.sunward))
+  water = rgb(0.008, 0.045, 0.11).mix(rgb(0.035, 0.13, 0.22), sunset)
+    + rgb(0.5, 0.33, 0.3) * (smoothstep(0.35, 0.8, ripples) * (0.04 + sunset * sunset * 0.4))
+  lapping = smoothstep(-0.2, 0, shore) * (0.7 + sin(shore * 70 - look.seconds * 1.2) * 0.3)
+
+  var sketch = Sketch { blur: look.pixel / @radius }
+  sketch.wash(rgb(0.005, 0.02, 0.018), smoothstep(0.16, 0.02, shore) * 0.8)
+  sketch.fill(shore - 0.022, rgb(0.11, 0.11, 0.085))
+  sketch.fill(shore, water + rgb(0.015, 0.07, 0.07) * lapping)
+  sketch.color
+}
+
+pub fn Patch.fog_at(self, point: Vec2, look: Look) -> Rgba {
+  at = (point - @at) / @radius
+  wind = vec2(look.seconds * 0.07, @seed)
+  swirl = noise(at * 1.6 - wind)
+  billows = noise(at * vec2(2, 3.2) + wind + swirl * 1.4) * 0.6
+    + noise(at * vec2(5, 8) - wind * 2 + swirl * 2) * 0.28
+    + noise(at * 15 + wind * 3) * 0.12
+  thickness =
+    smoothstep(1.3, 0.55, at.length() + (0.5 - billows) * 0.5) * smoothstep(1.4, 1.2, at.length())
+  color = rgb(0.14, 0.17, 0.26).mix(rgb(0.46, 0.45, 0.54), saturate(billows * 1.6 - 0.35))
+  color.opaque() * (thickness * thickness * (0.35 + billows * 0.55))
+}
+
+// Faint rings spread from the foot of a tower to the edge of its warm air.
+pub fn Patch.warmth_at(self, point: Vec2, look: Look) -> Rgba {
+  distance = (point - @at).length() / @radius
+  ring = smoothstep(0.06, 0, abs(fract(distance * 2 - look.seconds * 0.25) - 0.5))
+  (lamplight * (smoothstep(1.05, 0.3, distance) * (0.035 + ring * 0.04))).with_alpha(0)
+}
