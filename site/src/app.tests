@@ -85,6 +85,19 @@ test "a cottage that birds can learn has a light in its window" {
   expect colors_near(tab, cottage.at.point(), 2).any(color => color.r > 90 and color.r > color.b)
 }
 
+fn is_gold(color: TestColor) -> Bool { color.r > 110 and color.r > color.g > color.b + 25 }
+
+test "the birds leave gold lines behind them" {
+  set_time_limit(2m)
+  tab = open_world()
+  on_the_way = Flock.ashby.site.point() + vec2(450, 220)
+  look(tab)
+  expect not colors_near(tab, on_the_way, 4).any(is_gold)
+  wait(6s)
+  look(tab)
+  expect colors_near(tab, on_the_way, 4).any(is_gold)
+}
+
 test "the page says so if there's no GPU" {
   expect open_tab("/").is_visible("This page needs WebGPU.")
 }

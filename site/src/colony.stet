@@ -94,9 +94,9 @@ fn Colony.retire_oldest(edit self, flock: Flock) {
   }
 }
 
-// A fuller basket empties faster, which evens the birds out into a steady stream.
+// A fuller basket empties faster, up to a point, which evens the birds out into a steady stream.
 fn Colony.release(edit self, flock: Flock) {
-  for _ in 0..@baskets[Int(flock)].size.ceil_div(24) {
+  for _ in 0..min(@baskets[Int(flock)].size.ceil_div(24), 3) {
     lead = @baskets[Int(flock)].first_where(perch => not @waits_for_teacher(perch)) else return
     if @partner(lead) is none and @match_for(lead) is some(other) { @introduce(lead, other) }
     partner = @partner(lead)

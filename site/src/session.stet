@@ -4,6 +4,7 @@ import gpu
 import graphics
 import shading { vec2 }
 import ./camera { Camera }
+import ./draw/lines { Lines }
 import ./draw/scene
 import ./world { World }
 
@@ -25,7 +26,7 @@ task find_gpu {
 
 // The world is kept on the CPU, so it outlasts a lost GPU, and waits for the next.
 pub fn play(canvas: HTMLCanvasElement) {
-  var world = World(1), seconds: F32 = 0
+  var world = World(1), lines = Lines(), seconds: F32 = 0
   var last_frame = await Window.next_frame()
   loop {
     now = await Window.next_frame()
@@ -33,12 +34,15 @@ pub fn play(canvas: HTMLCanvasElement) {
     // A hidden tab gets no frames, so the gap is limited.
     elapsed = F32(min(now - last_frame, 100.0) / 1000.0)
     last_frame = now
-    if @has_gpu != true { continue }
+    if @has_gpu != true {
+      lines = Lines()
+      continue
+    }
 
     seconds += elapsed
     world.pass_time(elapsed)
     @camera.pixels = vec2(F32(canvas.client_width), F32(canvas.client_height))
     graphics.resize_to_display(canvas)
-    scene.draw(canvas, world, @camera, seconds)
+    scene.draw(canvas, world, edit lines, @camera, seconds)
   }
 }

@@ -1,7 +1,8 @@
 // The whole world, and the clock that moves it. Nothing here needs a GPU.
 import shading { Vec2 }
 import ./bird { Bird }
-import ./colony { Colony }
+import ./colony { Colony, ticks_per_season }
+import ./history { History }
 import ./land { Feature, FeatureKind, Land }
 import ./landmarks { Countryside }
 import ./place { Place }
@@ -13,6 +14,7 @@ pub const ticks_per_second: F32 = 12
 pub type World {
   pub readonly land: Land,
   pub readonly colony: Colony,
+  pub readonly history: History = History(),
   pub readonly between_ticks: F32 = 0,
 }
 
@@ -39,7 +41,15 @@ pub fn World.pass_time(edit self, seconds: F32) {
   }
 }
 
-pub fn World.tick(edit self) { @colony.tick(@land) }
+pub fn World.tick(edit self) {
+  @colony.tick(@land)
+  @history.record(@colony, @land)
+}
+
+// The season, with a fraction for how much of it has passed.
+pub fn World.now(self) -> F32 {
+  1 + (F32(@colony.ticks) + @between_ticks) / F32(ticks_per_season)
+}
 
 // Where a bird is drawn, which is partway through its latest stroke.
 pub fn World.position_of(self, bird: Bird) -> Vec2 {

@@ -47,7 +47,7 @@ pub fn Pigeon.quad(self, look: Look) -> Quad {
   Quad { center: @at + right * (@wing * 0.85), across: @heading * half_span, down: right }
 }
 
-fn Pigeon.half_span(self, look: Look) -> F32 { 54 * @size / look.zoom.sqrt() }
+fn Pigeon.half_span(self, look: Look) -> F32 { 58 * @size / look.zoom.sqrt() }
 
 pub fn Pigeon.color_at(self, uv: Vec2, look: Look) -> Rgba {
   at = vec2(uv.x * 2 - 1, abs(uv.y * 2 - 1))
@@ -64,6 +64,6 @@ pub fn Pigeon.color_at(self, uv: Vec2, look: Look) -> Rgba {
   // A dark edge keeps a bird clear against the bright lines.
   var sketch = Sketch { blur: look.pixel / max(@half_span(look), 1) }
   sketch.wash(paint.dusk, saturate(0.6 - shape * 3) * 0.8)
-  sketch.fill(shape, @color * (1 - at.y * 0.5))
+  sketch.fill(shape, @color * (1 - at.y * 0.3))
   sketch.color
 }

@@ -7,11 +7,19 @@ import ../land { Land }
 import ../world { World }
 import ./buildings { Building }
 import ./fields
+import ./lines { Lines }
 import ./paint { Look }
 import ./pigeons { Pigeon }
 import ./weather
 
-pub fn draw(canvas: HTMLCanvasElement, world: World, camera: Camera, seconds: F32) {
+pub fn draw(
+  canvas: HTMLCanvasElement,
+  world: World,
+  edit lines: Lines,
+  camera: Camera,
+  seconds: F32,
+) {
+  lines.update(world.history)
   frame = Frame.new(canvas)
   rectangle = camera.rectangle()
   look = Look {
@@ -24,8 +32,9 @@ pub fn draw(canvas: HTMLCanvasElement, world: World, camera: Camera, seconds: F3
   frame.render_to_screen(paint.dusk, (edit pass) => {
     pass.camera = rectangle
     draw_ground(edit pass, world.land, look)
-    draw_buildings(edit pass, buildings.tall(world.land), look)
+    lines.draw(edit pass, world.history, world.now(), look)
     draw_pigeons(edit pass, pigeons.in_the_air(world), look)
+    draw_buildings(edit pass, buildings.tall(world.land), look)
     draw_fog(edit pass, world.land, look)
   })
 }
