@@ -1,14 +1,24 @@
-// The page.
-import browser
+// The page: a map, and a notebook beside it.
+import widgets/tooltips { Tooltips }
 import ./session
+import ./views/map { MapView }
+import ./views/toolbar { Toolbar }
 
 view Page() {
-  <main>
-    <canvas
-      role="img"
-      aria-label="A map of the countryside at dusk, where six flocks of pigeons fly home to one loft."
-      on.mount={await session.play(element)}
-    ></canvas>
-    if session.has_gpu == false { <p>"This page needs WebGPU."</p> }
+  <main class="dark">
+    <div class="stage">
+      <MapView/>
+      <p class="season">"Season {session.season}"</p>
+      <Toolbar/>
+    </div>
+    <aside>
+      <header>
+        <h1>"The Pigeons’ Inherited Detour"</h1>
+        <p>
+          "Each bird learns its way home from a partner. Take away a tower or a lake, and see how long they go on bending for it."
+        </p>
+      </header>
+    </aside>
+    <Tooltips/>
   </main>
 }

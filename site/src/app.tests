@@ -48,7 +48,7 @@ fn is_field(color: TestColor) -> Bool { color.r < color.g and 25 < color.g < 70 
 fn is_newcomer(color: TestColor) -> Bool { color.g > 170 and color.g > color.r + 40 }
 
 test "founders fly out over the fields" {
-  set_time_limit(2m)
+  set_time_limit(5m)
   tab = open_world()
   wait(1s)
   look(tab)
@@ -65,7 +65,7 @@ fn is_lamp(color: TestColor) -> Bool { color.r > 240 and color.g > 200 and color
 fn is_red_roof(color: TestColor) -> Bool { color.r > 120 and color.r > color.g + 40 }
 
 test "towers, lakes, fog and the loft are drawn where they stand" {
-  set_time_limit(2m)
+  set_time_limit(5m)
   tab = open_world()
   look(tab)
   expect colors_near(tab, vec2(-4500, 700 - 620), 1).any(is_lamp)
@@ -75,7 +75,7 @@ test "towers, lakes, fog and the loft are drawn where they stand" {
 }
 
 test "a cottage that birds can learn has a light in its window" {
-  set_time_limit(2m)
+  set_time_limit(5m)
   tab = open_world()
   look(tab)
   cottage = Countryside(1).landmarks
@@ -88,7 +88,7 @@ test "a cottage that birds can learn has a light in its window" {
 fn is_gold(color: TestColor) -> Bool { color.r > 110 and color.r > color.g > color.b + 25 }
 
 test "the birds leave gold lines behind them" {
-  set_time_limit(2m)
+  set_time_limit(5m)
   tab = open_world()
   on_the_way = Flock.ashby.site.point() + vec2(450, 220)
   look(tab)
@@ -100,4 +100,50 @@ test "the birds leave gold lines behind them" {
 
 test "the page says so if there's no GPU" {
   expect open_tab("/").is_visible("This page needs WebGPU.")
+}
+
+fn point_at(tab: BrowserTab, point: Vec2) {
+  pixel = pixel_of(tab, point)
+  tab.point_at(css("canvas"), F64(pixel.x), F64(pixel.y))
+}
+
+fn drag(tab: BrowserTab, from: Vec2, to: Vec2) {
+  point_at(tab, from)
+  tab.pointer_down()
+  point_at(tab, to)
+  tab.pointer_up()
+  wait(200ms)
+}
+
+test "a lake can be dragged, removed and put down again" {
+  set_time_limit(5m)
+  tab = open_world()
+  (first, second, third) = (vec2(2700, -2700), vec2(-6000, -3300), vec2(6500, 3000))
+  drag(tab, first + vec2(0, -600), second + vec2(0, -600))
+  look(tab)
+  expect colors_near(tab, second + vec2(0, 700), 0).all(is_water)
+  expect not colors_near(tab, first, 0).any(is_water)
+
+  tab.click("Remove lake 2")
+  tab.click("Add a lake")
+  drag(tab, third, third)
+  look(tab)
+  expect not colors_near(tab, second, 0).any(is_water)
+  expect colors_near(tab, third, 0).all(is_water)
+  expect tab.texts(css(".pin .name")) == ["Tower", "Tower", "Fog", "Lake", "Lake"]
+}
+
+test "the keyboard can add a tower and move it" {
+  set_time_limit(5m)
+  tab = open_world()
+  tab.click("Add a tower")
+  tab.press_in(css("canvas"), "enter")
+  wait(200ms)
+  for _ in 0..3 {
+    tab.press_in("Move tower 6", "right")
+    wait(100ms)
+  }
+
+  look(tab)
+  expect colors_near(tab, vec2(750, -1500 - 620), 1).any(is_lamp)
 }

@@ -1,4 +1,5 @@
-// Runs the world while the page is open, and draws it on each frame.
+// Runs the world while the page is open, and draws it on each frame. The world is too large and
+// busy to keep in a var, so the views leave requests for it, and read the little that it publishes.
 import browser
 import gpu
 import graphics
@@ -6,10 +7,20 @@ import shading { vec2 }
 import ./camera { Camera }
 import ./draw/lines { Lines }
 import ./draw/scene
+import ./land { Feature, FeatureKind }
+import ./place { Place }
 import ./world { World }
 
 pub var has_gpu: Bool? = none
 pub var camera = Camera {}
+pub var features: List<Feature> = []
+pub var season = 1
+
+pub type Request = add(FeatureKind, Place) | move(id: Int, to: Place) | remove(id: Int)
+
+var requests: List<Request> = []
+
+pub fn ask(request: Request) { @requests.push(request) }
 
 // A browser may take its GPU away, as after a long sleep, and then have none for a while.
 task find_gpu {
@@ -39,10 +50,25 @@ pub fn play(canvas: HTMLCanvasElement) {
       continue
     }
 
+    for request in replace(edit @requests, []) { grant(edit world, request) }
     seconds += elapsed
     world.pass_time(elapsed)
+    publish(world)
     @camera.pixels = vec2(F32(canvas.client_width), F32(canvas.client_height))
     graphics.resize_to_display(canvas)
     scene.draw(canvas, world, edit lines, @camera, seconds)
   }
+}
+
+fn grant(edit world: World, request: Request) {
+  match request {
+    :add(kind, at) => world.add(kind, at)
+    :move(id, to) => world.move(id, to)
+    :remove(id) => world.remove(id)
+  }
+}
+
+fn publish(world: World) {
+  @features = world.land.features
+  @season = world.colony.season()
 }

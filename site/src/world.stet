@@ -10,12 +10,16 @@ import ./place { Place }
 pub const flock_size = 400
 pub const ticks_per_second: F32 = 12
 
+// Every bird looks at every feature on each stroke, so this keeps the page quick.
+pub const most_features = 16
+
 // `between_ticks` runs from 0.0 to 1.0, and lets birds be drawn partway through a stroke.
 pub type World {
   pub readonly land: Land,
   pub readonly colony: Colony,
   pub readonly history: History = History(),
   pub readonly between_ticks: F32 = 0,
+  next_feature_id: Int = first_features.size,
 }
 
 const first_features: List<Feature> = [
@@ -55,4 +59,28 @@ pub fn World.now(self) -> F32 {
 pub fn World.position_of(self, bird: Bird) -> Vec2 {
   track = bird.memory.flight.track
   track[max(track.size - 2, 0)].point().mix(bird.place().point(), @between_ticks)
+}
+
+// ## Changing the land
+
+// Returns the new feature's id, or none if the map is full.
+pub fn World.add(edit self, kind: FeatureKind, at: Place) -> ignorable Int? {
+  if @land.features.size >= most_features { return none }
+  id = @next_feature_id
+  @next_feature_id += 1
+  @land.features.push(Feature { id, kind, at: on_the_map(at) })
+  id
+}
+
+pub fn World.move(edit self, id: Int, to: Place) {
+  for edit feature in @land.features {
+    if feature.id == id { feature.at = on_the_map(to) }
+  }
+}
+
+pub fn World.remove(edit self, id: Int) { @land.features.retain(feature => feature.id != id) }
+
+// Keeps a feature where the viewer can still reach it.
+fn on_the_map(place: Place) -> Place {
+  Place { x: place.x.clamp(-8400, 8400), y: place.y.clamp(-5400, 5400) }
 }

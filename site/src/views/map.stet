@@ -1,0 +1,119 @@
+// The map: its canvas, the labels on it, and what the pointer does there.
+import browser
+import icons { Icon }
+import shading { Vec2, vec2 }
+import ../bird { Flock }
+import ../land { Feature, FeatureKind }
+import ../place { Place }
+import ../session
+
+// What the next press on the map will put down.
+pub var tool: FeatureKind? = none
+
+// `offset` leads from the pointer to the middle of the feature that it holds.
+data Grip { id: Int, offset: Vec2 }
+
+var grip: Grip? = none
+var is_over_feature = false
+
+pub fn choose_tool(kind: FeatureKind) {
+  @tool = if @tool == kind { none } else { kind }
+}
+
+fn point_under(event: PointerEvent) -> Vec2 {
+  session.camera.point_under(vec2(F32(event.x), F32(event.y)))
+}
+
+// Where features overlap, the one whose middle is nearest wins. Even a small one suits a finger.
+fn feature_at(point: Vec2) -> Feature? {
+  finger = session.camera.meters_per_pixel() * 30
+  session.features
+    .filter(it => (it.at.point() - point).length() < max(F32(it.kind.radius), finger))
+    .min_by(it => it.at.squared_distance(Place.nearest_to(point)))
+}
+
+fn put_down(point: Vec2) {
+  kind = @tool.take() else return
+  session.ask(:add(kind, Place.nearest_to(point)))
+}
+
+fn press(event: PointerEvent) {
+  if event.button != 0 { return }
+  point = point_under(event)
+  if @tool is not none {
+    put_down(point)
+  } else if feature_at(point) is some(feature) {
+    @grip = Grip { id: feature.id, offset: feature.at.point() - point }
+  }
+}
+
+fn move(event: PointerEvent) {
+  point = point_under(event)
+  @is_over_feature = feature_at(point) is not none
+  if @grip is some(grip) {
+    session.ask(:move(grip.id, Place.nearest_to(point + grip.offset)))
+  }
+}
+
+pub view MapView() {
+  <div class="map">
+    <canvas
+      role="img"
+      aria-label="A map of the countryside at dusk, where six flocks of pigeons fly home to one loft."
+      tabindex="0"
+      class.placing={@tool is not none}
+      class.grabbable={@is_over_feature}
+      on.mount={await session.play(element)}
+      on.pointerdown={press(event)}
+      on.pointermove={move(event)}
+      on.pointerup={@grip = none}
+      on.pointercancel={@grip = none}
+      on.keydown.enter={put_down(session.camera.center + vec2(0, -1500) / session.camera.zoom)}
+    ></canvas>
+    if session.has_gpu == true {
+      for flock in Flock.all {
+        <Marker at={flock.site.point()}><span class="site">{flock.label}</span></Marker>
+      }
+      for feature in session.features key feature.id {
+        <Marker at={feature.at.point()}><Pin feature={feature}/></Marker>
+      }
+    }
+    if session.has_gpu == false { <p class="no-gpu">"This page needs WebGPU."</p> }
+  </div>
+}
+
+// Hangs its children just below a point on the map.
+view Marker(at: Vec2, children: view()) {
+  live pixel = session.camera.pixel_of(at)
+
+  <div class="marker" style.left="{@pixel.x.round()}px" style.top="{@pixel.y.round()}px">
+    children()
+  </div>
+}
+
+// The pointer goes through a pin's name to the canvas, so the name is a button only for the keys.
+view Pin(feature: Feature) {
+  live title = "{feature.kind.name} {feature.id + 1}"
+
+  <div class="pin">
+    <button class="name" aria-label="Move {@title}" on.keydown={nudge(feature, event)}>
+      {feature.kind.label}
+    </button>
+    <button aria-label="Remove {@title}" on.click={session.ask(:remove(feature.id))}>
+      <Icon name={icons.x}/>
+    </button>
+  </div>
+}
+
+fn nudge(feature: Feature, event: KeyEvent) {
+  step = match event.key {
+    "ArrowLeft" => vec2(-1, 0)
+    "ArrowRight" => vec2(1, 0)
+    "ArrowUp" => vec2(0, -1)
+    "ArrowDown" => vec2(0, 1)
+    else => return
+  }
+
+  event.prevent_default()
+  session.ask(:move(feature.id, Place.nearest_to(feature.at.point() + step * 250)))
+}

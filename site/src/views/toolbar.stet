@@ -1,0 +1,39 @@
+// The buttons that float over the foot of the map.
+import icons { Icon }
+import ../land { FeatureKind }
+import ../session
+import ../world { most_features }
+import ./map
+
+table effect_of(kind: FeatureKind) -> Str {
+  :tower => "A tower draws birds from afar, and its warm air saves them energy."
+  :lake  => "Birds fly round a lake, because the air sinks over water."
+  :fog   => "Fog hides landmarks, so newcomers can't learn a route that runs through it."
+}
+
+pub view Toolbar() {
+  <div class="toolbar">
+    if map.tool is some(kind) {
+      <p class="hint" role="status">"Press the map to put it down. {effect_of(kind)}"</p>
+    }
+    <div class="tray" role="group" aria-label="Change the land">
+      <Tool kind={:tower} name="Add a tower"><Icon name={icons.tower_control}/></Tool>
+      <Tool kind={:lake} name="Add a lake"><Icon name={icons.droplet}/></Tool>
+      <Tool kind={:fog} name="Add fog"><Icon name={icons.cloud_fog}/></Tool>
+    </div>
+  </div>
+}
+
+view Tool(kind: FeatureKind, name: Str, children: view()) {
+  <button
+    class="ghost"
+    aria-label={name}
+    aria-pressed={map.tool == kind}
+    data-tip={effect_of(kind)}
+    disabled={session.features.size >= most_features}
+    on.click={map.choose_tool(kind)}
+  >
+    children()
+    <span class="wide-only">{kind.label}</span>
+  </button>
+}
