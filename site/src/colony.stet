@@ -16,7 +16,7 @@ const endurance = 140
 
 // `daring` is the share of outings that try a short cut. Partners whose routes are more than
 // `tolerance` meters apart separate.
-pub data Temperament { daring: F64 = 0.1, tolerance: F32 = 700 }
+pub data Temperament { daring: F64 = 0.05, tolerance: F32 = 700 }
 
 // A bird in the air, together with its partner if it has one.
 pub data Outing { lead: Size, heading: Vec2, whim: Whim }

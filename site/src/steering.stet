@@ -52,11 +52,11 @@ pub fn disagreement(a: Flight, b: Flight, at: Vec2) -> F32 {
 pub fn wish(land: Land, place: Place, goal: Vec2?, whim: Whim) -> Vec2 {
   at = place.point()
   gust = (noise(Vec2 { x: whim.phase, y: at.length() / 1300 }) - 0.5) * saturate(at.length() / 900)
-  by_compass = toward(at, Vec2.zero()).rotate(direction(gust * 1.7))
-  if land.is_under(:fog, place) { return by_compass }
+  homeward = toward(at, Vec2.zero())
+  if land.is_under(:fog, place) { return homeward.rotate(direction(gust * 1.7)) }
 
   tower = if whim.is_lured or goal is none { tower_ahead(land, at) } else { none }
-  var heading = by_compass
+  var heading = homeward.rotate(direction(gust * 0.95))
   if goal is some(point) { heading = toward(at, point).rotate(direction(gust * 0.45)) }
   if tower is some(point) { heading = toward(at, point).rotate(direction(gust * 0.45)) }
   for feature in land.features {

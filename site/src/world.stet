@@ -1,7 +1,8 @@
 // The whole world, and the clock that moves it. Nothing here needs a GPU.
 import shading { Vec2 }
 import ./bird { Bird }
-import ./colony { Colony, ticks_per_season }
+import ./colony { Colony, Temperament, ticks_per_season }
+import ./ghosts { Haunting }
 import ./history { History }
 import ./land { Feature, FeatureKind, Land }
 import ./landmarks { Countryside }
@@ -18,6 +19,7 @@ pub type World {
   pub readonly land: Land,
   pub readonly colony: Colony,
   pub readonly history: History = History(),
+  pub readonly haunting: Haunting = Haunting(),
   pub readonly between_ticks: F32 = 0,
   next_feature_id: Int = first_features.size,
 }
@@ -48,6 +50,7 @@ pub fn World.pass_time(edit self, seconds: F32) {
 pub fn World.tick(edit self) {
   @colony.tick(@land)
   @history.record(@colony, @land)
+  @haunting.watch(@land, @colony)
 }
 
 // The season, with a fraction for how much of it has passed.
@@ -59,6 +62,10 @@ pub fn World.now(self) -> F32 {
 pub fn World.position_of(self, bird: Bird) -> Vec2 {
   track = bird.memory.flight.track
   track[max(track.size - 2, 0)].point().mix(bird.place().point(), @between_ticks)
+}
+
+pub fn World.set_temperament(edit self, temperament: Temperament) {
+  @colony.temperament = temperament
 }
 
 // ## Changing the land
@@ -76,9 +83,14 @@ pub fn World.move(edit self, id: Int, to: Place) {
   for edit feature in @land.features {
     if feature.id == id { feature.at = on_the_map(to) }
   }
+
+  @haunting.notice_changes(@land, @colony)
 }
 
-pub fn World.remove(edit self, id: Int) { @land.features.retain(feature => feature.id != id) }
+pub fn World.remove(edit self, id: Int) {
+  @land.features.retain(feature => feature.id != id)
+  @haunting.notice_changes(@land, @colony)
+}
 
 // Keeps a feature where the viewer can still reach it.
 fn on_the_map(place: Place) -> Place {

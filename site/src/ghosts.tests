@@ -1,0 +1,108 @@
+import ./colony { Temperament }
+import ./land { FeatureKind }
+import ./place { Place }
+import ./world { World }
+
+const tower_spot = Place { x: -4500, y: 700 }
+const lake_spot = Place { x: 4300, y: 750 }
+
+fn run_seasons(edit world: World, seasons: Int) {
+  for _ in 0..seasons * ticks_per_season { world.tick() }
+}
+
+// A world in which the birds have had five seasons to get used to one feature, whose id is 5.
+fn settled_world(kind: FeatureKind, at: Place) -> World {
+  var world = World(1, birds_per_flock: 30)
+  for id in 0..5 { world.remove(id) }
+  world.add(kind, at)
+  run_seasons(edit world, 5)
+  world
+}
+
+fn only_ghost(world: World) -> Ghost {
+  [ghost] = world.haunting.ghosts else panic("there should be one ghost")
+  ghost
+}
+
+fn knows_a_tower(bird: Bird) -> Bool {
+  bird.memory.route?.landmarks.any(landmark => landmark.kind == :tower) == true
+}
+
+test "a bend outlives the tower that caused it, and every bird that saw the tower" {
+  var world = settled_world(:tower, tower_spot)
+  world.remove(5)
+  expect only_ghost(world).title() == "Ashby’s tower"
+
+  run_seasons(edit world, 4)
+  expect only_ghost(world).fate == :remembered and world.colony.birds.any(knows_a_tower)
+
+  run_seasons(edit world, 4)
+  ghost = only_ghost(world)
+  expect ghost.fate == :tradition and not world.colony.birds.any(knows_a_tower)
+  expect ghost.followers * 2 > ghost.first_followers
+}
+
+test "birds go on flying round a lake that dried up before they hatched" {
+  var world = settled_world(:lake, lake_spot)
+  world.remove(5)
+  run_seasons(edit world, 12)
+  ghost = only_ghost(world)
+  expect ghost.title() == "Dunmere’s lake" and ghost.fate == :tradition and ghost.followers > 15
+}
+
+test "few birds bend at those spots if nothing was ever there" {
+  var world = World(1, birds_per_flock: 30)
+  for id in 0..5 { world.remove(id) }
+  run_seasons(edit world, 17)
+  expect world.colony.birds.count(it => bends_for(it, Feature {
+    id: 0,
+    kind: :tower,
+    at: tower_spot,
+  })) < 5
+
+  expect world.colony.birds.count(it => bends_for(it, Feature {
+    id: 0,
+    kind: :lake,
+    at: lake_spot,
+  })) < 5
+}
+
+test "daring birds straighten a detour, and its ghost then fades" {
+  var world = settled_world(:tower, Place { x: 1200, y: 3500 })
+  world.remove(5)
+  world.set_temperament(Temperament { daring: 0.5 })
+  run_seasons(edit world, 11)
+  expect only_ghost(world).fate is :straightened(_)
+  run_seasons(edit world, 8)
+  expect world.haunting.ghosts.is_empty()
+}
+
+test "fog wipes out a tradition" {
+  var world = settled_world(:lake, lake_spot)
+  world.remove(5)
+  for y in [-700, 1900] { world.add(:fog, Place { x: 5600, y }) }
+  run_seasons(edit world, 12)
+  expect only_ghost(world).followers < 10
+}
+
+test "a nudge leaves no ghost, a move does, and moving back lays it" {
+  var world = settled_world(:lake, lake_spot)
+  world.move(5, Place { x: 4300, y: 1200 })
+  expect world.haunting.ghosts.is_empty()
+
+  world.move(5, Place { x: 7000, y: 4000 })
+  expect only_ghost(world).feature.at == lake_spot
+
+  world.move(5, lake_spot)
+  run_seasons(edit world, 1)
+  expect world.haunting.ghosts.is_empty()
+}
+
+test "fog leaves no ghost, and nor does a tower that no bird went to" {
+  for kind in [FeatureKind.fog, FeatureKind.tower] {
+    var world =
+      settled_world(kind, if kind == :fog { lake_spot } else { Place { x: 8000, y: 5000 } })
+    world.remove(5)
+    expect world.haunting.ghosts.is_empty()
+  }
+}
