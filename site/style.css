@@ -25,7 +25,8 @@ canvas.placing { cursor: crosshair; }
 .season { position: absolute; top: 1rem; left: 1.4rem; margin: 0; font: 1.7rem var(--font-heading); pointer-events: none; }
 
 .marker { position: absolute; translate: -50% 0.5rem; white-space: nowrap; pointer-events: none; }
-.site { display: block; translate: 0 -3.4rem; font: italic 1rem var(--font-heading); color: #e8dcc0; text-shadow: 0 0 4px var(--dusk), 0 0 8px var(--dusk); }
+.site.northern { display: block; translate: 0 -3.2rem; }
+.site { font: italic 1rem var(--font-heading); color: #e8dcc0; text-shadow: 0 0 4px var(--dusk), 0 0 8px var(--dusk); }
 .pin { display: flex; border: 1px solid var(--rule); border-radius: 1rem; background: var(--glass); }
 .pin button { min-height: 24px; height: 24px; padding: 0 6px; border: 0; border-radius: 1rem; background: none; box-shadow: none; font-size: 0.8rem; pointer-events: auto; }
 .pin button:hover { color: var(--gold); }
@@ -41,10 +42,25 @@ canvas.placing { cursor: crosshair; }
 aside { display: flex; flex-direction: column; gap: 1.2rem; padding: 1.3rem; overflow-y: auto; border-left: 1px solid var(--rule); }
 aside h1 { margin: 0 0 0.5rem; font-size: 1.6rem; font-weight: normal; line-height: 1.15; }
 aside p { margin: 0; color: var(--faint); }
+.toasts { --toasts-inset: 1rem 23rem auto auto; }
+aside h2 { margin: 0; font: 600 0.8rem var(--font-sans); letter-spacing: 0.09em; text-transform: uppercase; color: var(--faint); }
+aside h3 { margin: 0; font: 1.15rem var(--font-heading); }
+aside section { display: grid; gap: 0.7rem; padding-top: 1rem; border-top: 1px solid var(--rule); }
+aside article { display: grid; gap: 0.25rem; }
+aside article header { display: flex; align-items: baseline; justify-content: space-between; }
+
+.remembered { --fate: #9fe0ff; }
+.tradition { --fate: var(--gold); }
+.straightened { --fate: #8d97ad; }
+.fate { font-size: 0.85rem; color: var(--fate); }
+.epitaph { padding: 2px 8px; border-radius: 1rem; font-size: 0.8rem; color: var(--fate); background: var(--glass); }
+.detours svg { width: 100%; height: 1.4rem; border-radius: 3px; fill: var(--fate); fill-opacity: 0.6; background: rgb(255 255 255 / 0.04); }
+.detours p { font-size: 0.85rem; }
 
 @media (max-aspect-ratio: 1) {
   main { grid-template: 58% 42% / 100%; }
   aside { border-left: 0; border-top: 1px solid var(--rule); }
   .season { top: 0.6rem; left: 0.9rem; font-size: 1.2rem; }
   .site { font-size: 0.8rem; }
+  .toasts { --toasts-inset: auto 1rem 1rem auto; }
 }

@@ -1,6 +1,8 @@
 // The page: a map, and a notebook beside it.
+import widgets/toasts { ToastList }
 import widgets/tooltips { Tooltips }
 import ./session
+import ./views/detours { Detours }
 import ./views/map { MapView }
 import ./views/toolbar { Toolbar }
 
@@ -18,7 +20,9 @@ view Page() {
           "Each bird learns its way home from a partner. Take away a tower or a lake, and see how long they go on bending for it."
         </p>
       </header>
+      <Detours/>
     </aside>
+    <ToastList/>
     <Tooltips/>
   </main>
 }

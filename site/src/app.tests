@@ -147,3 +147,25 @@ test "the keyboard can add a tower and move it" {
   look(tab)
   expect colors_near(tab, vec2(750, -1500 - 620), 1).any(is_lamp)
 }
+
+fn is_ghostly(color: TestColor) -> Bool { color.b > 140 and color.b > color.g > color.r + 12 }
+
+test "what's taken away leaves a ghost, and a count of the birds that still bend" {
+  set_time_limit(5m)
+  tab = open_world()
+  wait(12s)
+  expect tab.count(css(".detours article")) == 0
+  tab.click("Remove lake 5")
+  look(tab)
+  expect tab.texts(css(".detours h3")) == ["Dunmere’s lake"]
+  expect tab.texts(css(".detours .fate")) == ["In living memory"]
+  [epitaph] = tab.texts(css(".epitaph")) else panic("there should be one ghost")
+  expect 300 < (epitaph.strip_suffix(" still bend")?.to_int() else 0) < 450
+  expect colors_near(tab, vec2(4300 + 920, 750), 3).any(is_ghostly)
+  expect not colors_near(tab, vec2(4300, 750), 0).any(is_water)
+
+  tab.click("Remove tower 3")
+  look(tab)
+  lantern = colors_near(tab, vec2(1200, 3500 - 620), 3)
+  expect lantern.any(is_ghostly) and not lantern.any(is_lamp)
+}

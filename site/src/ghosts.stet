@@ -49,9 +49,20 @@ pub fn bends_for(bird: Bird, feature: Feature) -> Bool {
   }
 }
 
+// The flock of each bird that bends for a feature. A newcomer goes wherever its partner does.
+fn followers_of(feature: Feature, colony: Colony) -> List<Flock> {
+  var flocks = List<Flock>()
+  for perch, bird in colony.birds {
+    guide = if bird.knows_the_way() { perch } else { colony.partner(perch) else perch }
+    if bends_for(colony.birds[guide], feature) { flocks.push(bird.flock) }
+  }
+
+  flocks
+}
+
 // Returns none if too few birds bend for the feature to be worth watching.
 fn Ghost.of(id: Int, feature: Feature, colony: Colony) -> Ghost? {
-  flocks = colony.birds.filter_map(bird => if bends_for(bird, feature) { bird.flock } else { none })
+  flocks = followers_of(feature, colony)
   if flocks.size * 50 < colony.birds.size { return none }
   Ghost {
     id,
@@ -68,9 +79,7 @@ fn Ghost.of(id: Int, feature: Feature, colony: Colony) -> Ghost? {
 fn Ghost.survey(edit self, colony: Colony) {
   if @fate is :straightened(_) { return }
 
-  // A newcomer has no route until it first lands, so the count is scaled up to make good for those.
-  taught = max(colony.birds.count(bird => bird.knows_the_way()), 1)
-  @followers = colony.birds.count(bird => bends_for(bird, @feature)) * colony.birds.size / taught
+  @followers = followers_of(@feature, colony).size
   if @trend.size == longest_trend { _ = @trend.remove(0) }
   @trend.push(@followers)
   if @followers * 6 < @first_followers {

@@ -7,6 +7,7 @@ import shading { vec2 }
 import ./camera { Camera }
 import ./draw/lines { Lines }
 import ./draw/scene
+import ./ghosts { Ghost }
 import ./land { Feature, FeatureKind }
 import ./place { Place }
 import ./world { World }
@@ -14,6 +15,7 @@ import ./world { World }
 pub var has_gpu: Bool? = none
 pub var camera = Camera {}
 pub var features: List<Feature> = []
+pub var ghosts: List<Ghost> = []
 pub var season = 1
 
 pub type Request = add(FeatureKind, Place) | move(id: Int, to: Place) | remove(id: Int)
@@ -70,5 +72,6 @@ fn grant(edit world: World, request: Request) {
 
 fn publish(world: World) {
   @features = world.land.features
+  @ghosts = world.haunting.ghosts
   @season = world.colony.season()
 }

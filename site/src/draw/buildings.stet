@@ -4,7 +4,8 @@ import shading {
   Quad, Rgb, Rgba, Vec2, abs, exp, fract, noise, rgb, saturate, sin, smoothstep, vec2,
 }
 import ../bird { Flock }
-import ../land { Land }
+import ../ghosts { Ghost }
+import ../land { Feature, Land }
 import ../landmarks { Landmark }
 import ./fields
 import ./paint { Look, Sketch, box, circle, gable, lamplight, taper }
@@ -20,7 +21,7 @@ pub table Shape | height: F32 {
   loft          | 560
 }
 
-pub data Building { shape: Shape, at: Vec2 }
+pub data Building { shape: Shape, at: Vec2, is_ghost: Bool = false }
 
 pub fn Building.of(landmark: Landmark) -> Building {
   shape: Shape = match landmark.kind {
@@ -39,12 +40,17 @@ pub fn Building.of(landmark: Landmark) -> Building {
 pub fn low(land: Land) -> List<Building> { land.countryside.landmarks.map(it => Building.of(it)) }
 
 // The things that are drawn above the flight lines.
-pub fn tall(land: Land) -> List<Building> {
-  towers = land.features
+pub fn tall(features: [Feature], ghosts: [Ghost]) -> List<Building> {
+  towers = features
     .filter(feature => feature.kind == :tower)
     .map(tower => Building { shape: :tower, at: tower.at.point() })
+  fallen = ghosts
+    .filter(ghost => ghost.feature.kind == :tower and ghost.fate is not :straightened(_))
+    .map(ghost => Building { shape: :tower, at: ghost.feature.at.point(), is_ghost: true })
   baskets = Flock.all.map(flock => Building { shape: :basket, at: flock.site.point() })
-  (towers + baskets + [Building { shape: :loft, at: Vec2.zero() }]).sorted_by(it => it.at.y)
+  (fallen + towers + baskets + [Building { shape: :loft, at: Vec2.zero() }]).sorted_by(
+    it => it.at.y
+  )
 }
 
 pub fn Building.quad(self) -> Quad {
@@ -66,6 +72,7 @@ pub fn Building.color_at(self, point: Vec2, look: Look) -> Rgba {
     :barn => house(edit sketch, at, rgb(0.13, 0.035, 0.03), 0)
     :cottage => house(edit sketch, at, rgb(0.13, 0.12, 0.12), 1)
     :haystack => haystack(edit sketch, at)
+    :tower if @is_ghost => ghost_tower(edit sketch, at, look.seconds)
     :tower => tower(edit sketch, at, look.seconds + luck * 9)
     :basket => basket(edit sketch, at)
     :loft => loft(edit sketch, at)
@@ -117,14 +124,26 @@ fn tower(edit sketch: Sketch, at: Vec2, seconds: F32) {
   stone = rgb(0.55, 0.5, 0.46) * (0.88 + noise(at * vec2(26, 44)) * 0.24)
   lamp = vec2(0, -0.82)
   cast_shadow(edit sketch, at, 0.11)
-  shaft = max(abs(at.x) - 0.14 - at.y * 0.065, max(at.y - 0.02, -0.74 - at.y))
-  sketch.fill(shaft, sunlit(stone, at.x * 9))
+  sketch.fill(tower_shaft(at), sunlit(stone, at.x * 9))
   sketch.fill(taper(at, vec2(0, 0), vec2(0, -0.07), 0.035, 0.035), paint.dusk)
   sketch.fill(box(at, vec2(0, -0.44), vec2(0.016, 0.04)), paint.dusk)
   sketch.fill(box(at, lamp, vec2(0.07, 0.08)), rgb(1, 0.85, 0.5))
   sketch.fill(box(at, vec2(0, -0.73), vec2(0.14, 0.025)), sunlit(stone * 0.7, at.x * 9))
-  sketch.fill(gable(at, vec2(0, -0.89), 0.16, 0.22), sunlit(rgb(0.5, 0.12, 0.08), at.x * 12))
+  sketch.fill(tower_roof(at), sunlit(rgb(0.5, 0.12, 0.08), at.x * 12))
   sketch.glow(lamplight * halo(at, lamp, 0.8) * (0.55 + sin(seconds * 2) * 0.1))
+}
+
+fn tower_shaft(at: Vec2) -> F32 {
+  max(abs(at.x) - 0.14 - at.y * 0.065, max(at.y - 0.02, -0.74 - at.y))
+}
+
+fn tower_roof(at: Vec2) -> F32 { gable(at, vec2(0, -0.89), 0.16, 0.22) }
+
+fn ghost_tower(edit sketch: Sketch, at: Vec2, seconds: F32) {
+  shape = min(min(tower_shaft(at), tower_roof(at)), box(at, vec2(0, -0.82), vec2(0.07, 0.09)))
+  sketch.wash(paint.dusk, smoothstep(0.05, 0, shape) * 0.55)
+  outline = saturate(1.1 - abs(shape) / max(sketch.blur, 0.012))
+  sketch.wash(paint.ghostly, outline * (0.7 + sin(at.y * 9 + seconds * 2) * 0.25))
 }
 
 fn basket(edit sketch: Sketch, at: Vec2) {

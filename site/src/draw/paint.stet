@@ -7,6 +7,7 @@ import shading { Rgb, Rgba, Vec2, abs, rgb, saturate, smoothstep, vec2 }
 pub data Look { seconds: F32, pixel: F32, point: F32, zoom: F32 }
 
 pub const dusk = rgb(0.004, 0.007, 0.016)
+pub const ghostly = rgb(0.55, 0.85, 1)
 pub const lamplight = rgb(1, 0.62, 0.2)
 
 // The last of the sun is low in the west.

@@ -3,6 +3,7 @@ import browser
 import gpu
 import graphics { Frame, RenderPass }
 import ../camera { Camera }
+import ../ghosts { Ghost }
 import ../land { Land }
 import ../world { World }
 import ./buildings { Building }
@@ -34,7 +35,8 @@ pub fn draw(
     draw_ground(edit pass, world.land, look)
     lines.draw(edit pass, world.history, world.now(), look)
     draw_pigeons(edit pass, pigeons.in_the_air(world), look)
-    draw_buildings(edit pass, buildings.tall(world.land), look)
+    draw_rings(edit pass, world.haunting.ghosts, look)
+    draw_buildings(edit pass, buildings.tall(world.land.features, world.haunting.ghosts), look)
     draw_fog(edit pass, world.land, look)
   })
 }
@@ -43,13 +45,13 @@ fn draw_ground(edit pass: RenderPass, land: Land, look: Look) {
   pass.fill(pixel => fields.color_at(pixel.position_2d(), look))
   draw_buildings(edit pass, buildings.low(land), look)
   pass.draw_quads(
-    gpu.Buffer.of(weather.patches(land, :lake)),
+    gpu.Buffer.of(weather.patches(land.features, :lake)),
     :premultiplied,
     lake => lake.quad(),
     (pixel, lake) => lake.lake_at(pixel.position_2d(), look),
   )
   pass.draw_quads(
-    gpu.Buffer.of(weather.patches(land, :tower)),
+    gpu.Buffer.of(weather.patches(land.features, :tower)),
     :premultiplied,
     tower => tower.quad(),
     (pixel, tower) => tower.warmth_at(pixel.position_2d(), look),
@@ -74,9 +76,18 @@ fn draw_pigeons(edit pass: RenderPass, flying: List<Pigeon>, look: Look) {
   )
 }
 
+fn draw_rings(edit pass: RenderPass, ghosts: [Ghost], look: Look) {
+  pass.draw_quads(
+    gpu.Buffer.of(weather.rings(ghosts)),
+    :premultiplied,
+    ring => ring.quad(),
+    (pixel, ring) => ring.ring_at(pixel.position_2d(), look),
+  )
+}
+
 fn draw_fog(edit pass: RenderPass, land: Land, look: Look) {
   pass.draw_quads(
-    gpu.Buffer.of(weather.patches(land, :fog)),
+    gpu.Buffer.of(weather.patches(land.features, :fog)),
     :premultiplied,
     fog => fog.quad(),
     (pixel, fog) => fog.fog_at(pixel.position_2d(), look),

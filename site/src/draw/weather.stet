@@ -1,16 +1,27 @@
-// The round things that lie on the land or over it: lakes, fog, and the warm air round a tower.
+// The round things that lie on the land or over it: lakes, fog, the warm air round a tower, and the
+// ring that marks where one of them used to be.
 import shading { Quad, Rgba, Vec2, abs, fract, noise, rgb, saturate, sin, smoothstep, vec2 }
-import ../land { FeatureKind, Land }
+import ../ghosts { Ghost }
+import ../land { Feature, FeatureKind }
 import ./paint { Look, Sketch, lamplight }
 
 // `seed` gives each its own outline, which it keeps when it's moved.
-pub data Patch { at: Vec2, radius: F32, seed: F32 }
+pub data Patch { at: Vec2, radius: F32, seed: F32, strength: F32 = 1 }
 
-pub fn patches(land: Land, kind: FeatureKind) -> List<Patch> {
-  land.features.filter(feature => feature.kind == kind).map(feature => Patch {
+pub fn patches(features: [Feature], kind: FeatureKind) -> List<Patch> {
+  features.filter(feature => feature.kind == kind).map(feature => Patch {
     at: feature.at.point(),
     radius: F32(kind.radius),
     seed: F32(feature.id % 100) * 7.3,
+  })
+}
+
+pub fn rings(ghosts: [Ghost]) -> List<Patch> {
+  ghosts.map(ghost => Patch {
+    at: ghost.feature.at.point(),
+    radius: F32(ghost.feature.kind.radius) * 0.92,
+    seed: 0,
+    strength: if ghost.fate is :straightened(_) { 0.2 } else { 1 },
   })
 }
 
@@ -53,4 +64,13 @@ pub fn Patch.warmth_at(self, point: Vec2, look: Look) -> Rgba {
   distance = (point - @at).length() / @radius
   ring = smoothstep(0.06, 0, abs(fract(distance * 2 - look.seconds * 0.25) - 0.5))
   (lamplight * (smoothstep(1.05, 0.3, distance) * (0.035 + ring * 0.04))).with_alpha(0)
+}
+
+pub fn Patch.ring_at(self, point: Vec2, look: Look) -> Rgba {
+  at = point - @at
+  outside = at.length() - @radius
+  dashes = smoothstep(-0.3, 0.1, sin(at.y.atan2(at.x) * 28 + look.seconds))
+  line = saturate((look.point * 0.7 - abs(outside)) / look.pixel + 0.5) * dashes
+  haze = smoothstep(-@radius, 0, outside) * smoothstep(look.pixel, 0, outside) * 0.03
+  paint.ghostly.opaque() * ((line * 0.65 + haze) * @strength)
 }

@@ -6,6 +6,7 @@ import ../bird { Flock }
 import ../land { Feature, FeatureKind }
 import ../place { Place }
 import ../session
+import ./detours
 
 // What the next press on the map will put down.
 pub var tool: FeatureKind? = none
@@ -72,7 +73,14 @@ pub view MapView() {
     ></canvas>
     if session.has_gpu == true {
       for flock in Flock.all {
-        <Marker at={flock.site.point()}><span class="site">{flock.label}</span></Marker>
+        <Marker at={flock.site.point()}>
+          <span class="site" class.northern={flock.site.y < 500}>{flock.label}</span>
+        </Marker>
+      }
+      for ghost in session.ghosts if ghost.fate is not :straightened(_) {
+        <Marker at={ghost.feature.at.point()}>
+          <span class="epitaph {detours.class_of(ghost.fate)}">"{ghost.followers} still bend"</span>
+        </Marker>
       }
       for feature in session.features key feature.id {
         <Marker at={feature.at.point()}><Pin feature={feature}/></Marker>
