@@ -35,6 +35,7 @@ canvas.placing { cursor: crosshair; }
 .toolbar { position: absolute; inset: auto 0.5rem 1rem; display: flex; flex-wrap: wrap; justify-content: center; gap: 0.5rem; pointer-events: none; }
 .tray { display: flex; gap: 2px; padding: 4px; border: 1px solid var(--rule); border-radius: 0.8rem; background: var(--glass); pointer-events: auto; }
 .tray [aria-pressed="true"] { color: var(--dusk); background: var(--gold); }
+.tray .speed { padding-inline: 0.6rem; }
 .hint { flex-basis: 100%; margin: 0; text-align: center; text-shadow: 0 0 4px var(--dusk), 0 0 8px var(--dusk); }
 
 /* The notebook */
@@ -55,7 +56,17 @@ aside article header { display: flex; align-items: baseline; justify-content: sp
 .fate { font-size: 0.85rem; color: var(--fate); }
 .epitaph { padding: 2px 8px; border-radius: 1rem; font-size: 0.8rem; color: var(--fate); background: var(--glass); }
 .detours svg { width: 100%; height: 1.4rem; border-radius: 3px; fill: var(--fate); fill-opacity: 0.6; background: rgb(255 255 255 / 0.04); }
-.detours p { font-size: 0.85rem; }
+.detours p, .tally { font-size: 0.85rem; }
+
+aside label { gap: 0.1rem; font-weight: normal; }
+aside label span, .ends { display: flex; justify-content: space-between; }
+aside output, .ends { font-size: 0.85rem; color: var(--faint); }
+aside input[type="range"] { width: 100%; min-height: 1.5rem; margin: 0; }
+
+/* These are the colors of draw/lines.stet, from the oldest layer to the newest. */
+.spectrum { appearance: none; height: 1.5rem; background: linear-gradient(to right, #1fd1d1, #2b9dff 22%, #6a6cff 42%, #c44dff 60%, #ff4f81 77%, #ff8a4c 91%, #ffd166) center / 100% 8px no-repeat; cursor: pointer; }
+.spectrum::-webkit-slider-thumb { appearance: none; width: 10px; height: 22px; border: 2px solid var(--dusk); border-radius: 5px; background: white; }
+.spectrum::-moz-range-thumb { width: 6px; height: 18px; border: 2px solid var(--dusk); border-radius: 5px; background: white; }
 
 @media (max-aspect-ratio: 1) {
   main { grid-template: 58% 42% / 100%; }

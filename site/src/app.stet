@@ -1,16 +1,18 @@
 // The page: a map, and a notebook beside it.
 import widgets/toasts { ToastList }
 import widgets/tooltips { Tooltips }
+import ./controls
 import ./session
 import ./views/detours { Detours }
 import ./views/map { MapView }
+import ./views/settings { Character, Layers }
 import ./views/toolbar { Toolbar }
 
 view Page() {
   <main class="dark">
     <div class="stage">
       <MapView/>
-      <p class="season">"Season {session.season}"</p>
+      <p class="season">"Season {controls.past_season else session.season}"</p>
       <Toolbar/>
     </div>
     <aside>
@@ -20,7 +22,9 @@ view Page() {
           "Each bird learns its way home from a partner. Take away a tower or a lake, and see how long they go on bending for it."
         </p>
       </header>
+      <Layers/>
       <Detours/>
+      <Character/>
     </aside>
     <ToastList/>
     <Tooltips/>

@@ -43,6 +43,19 @@ fn colors_near(tab: BrowserTab, point: Vec2, reach: Int) -> List<TestColor> {
   colors
 }
 
+// Reading a pixel is slow, so this stops at the first that matches.
+fn is_near(tab: BrowserTab, point: Vec2, reach: Int, matches: fn(TestColor) -> Bool) -> Bool {
+  center = pixel_of(tab, point)
+  var offsets = List<(Int, Int)>()
+  for y in -reach..=reach {
+    for x in -reach..=reach { offsets.push((x, y)) }
+  }
+
+  offsets.sorted_by(((x, y)) => x * x + y * y).any(((x, y)) => {
+    matches(tab.color_at(css("canvas"), F64(center.x) + F64(x), F64(center.y) + F64(y)))
+  })
+}
+
 fn is_field(color: TestColor) -> Bool { color.r < color.g and 25 < color.g < 70 }
 
 fn is_newcomer(color: TestColor) -> Bool { color.g > 170 and color.g > color.r + 40 }
@@ -50,13 +63,12 @@ fn is_newcomer(color: TestColor) -> Bool { color.g > 170 and color.g > color.r +
 test "founders fly out over the fields" {
   set_time_limit(5m)
   tab = open_world()
-  wait(1s)
   look(tab)
-  expect colors_near(tab, Flock.ashby.site.point() * 0.88, 4).any(is_newcomer)
+  expect is_near(tab, Flock.ashby.site.point() * 0.88, 4, is_newcomer)
   expect colors_near(tab, vec2(-5500, -3000), 1).all(is_field)
 }
 
-fn is_water(color: TestColor) -> Bool { color.b > 85 and color.b > color.r + 20 }
+fn is_water(color: TestColor) -> Bool { color.b > 85 and color.b > color.g > color.r + 5 }
 
 fn is_fog(color: TestColor) -> Bool { color.r > 80 and color.r < color.b < color.r + 40 }
 
@@ -68,7 +80,7 @@ test "towers, lakes, fog and the loft are drawn where they stand" {
   set_time_limit(5m)
   tab = open_world()
   look(tab)
-  expect colors_near(tab, vec2(-4500, 700 - 620), 1).any(is_lamp)
+  expect is_near(tab, vec2(-4500, 700 - 620), 1, is_lamp)
   expect colors_near(tab, vec2(2700, -2700), 1).all(is_water)
   expect colors_near(tab, vec2(-1200, -3400), 1).all(is_fog)
   expect colors_near(tab, vec2(0, -360), 1).all(is_red_roof)
@@ -90,12 +102,12 @@ fn is_gold(color: TestColor) -> Bool { color.r > 110 and color.r > color.g > col
 test "the birds leave gold lines behind them" {
   set_time_limit(5m)
   tab = open_world()
-  on_the_way = Flock.ashby.site.point() + vec2(450, 220)
+  on_the_way = vec2(-1200, 200)
   look(tab)
-  expect not colors_near(tab, on_the_way, 4).any(is_gold)
-  wait(6s)
+  expect not is_near(tab, on_the_way, 4, is_gold)
+  wait(1s)
   look(tab)
-  expect colors_near(tab, on_the_way, 4).any(is_gold)
+  expect is_near(tab, on_the_way, 4, is_gold)
 }
 
 test "the page says so if there's no GPU" {
@@ -122,13 +134,13 @@ test "a lake can be dragged, removed and put down again" {
   drag(tab, first + vec2(0, -600), second + vec2(0, -600))
   look(tab)
   expect colors_near(tab, second + vec2(0, 700), 0).all(is_water)
-  expect not colors_near(tab, first, 0).any(is_water)
+  expect not is_near(tab, first, 0, is_water)
 
   tab.click("Remove lake 2")
   tab.click("Add a lake")
   drag(tab, third, third)
   look(tab)
-  expect not colors_near(tab, second, 0).any(is_water)
+  expect not is_near(tab, second, 0, is_water)
   expect colors_near(tab, third, 0).all(is_water)
   expect tab.texts(css(".pin .name")) == ["Tower", "Tower", "Fog", "Lake", "Lake"]
 }
@@ -145,7 +157,7 @@ test "the keyboard can add a tower and move it" {
   }
 
   look(tab)
-  expect colors_near(tab, vec2(750, -1500 - 620), 1).any(is_lamp)
+  expect is_near(tab, vec2(750, -1500 - 620), 1, is_lamp)
 }
 
 fn is_ghostly(color: TestColor) -> Bool { color.b > 140 and color.b > color.g > color.r + 12 }
@@ -153,7 +165,7 @@ fn is_ghostly(color: TestColor) -> Bool { color.b > 140 and color.b > color.g > 
 test "what's taken away leaves a ghost, and a count of the birds that still bend" {
   set_time_limit(5m)
   tab = open_world()
-  wait(12s)
+  wait(2s)
   expect tab.count(css(".detours article")) == 0
   tab.click("Remove lake 5")
   look(tab)
@@ -161,11 +173,64 @@ test "what's taken away leaves a ghost, and a count of the birds that still bend
   expect tab.texts(css(".detours .fate")) == ["In living memory"]
   [epitaph] = tab.texts(css(".epitaph")) else panic("there should be one ghost")
   expect 300 < (epitaph.strip_suffix(" still bend")?.to_int() else 0) < 450
-  expect colors_near(tab, vec2(4300 + 920, 750), 3).any(is_ghostly)
-  expect not colors_near(tab, vec2(4300, 750), 0).any(is_water)
+  expect is_near(tab, vec2(4300 + 920, 750), 3, is_ghostly)
+  expect not is_near(tab, vec2(4300, 750), 0, is_water)
 
   tab.click("Remove tower 3")
   look(tab)
   lantern = colors_near(tab, vec2(1200, 3500 - 620), 3)
   expect lantern.any(is_ghostly) and not lantern.any(is_lamp)
+}
+
+fn is_white(color: TestColor) -> Bool { color.r > 205 and color.g > 205 and color.b > 205 }
+
+fn is_violet(color: TestColor) -> Bool { color.b > 130 and color.b > color.g + 40 }
+
+test "pausing stops the birds, and they can be hidden" {
+  set_time_limit(5m)
+  tab = open_world()
+  stream = Flock.birchover.site.point() * 0.88
+  wait(1s)
+  tab.click("Pause")
+  look(tab)
+  paused = colors_near(tab, stream, 4)
+  look(tab)
+  expect paused.any(is_white) and colors_near(tab, stream, 4) == paused
+
+  tab.click("Hide the birds")
+  look(tab)
+  expect not is_near(tab, stream, 4, is_white)
+}
+
+test "looking back shows an old season's lines and the land as it was" {
+  set_time_limit(5m)
+  tab = open_world()
+  (stream, lake) = (Flock.birchover.site.point() * 0.88, vec2(2700, -2700))
+  tab.click("8×")
+  wait(3s)
+  tab.click("Remove lake 2")
+  wait(100ms)
+  expect tab.texts(css(".season")) == ["Season 4"]
+
+  tab.type("Look back", "1")
+  look(tab)
+  expect tab.texts(css(".season")) == ["Season 1"] and tab.count(css(".pin")) == 0
+  expect colors_near(tab, lake, 0).all(is_water) and colors_near(tab, stream, 3).any(is_violet)
+
+  tab.click("1×")
+  look(tab)
+  expect tab.texts(css(".season")) == ["Season 4"] and not is_near(tab, lake, 0, is_water)
+}
+
+test "the sliders change the birds' character" {
+  set_time_limit(5m)
+  tab = open_world()
+  expect tab.texts(css(".tally")) == ["0 pairs have split in mid-air so far."]
+  tab.type("Daring", "30")
+  tab.type("Tolerance", "100")
+  expect tab.texts(css("output")) == ["30% of flights try a short cut", "partners split at 100 m"]
+
+  // At the usual tolerance, only a handful have split by now.
+  wait(4s)
+  expect (tab.texts(css(".tally"))[0].cut(' ').0.replace(",", "").to_int() else 0) > 60
 }

@@ -3,10 +3,11 @@
 import browser
 import gpu
 import graphics
-import shading { vec2 }
+import shading { smoothstep, vec2 }
 import ./camera { Camera }
+import ./controls
 import ./draw/lines { Lines }
-import ./draw/scene
+import ./draw/scene { Viewing }
 import ./ghosts { Ghost }
 import ./land { Feature, FeatureKind }
 import ./place { Place }
@@ -16,7 +17,9 @@ pub var has_gpu: Bool? = none
 pub var camera = Camera {}
 pub var features: List<Feature> = []
 pub var ghosts: List<Ghost> = []
+pub var separations = 0
 pub var season = 1
+pub var first_kept_season = 1
 
 pub type Request = add(FeatureKind, Place) | move(id: Int, to: Place) | remove(id: Int)
 
@@ -54,12 +57,24 @@ pub fn play(canvas: HTMLCanvasElement) {
 
     for request in replace(edit @requests, []) { grant(edit world, request) }
     seconds += elapsed
-    world.pass_time(elapsed)
+    world.set_temperament(controls.temperament)
+    world.pass_time(elapsed * controls.pace * opening_rush(world))
     publish(world)
     @camera.pixels = vec2(F32(canvas.client_width), F32(canvas.client_height))
     graphics.resize_to_display(canvas)
-    scene.draw(canvas, world, edit lines, @camera, seconds)
+    lines.update(world.history)
+    scene.draw(canvas, world, lines, Viewing {
+      camera: @camera,
+      seconds,
+      shows_birds: controls.shows_birds,
+      past_season: controls.past_season,
+    })
   }
+}
+
+// The first seasons rush by, so that there are soon routes to play with.
+fn opening_rush(world: World) -> F32 {
+  1 + smoothstep(4, 1.5, world.now()) * 9 / max(controls.pace, 1)
 }
 
 fn grant(edit world: World, request: Request) {
@@ -73,5 +88,7 @@ fn grant(edit world: World, request: Request) {
 fn publish(world: World) {
   @features = world.land.features
   @ghosts = world.haunting.ghosts
+  @separations = world.colony.separations
   @season = world.colony.season()
+  @first_kept_season = world.history.layers[0].season
 }

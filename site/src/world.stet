@@ -64,6 +64,15 @@ pub fn World.position_of(self, bird: Bird) -> Vec2 {
   track[max(track.size - 2, 0)].point().mix(bird.place().point(), @between_ticks)
 }
 
+// What stood on the land as a past season ended, or else what stands there now.
+pub fn World.features_in(self, season: Int) -> List<Feature> {
+  if season < @colony.season() and @history.layer_of(season) is some(layer) {
+    return layer.features
+  }
+
+  @land.features
+}
+
 pub fn World.set_temperament(edit self, temperament: Temperament) {
   @colony.temperament = temperament
 }

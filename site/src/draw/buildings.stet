@@ -5,8 +5,8 @@ import shading {
 }
 import ../bird { Flock }
 import ../ghosts { Ghost }
-import ../land { Feature, Land }
-import ../landmarks { Landmark }
+import ../land { Feature }
+import ../landmarks { Countryside, Landmark }
 import ./fields
 import ./paint { Look, Sketch, box, circle, gable, lamplight, taper }
 
@@ -37,7 +37,9 @@ pub fn Building.of(landmark: Landmark) -> Building {
 }
 
 // The fixed landmarks. Lakes are drawn over them.
-pub fn low(land: Land) -> List<Building> { land.countryside.landmarks.map(it => Building.of(it)) }
+pub fn low(countryside: Countryside) -> List<Building> {
+  countryside.landmarks.map(it => Building.of(it))
+}
 
 // The things that are drawn above the flight lines.
 pub fn tall(features: [Feature], ghosts: [Ghost]) -> List<Building> {

@@ -3,16 +3,17 @@
 // stays a single bright cord.
 import gpu
 import graphics { RenderPass }
-import shading { Quad, Rgb, abs, saturate, smoothstep, srgb }
+import shading { Quad, Rgb, abs, clamp, saturate, smoothstep, srgb }
 import ../history { History, Layer, Segment, most_layers }
 import ./paint { Look }
 
 // style.css has the same colors, for the key.
 const spectrum: List<u32> = [0xffd166, 0xff8a4c, 0xff4f81, 0xc44dff, 0x6a6cff, 0x2b9dff, 0x1fd1d1]
 
-// `age` is in seasons. The newest layers get the most of the spectrum.
-pub fn color_of(age: F32) -> Rgb {
-  along = saturate(age / F32(most_layers)).pow(0.75) * F32(spectrum.size - 1)
+// `age` runs from 0.0 for this season to 1.0 for the first that's kept. The newest layers get the
+// most of the spectrum.
+fn color_of(age: F32) -> Rgb {
+  along = saturate(age).pow(0.75) * F32(spectrum.size - 1)
   stop = along.to_int_clamped(0, spectrum.size - 2)
   srgb(spectrum[stop]).mix(srgb(spectrum[stop + 1]), along - F32(stop))
 }
@@ -31,13 +32,28 @@ pub fn Lines.update(edit self, history: History) {
   }
 }
 
-// `now` is the season, with a fraction for how much of it has passed.
-pub fn Lines.draw(self, edit pass: RenderPass, history: History, now: F32, look: Look) {
+// `now` is the season, with a fraction for how much of it has passed. If a season is `chosen`, its
+// layer is drawn over a shadow of the rest.
+pub fn Lines.draw(
+  self,
+  edit pass: RenderPass,
+  history: History,
+  now: F32,
+  chosen: Int?,
+  look: Look,
+) {
+  span = clamp(now - 1, 3, F32(most_layers - 1))
   for layer in history.layers {
     age = max(now - F32(layer.season) - 1, 0)
-    strength = 0.16 * smoothstep(F32(most_layers - 1), F32(most_layers) * 0.6, age)
-    @draw_layer(edit pass, layer, color_of(age) * 0.72, strength, look)
+
+    // The more layers there are, the fainter each is, and the oldest fade before they're dropped.
+    strength = 0.62 / span.sqrt() * smoothstep(F32(most_layers - 1), F32(most_layers - 6), age)
+    dimming: F32 = if chosen is none { 0.8 } else { 0.06 }
+    @draw_layer(edit pass, layer, color_of(age / span) * dimming, strength, look)
   }
+
+  layer = history.layer_of(chosen else return) else return
+  @draw_layer(edit pass, layer, color_of((now - F32(layer.season) - 1) / span), 0.8, look)
 }
 
 fn Lines.draw_layer(
@@ -64,7 +80,7 @@ fn Lines.draw_layer(
 }
 
 test "lines cool from gold through violet to blue as they age" {
-  (new, middling, old_one) = (color_of(0), color_of(9), color_of(19))
+  (new, middling, old_one) = (color_of(0), color_of(0.4), color_of(0.8))
   expect new.r > new.g > new.b
     and middling.b > middling.r > middling.g
     and old_one.b > old_one.g > old_one.r

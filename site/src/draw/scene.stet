@@ -4,7 +4,8 @@ import gpu
 import graphics { Frame, RenderPass }
 import ../camera { Camera }
 import ../ghosts { Ghost }
-import ../land { Land }
+import ../land { Feature }
+import ../landmarks { Countryside }
 import ../world { World }
 import ./buildings { Building }
 import ./fields
@@ -13,45 +14,47 @@ import ./paint { Look }
 import ./pigeons { Pigeon }
 import ./weather
 
-pub fn draw(
-  canvas: HTMLCanvasElement,
-  world: World,
-  edit lines: Lines,
-  camera: Camera,
-  seconds: F32,
-) {
-  lines.update(world.history)
+// What the viewer has chosen to see. `past_season` is none while they're watching the present.
+pub data Viewing { camera: Camera, seconds: F32, shows_birds: Bool, past_season: Int? }
+
+pub fn draw(canvas: HTMLCanvasElement, world: World, lines: Lines, viewing: Viewing) {
   frame = Frame.new(canvas)
-  rectangle = camera.rectangle()
+  rectangle = viewing.camera.rectangle()
   look = Look {
-    seconds,
+    seconds: viewing.seconds,
     pixel: rectangle.size.y / F32(frame.height),
-    point: camera.meters_per_pixel(),
-    zoom: camera.zoom,
+    point: viewing.camera.meters_per_pixel(),
+    zoom: viewing.camera.zoom,
   }
 
+  is_present = viewing.past_season is none
+  features = world.features_in(viewing.past_season else world.colony.season())
+  ghosts = world.haunting.ghosts.filter(_ => is_present)
   frame.render_to_screen(paint.dusk, (edit pass) => {
     pass.camera = rectangle
-    draw_ground(edit pass, world.land, look)
-    lines.draw(edit pass, world.history, world.now(), look)
-    draw_pigeons(edit pass, pigeons.in_the_air(world), look)
-    draw_rings(edit pass, world.haunting.ghosts, look)
-    draw_buildings(edit pass, buildings.tall(world.land.features, world.haunting.ghosts), look)
-    draw_fog(edit pass, world.land, look)
+    draw_ground(edit pass, world.land.countryside, features, look)
+    lines.draw(edit pass, world.history, world.now(), viewing.past_season, look)
+    if is_present and viewing.shows_birds {
+      draw_pigeons(edit pass, pigeons.in_the_air(world), look)
+    }
+
+    draw_rings(edit pass, ghosts, look)
+    draw_buildings(edit pass, buildings.tall(features, ghosts), look)
+    draw_fog(edit pass, features, look)
   })
 }
 
-fn draw_ground(edit pass: RenderPass, land: Land, look: Look) {
+fn draw_ground(edit pass: RenderPass, countryside: Countryside, features: [Feature], look: Look) {
   pass.fill(pixel => fields.color_at(pixel.position_2d(), look))
-  draw_buildings(edit pass, buildings.low(land), look)
+  draw_buildings(edit pass, buildings.low(countryside), look)
   pass.draw_quads(
-    gpu.Buffer.of(weather.patches(land.features, :lake)),
+    gpu.Buffer.of(weather.patches(features, :lake)),
     :premultiplied,
     lake => lake.quad(),
     (pixel, lake) => lake.lake_at(pixel.position_2d(), look),
   )
   pass.draw_quads(
-    gpu.Buffer.of(weather.patches(land.features, :tower)),
+    gpu.Buffer.of(weather.patches(features, :tower)),
     :premultiplied,
     tower => tower.quad(),
     (pixel, tower) => tower.warmth_at(pixel.position_2d(), look),
@@ -85,9 +88,9 @@ fn draw_rings(edit pass: RenderPass, ghosts: [Ghost], look: Look) {
   )
 }
 
-fn draw_fog(edit pass: RenderPass, land: Land, look: Look) {
+fn draw_fog(edit pass: RenderPass, features: [Feature], look: Look) {
   pass.draw_quads(
-    gpu.Buffer.of(weather.patches(land.features, :fog)),
+    gpu.Buffer.of(weather.patches(features, :fog)),
     :premultiplied,
     fog => fog.quad(),
     (pixel, fog) => fog.fog_at(pixel.position_2d(), look),

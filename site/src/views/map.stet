@@ -3,6 +3,7 @@ import browser
 import icons { Icon }
 import shading { Vec2, vec2 }
 import ../bird { Flock }
+import ../controls
 import ../land { Feature, FeatureKind }
 import ../place { Place }
 import ../session
@@ -18,6 +19,7 @@ var grip: Grip? = none
 var is_over_feature = false
 
 pub fn choose_tool(kind: FeatureKind) {
+  controls.return_to_present()
   @tool = if @tool == kind { none } else { kind }
 }
 
@@ -40,6 +42,7 @@ fn put_down(point: Vec2) {
 
 fn press(event: PointerEvent) {
   if event.button != 0 { return }
+  if controls.past_season is not none { return controls.return_to_present() }
   point = point_under(event)
   if @tool is not none {
     put_down(point)
@@ -77,6 +80,8 @@ pub view MapView() {
           <span class="site" class.northern={flock.site.y < 500}>{flock.label}</span>
         </Marker>
       }
+    }
+    if session.has_gpu == true and controls.past_season is none {
       for ghost in session.ghosts if ghost.fate is not :straightened(_) {
         <Marker at={ghost.feature.at.point()}>
           <span class="epitaph {detours.class_of(ghost.fate)}">"{ghost.followers} still bend"</span>

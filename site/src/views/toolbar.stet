@@ -1,5 +1,6 @@
 // The buttons that float over the foot of the map.
 import icons { Icon }
+import ../controls
 import ../land { FeatureKind }
 import ../session
 import ../world { most_features }
@@ -20,6 +21,37 @@ pub view Toolbar() {
       <Tool kind={:tower} name="Add a tower"><Icon name={icons.tower_control}/></Tool>
       <Tool kind={:lake} name="Add a lake"><Icon name={icons.droplet}/></Tool>
       <Tool kind={:fog} name="Add fog"><Icon name={icons.cloud_fog}/></Tool>
+    </div>
+    <div class="tray" role="group" aria-label="Time">
+      <button
+        class="ghost icon"
+        aria-label="Pause"
+        data-tip="Pause"
+        aria-pressed={controls.is_paused}
+        on.click={controls.toggle_pause()}
+      >
+        <Icon name={icons.pause}/>
+      </button>
+      for speed in controls.speeds {
+        <button
+          class="ghost speed"
+          aria-pressed={not controls.is_paused and controls.speed == speed}
+          on.click={controls.play_at(speed)}
+        >
+          "{speed}×"
+        </button>
+      }
+    </div>
+    <div class="tray">
+      <button
+        class="ghost icon"
+        aria-label="Hide the birds"
+        data-tip="Hide the birds, to see their lines"
+        aria-pressed={not controls.shows_birds}
+        on.click={controls.toggle_birds()}
+      >
+        <Icon name={icons.eye_off}/>
+      </button>
     </div>
   </div>
 }

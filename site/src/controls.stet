@@ -1,0 +1,30 @@
+// What the viewer has set: the pace, what's shown, and the birds' character.
+import ./colony { Temperament }
+
+pub const speeds: List<Int> = [1, 3, 8]
+
+pub var speed = 1
+pub var is_paused = false
+pub var shows_birds = true
+pub var past_season: Int? = none
+pub var temperament = Temperament {}
+
+// Time stands still while the viewer looks back.
+pub live pace: F32 = if @is_paused or @past_season is not none { 0 } else { F32(@speed) }
+
+pub fn play_at(speed: Int) {
+  (@speed, @is_paused) = (speed, false)
+  return_to_present()
+}
+
+pub fn toggle_pause() { @is_paused = not @is_paused }
+
+pub fn toggle_birds() { @shows_birds = not @shows_birds }
+
+pub fn look_back_to(season: Int) { @past_season = season }
+
+pub fn return_to_present() { @past_season = none }
+
+pub fn set_daring(percent: Int) { @temperament.daring = F64(percent) / 100.0 }
+
+pub fn set_tolerance(meters: Int) { @temperament.tolerance = F32(meters) }
