@@ -21,6 +21,7 @@ main { position: fixed; inset: 0; display: grid; grid-template-columns: 1fr 22re
 canvas { position: absolute; width: 100%; height: 100%; touch-action: none; outline-offset: -2px; }
 canvas.grabbable { cursor: grab; }
 canvas.placing { cursor: crosshair; }
+.zoom { position: absolute; right: 0.5rem; bottom: 0.7rem; }
 .no-gpu { position: absolute; inset: 45% 0 auto; text-align: center; }
 .season { position: absolute; top: 1rem; left: 1.4rem; margin: 0; font: 1.7rem var(--font-heading); pointer-events: none; }
 

@@ -234,3 +234,20 @@ test "the sliders change the birds' character" {
   wait(4s)
   expect (tab.texts(css(".tally"))[0].cut(' ').0.replace(",", "").to_int() else 0) > 60
 }
+
+test "the map zooms in, can be dragged, and zooms out again" {
+  set_time_limit(5m)
+  tab = open_world()
+  lake = vec2(2700, -2700)
+  tab.click("Pause")
+  tab.click("Zoom in")
+  drag(tab, vec2(0, -3000), vec2(-1000, 0))
+  look(tab)
+  expect is_near(tab, lake * 2 + vec2(-1000, 3000) + vec2(0, -1500), 0, is_water)
+  expect is_near(tab, vec2(-1000, 3000 - 720), 0, is_red_roof)
+
+  // Each notch of the wheel zooms out by a quarter.
+  for _ in 0..3 { tab.scroll_by(css("canvas"), 0.0, 100.0) }
+  look(tab)
+  expect is_near(tab, vec2(0, -360), 0, is_red_roof)
+}

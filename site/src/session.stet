@@ -4,6 +4,7 @@ import browser
 import gpu
 import graphics
 import shading { smoothstep, vec2 }
+import extra/gestures { Motion }
 import ./camera { Camera }
 import ./controls
 import ./draw/lines { Lines }
@@ -24,6 +25,11 @@ pub var first_kept_season = 1
 pub type Request = add(FeatureKind, Place) | move(id: Int, to: Place) | remove(id: Int)
 
 var requests: List<Request> = []
+
+pub fn move_camera(motion: Motion) {
+  (pixel, shift) = (vec2(F32(motion.x), F32(motion.y)), vec2(F32(motion.dx), F32(motion.dy)))
+  @camera.adjust(pixel, shift, F32(motion.scale))
+}
 
 pub fn ask(request: Request) { @requests.push(request) }
 

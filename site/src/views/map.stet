@@ -2,7 +2,10 @@
 import browser
 import icons { Icon }
 import shading { Vec2, vec2 }
+import extra/gestures
+import extra/zoomable/buttons { Buttons }
 import ../bird { Flock }
+import ../camera { closest_zoom }
 import ../controls
 import ../land { Feature, FeatureKind }
 import ../place { Place }
@@ -13,9 +16,10 @@ import ./detours
 pub var tool: FeatureKind? = none
 
 // `offset` leads from the pointer to the middle of the feature that it holds.
-data Grip { id: Int, offset: Vec2 }
+data Grip { id: Int, pointer: Int, offset: Vec2 }
 
 var grip: Grip? = none
+var pointers = gestures.Pointers.new()
 var is_over_feature = false
 
 pub fn choose_tool(kind: FeatureKind) {
@@ -29,6 +33,7 @@ fn point_under(event: PointerEvent) -> Vec2 {
 
 // Where features overlap, the one whose middle is nearest wins. Even a small one suits a finger.
 fn feature_at(point: Vec2) -> Feature? {
+  if controls.past_season is not none { return none }
   finger = session.camera.meters_per_pixel() * 30
   session.features
     .filter(it => (it.at.point() - point).length() < max(F32(it.kind.radius), finger))
@@ -42,21 +47,46 @@ fn put_down(point: Vec2) {
 
 fn press(event: PointerEvent) {
   if event.button != 0 { return }
-  if controls.past_season is not none { return controls.return_to_present() }
   point = point_under(event)
   if @tool is not none {
     put_down(point)
-  } else if feature_at(point) is some(feature) {
-    @grip = Grip { id: feature.id, offset: feature.at.point() - point }
+  } else if @pointers.count() == 0 and feature_at(point) is some(feature) {
+    @grip = Grip { id: feature.id, pointer: event.id, offset: feature.at.point() - point }
+  } else {
+    @pointers.press(event)
   }
 }
 
 fn move(event: PointerEvent) {
   point = point_under(event)
   @is_over_feature = feature_at(point) is not none
-  if @grip is some(grip) {
+  if @grip is some(grip) and grip.pointer == event.id {
     session.ask(:move(grip.id, Place.nearest_to(point + grip.offset)))
+  } else if @pointers.move(event) is some(motion) {
+    session.move_camera(motion)
   }
+}
+
+fn lift(event: PointerEvent) {
+  if @grip?.pointer == event.id { @grip = none } else { @pointers.lift(event) }
+}
+
+fn cancel(event: PointerEvent) {
+  @grip = none
+  @pointers.cancel(event)
+}
+
+fn press_key(event: KeyEvent) {
+  camera = session.camera
+  if event.key == "Enter" { put_down(camera.center + vec2(0, -1500) / camera.zoom) }
+  motion = gestures.key(event, F64(camera.pixels.x), F64(camera.pixels.y)) else return
+  event.prevent_default()
+  session.move_camera(motion)
+}
+
+fn zoom_by(scale: F64) {
+  middle = session.camera.pixels / 2
+  session.move_camera(gestures.Motion { x: F64(middle.x), y: F64(middle.y), scale })
 }
 
 pub view MapView() {
@@ -70,9 +100,10 @@ pub view MapView() {
       on.mount={await session.play(element)}
       on.pointerdown={press(event)}
       on.pointermove={move(event)}
-      on.pointerup={@grip = none}
-      on.pointercancel={@grip = none}
-      on.keydown.enter={put_down(session.camera.center + vec2(0, -1500) / session.camera.zoom)}
+      on.pointerup={lift(event)}
+      on.pointercancel={cancel(event)}
+      on.wheel.prevent={session.move_camera(gestures.wheel(event, always_zooms: true))}
+      on.keydown={press_key(event)}
     ></canvas>
     if session.has_gpu == true {
       for flock in Flock.all {
@@ -91,6 +122,13 @@ pub view MapView() {
         <Marker at={feature.at.point()}><Pin feature={feature}/></Marker>
       }
     }
+    <div class="zoom wide-only">
+      <Buttons
+        can_zoom_in={session.camera.zoom < closest_zoom}
+        can_zoom_out={session.camera.zoom > 1}
+        on.zoom={zoom_by(value)}
+      />
+    </div>
     if session.has_gpu == false { <p class="no-gpu">"This page needs WebGPU."</p> }
   </div>
 }
