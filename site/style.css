@@ -57,7 +57,11 @@ aside article header { display: flex; align-items: baseline; justify-content: sp
 .fate { font-size: 0.85rem; color: var(--fate); }
 .epitaph { padding: 2px 8px; border-radius: 1rem; font-size: 0.8rem; color: var(--fate); background: var(--glass); }
 .detours svg { width: 100%; height: 1.4rem; border-radius: 3px; fill: var(--fate); fill-opacity: 0.6; background: rgb(255 255 255 / 0.04); }
-.detours p, .tally { font-size: 0.85rem; }
+aside section p { font-size: 0.88rem; }
+.stops { display: flex; flex-wrap: wrap; gap: 0 0.3rem; margin: 0; padding: 0; list-style: none; font-size: 0.88rem; }
+.stops li { margin: 0; }
+.stops li:not(:last-child)::after { content: " ›"; color: var(--faint); }
+.stops del { color: #9fe0ff; }
 
 aside label { gap: 0.1rem; font-weight: normal; }
 aside label span, .ends { display: flex; justify-content: space-between; }

@@ -3,6 +3,7 @@ import widgets/toasts { ToastList }
 import widgets/tooltips { Tooltips }
 import ./controls
 import ./session
+import ./views/bird_card { BirdCard }
 import ./views/detours { Detours }
 import ./views/map { MapView }
 import ./views/settings { Character, Layers }
@@ -23,6 +24,7 @@ view Page() {
         </p>
       </header>
       <Layers/>
+      <BirdCard/>
       <Detours/>
       <Character/>
     </aside>

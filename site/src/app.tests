@@ -251,3 +251,26 @@ test "the map zooms in, can be dragged, and zooms out again" {
   look(tab)
   expect is_near(tab, vec2(0, -360), 0, is_red_roof)
 }
+
+test "a bird that's pressed shows its route, and a tower on it that has gone" {
+  set_time_limit(5m)
+  tab = open_world()
+  tower = vec2(1200, 3500)
+  wait(1500ms)
+  tab.click("Pause")
+  tab.click("Remove tower 3")
+  drag(tab, vec2(3800, 4500), vec2(3800, 4500))
+  tab.click("Hide the birds")
+  look(tab)
+  expect tab.texts(css(".bird h3"))[0].ends_with(" of Elmstead")
+  expect tab.texts(css(".stops del")) == ["Tower"] and tab.count(css(".stops li")) > 8
+  expect is_near(tab, tower + vec2(0, 120), 1, is_white)
+
+  tab.click("Stop following")
+  look(tab)
+  expect tab.count(css(".stops")) == 0 and not is_near(tab, tower + vec2(0, 120), 1, is_white)
+
+  tab.click("pick one for me")
+  wait(100ms)
+  expect tab.count(css(".bird h3")) == 1
+}

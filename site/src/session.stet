@@ -3,8 +3,9 @@
 import browser
 import gpu
 import graphics
-import shading { smoothstep, vec2 }
+import shading { Vec2, smoothstep, vec2 }
 import extra/gestures { Motion }
+import ./bird { Flock }
 import ./camera { Camera }
 import ./controls
 import ./draw/lines { Lines }
@@ -12,18 +13,27 @@ import ./draw/scene { Viewing }
 import ./ghosts { Ghost }
 import ./land { Feature, FeatureKind }
 import ./place { Place }
+import ./profile { Profile }
 import ./world { World }
 
 pub var has_gpu: Bool? = none
 pub var camera = Camera {}
 pub var features: List<Feature> = []
 pub var ghosts: List<Ghost> = []
+pub var followed: Profile? = none
 pub var separations = 0
 pub var season = 1
 pub var first_kept_season = 1
 
-pub type Request = add(FeatureKind, Place) | move(id: Int, to: Place) | remove(id: Int)
+pub type Request =
+  | add(FeatureKind, Place)
+  | move(id: Int, to: Place)
+  | remove(id: Int)
+  | follow(near: Vec2, reach: F32)
+  | let_go
 
+// When the bird that's followed retires, the newcomer on its perch is followed in turn.
+var followed_perch: Size? = none
 var requests: List<Request> = []
 
 pub fn move_camera(motion: Motion) {
@@ -32,6 +42,11 @@ pub fn move_camera(motion: Motion) {
 }
 
 pub fn ask(request: Request) { @requests.push(request) }
+
+// Follows a bird that has just set out, so that its whole flight can be watched.
+pub fn follow_any() {
+  ask(:follow(Flock.all[Random.below(Flock.all.size)].site.point(), 20_000))
+}
 
 // A browser may take its GPU away, as after a long sleep, and then have none for a while.
 task find_gpu {
@@ -74,6 +89,7 @@ pub fn play(canvas: HTMLCanvasElement) {
       seconds,
       shows_birds: controls.shows_birds,
       past_season: controls.past_season,
+      followed: @followed_perch,
     })
   }
 }
@@ -88,12 +104,15 @@ fn grant(edit world: World, request: Request) {
     :add(kind, at) => world.add(kind, at)
     :move(id, to) => world.move(id, to)
     :remove(id) => world.remove(id)
+    :follow(point, reach) => @followed_perch = profile.bird_near(world, point, reach)
+    :let_go => @followed_perch = none
   }
 }
 
 fn publish(world: World) {
   @features = world.land.features
   @ghosts = world.haunting.ghosts
+  @followed = @followed_perch.map(perch => Profile.of(world, perch))
   @separations = world.colony.separations
   @season = world.colony.season()
   @first_kept_season = world.history.layers[0].season

@@ -5,6 +5,7 @@ import gpu
 import graphics { RenderPass }
 import shading { Quad, Rgb, abs, clamp, saturate, smoothstep, srgb }
 import ../history { History, Layer, Segment, most_layers }
+import ../world { World }
 import ./paint { Look }
 
 // style.css has the same colors, for the key.
@@ -32,28 +33,28 @@ pub fn Lines.update(edit self, history: History) {
   }
 }
 
-// `now` is the season, with a fraction for how much of it has passed. If a season is `chosen`, its
-// layer is drawn over a shadow of the rest.
+// If a season is `chosen`, its layer is drawn over a shadow of the rest.
 pub fn Lines.draw(
   self,
   edit pass: RenderPass,
-  history: History,
-  now: F32,
+  world: World,
   chosen: Int?,
+  brightness: F32,
   look: Look,
 ) {
+  now = world.now()
   span = clamp(now - 1, 3, F32(most_layers - 1))
-  for layer in history.layers {
+  for layer in world.history.layers {
     age = max(now - F32(layer.season) - 1, 0)
 
     // The more layers there are, the fainter each is, and the oldest fade before they're dropped.
     strength = 0.62 / span.sqrt() * smoothstep(F32(most_layers - 1), F32(most_layers - 6), age)
-    dimming: F32 = if chosen is none { 0.8 } else { 0.06 }
+    dimming: F32 = if chosen is none { brightness } else { 0.06 }
     @draw_layer(edit pass, layer, color_of(age / span) * dimming, strength, look)
   }
 
-  layer = history.layer_of(chosen else return) else return
-  @draw_layer(edit pass, layer, color_of((now - F32(layer.season) - 1) / span), 0.8, look)
+  layer = world.history.layer_of(chosen else return) else return
+  @draw_layer(edit pass, layer, color_of((now - F32(layer.season) - 1) / span), 0.5, look)
 }
 
 fn Lines.draw_layer(

@@ -5,25 +5,31 @@ import ../world { World }
 import ./paint { Look, Sketch, taper }
 
 const old_hand = rgb(0.92, 0.94, 1)
-const newcomer = rgb(0.25, 1, 0.6)
+pub const newcomer = rgb(0.25, 1, 0.6)
 
 // `wing` is -1.0 or 1.0 for the left or right bird of a pair, and 0.0 for one that's alone. `beat`
 // is the angle that its wings have reached in their cycle.
 pub data Pigeon { at: Vec2, heading: Vec2, wing: F32, beat: F32, color: Rgb, size: F32 }
 
-pub fn in_the_air(world: World) -> List<Pigeon> {
-  var pigeons = List<Pigeon>()
+// If a bird is being followed, it and its partner are drawn larger and last, and the rest dimmer.
+pub fn in_the_air(world: World, followed: Size?) -> List<Pigeon> {
+  var crowd = List<Pigeon>(), chosen = List<Pigeon>()
   colony = world.colony
   for outing in colony.outings {
-    if colony.partner(outing.lead) is some(partner) {
-      pigeons.push(Pigeon.of(world, colony.birds[outing.lead], outing.heading, -1))
-      pigeons.push(Pigeon.of(world, colony.birds[partner], outing.heading, 1))
-    } else {
-      pigeons.push(Pigeon.of(world, colony.birds[outing.lead], outing.heading, 0))
+    partner = colony.partner(outing.lead)
+    is_chosen = followed is some(perch) and (perch == outing.lead or perch == partner)
+    edit pigeons = if is_chosen { chosen } else { crowd }
+    wing: F32 = if partner is none { 0 } else { 1 }
+    pigeons.push(Pigeon.of(world, colony.birds[outing.lead], outing.heading, -wing))
+    if partner is some(other) {
+      pigeons.push(Pigeon.of(world, colony.birds[other], outing.heading, wing))
     }
   }
 
-  pigeons
+  if followed is none { return crowd }
+  for edit pigeon in crowd { pigeon.color *= 0.45 }
+  for edit pigeon in chosen { pigeon.size *= 2.4 }
+  crowd + chosen
 }
 
 fn Pigeon.of(world: World, bird: Bird, heading: Vec2, wing: F32) -> Pigeon {
@@ -47,7 +53,7 @@ pub fn Pigeon.quad(self, look: Look) -> Quad {
   Quad { center: @at + right * (@wing * 0.85), across: @heading * half_span, down: right }
 }
 
-fn Pigeon.half_span(self, look: Look) -> F32 { 58 * @size / look.zoom.sqrt() }
+fn Pigeon.half_span(self, look: Look) -> F32 { 58 * @size / look.zoom.pow(0.3) }
 
 pub fn Pigeon.color_at(self, uv: Vec2, look: Look) -> Rgba {
   at = vec2(uv.x * 2 - 1, abs(uv.y * 2 - 1))

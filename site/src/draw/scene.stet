@@ -12,10 +12,18 @@ import ./fields
 import ./lines { Lines }
 import ./paint { Look }
 import ./pigeons { Pigeon }
+import ./spotlight { Mark }
 import ./weather
 
-// What the viewer has chosen to see. `past_season` is none while they're watching the present.
-pub data Viewing { camera: Camera, seconds: F32, shows_birds: Bool, past_season: Int? }
+// What the viewer has chosen to see. `past_season` is none while they're watching the present, and
+// `followed` is a bird's perch.
+pub data Viewing {
+  camera: Camera,
+  seconds: F32,
+  shows_birds: Bool,
+  past_season: Int?,
+  followed: Size?,
+}
 
 pub fn draw(canvas: HTMLCanvasElement, world: World, lines: Lines, viewing: Viewing) {
   frame = Frame.new(canvas)
@@ -30,17 +38,25 @@ pub fn draw(canvas: HTMLCanvasElement, world: World, lines: Lines, viewing: View
   is_present = viewing.past_season is none
   features = world.features_in(viewing.past_season else world.colony.season())
   ghosts = world.haunting.ghosts.filter(_ => is_present)
+  followed = if is_present { viewing.followed } else { none }
   frame.render_to_screen(paint.dusk, (edit pass) => {
     pass.camera = rectangle
     draw_ground(edit pass, world.land.countryside, features, look)
-    lines.draw(edit pass, world.history, world.now(), viewing.past_season, look)
+    lines.draw(
+      edit pass,
+      world,
+      viewing.past_season,
+      if followed is none { 0.8 } else { 0.5 },
+      look,
+    )
     if is_present and viewing.shows_birds {
-      draw_pigeons(edit pass, pigeons.in_the_air(world), look)
+      draw_pigeons(edit pass, pigeons.in_the_air(world, followed), look)
     }
 
     draw_rings(edit pass, ghosts, look)
     draw_buildings(edit pass, buildings.tall(features, ghosts), look)
     draw_fog(edit pass, features, look)
+    if followed is some(perch) { draw_marks(edit pass, spotlight.marks(world, perch), look) }
   })
 }
 
@@ -94,5 +110,14 @@ fn draw_fog(edit pass: RenderPass, features: [Feature], look: Look) {
     :premultiplied,
     fog => fog.quad(),
     (pixel, fog) => fog.fog_at(pixel.position_2d(), look),
+  )
+}
+
+fn draw_marks(edit pass: RenderPass, marks: List<Mark>, look: Look) {
+  pass.draw_quads(
+    gpu.Buffer.of(marks),
+    :premultiplied,
+    mark => mark.quad(look),
+    (pixel, mark) => mark.color_at(pixel.position_2d(), look),
   )
 }

@@ -68,7 +68,11 @@ fn move(event: PointerEvent) {
 }
 
 fn lift(event: PointerEvent) {
-  if @grip?.pointer == event.id { @grip = none } else { @pointers.lift(event) }
+  if @grip?.pointer == event.id {
+    @grip = none
+  } else if @pointers.lift(event) {
+    session.ask(:follow(point_under(event), session.camera.meters_per_pixel() * 30))
+  }
 }
 
 fn cancel(event: PointerEvent) {

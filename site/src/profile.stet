@@ -1,0 +1,66 @@
+// What the viewer is told about the bird that they're following.
+import shading { Vec2 }
+import ./bird { Flock, lifespan }
+import ./land { Land }
+import ./landmarks { Landmark }
+import ./world { World }
+
+const names: List<Text> = [
+  "Alder", "Bramble", "Cinder", "Dapple", "Ember", "Fennel", "Gossamer", "Hazel", "Ivy", "Juniper",
+  "Kipper", "Linnet", "Mabel", "Nutmeg", "Olive", "Pewter", "Quill", "Rowan", "Sorrel", "Thistle",
+  "Umber", "Vesper", "Willow", "Yarrow", "Acorn", "Barley", "Clover", "Damson", "Elder",
+]
+
+pub fn name_of(ring: Int) -> Text { "{names[ring.floor_mod(names.size)]} {ring}" }
+
+// A landmark that a bird remembers. It `is_gone` if it has been moved, removed or flooded since.
+pub data Stop { landmark: Landmark, is_gone: Bool }
+
+// `age` counts seasons from 1. `energy` is what the remembered route cost, if there is one.
+pub data Profile {
+  name: Text,
+  flock: Flock,
+  age: Int,
+  generation: Int,
+  teacher: Text?,
+  partner: Text?,
+  stops: List<Stop>,
+  energy: Int?,
+}
+
+pub fn Profile.of(world: World, perch: Size) -> Profile {
+  colony = world.colony
+  bird = colony.birds[perch]
+  var stops = List<Stop>()
+  if bird.memory.route is some(route) {
+    stops =
+      route.landmarks.map(landmark => Stop { landmark, is_gone: is_gone(world.land, landmark) })
+  }
+
+  Profile {
+    name: name_of(bird.ring),
+    flock: bird.flock,
+    age: min(colony.season() - bird.first_season + 1, lifespan),
+    generation: bird.generation,
+    teacher: bird.teacher.map(ring => name_of(ring)),
+    partner: colony.partner(perch).map(other => name_of(colony.birds[other].ring)),
+    stops,
+    energy: bird.memory.route?.energy,
+  }
+}
+
+fn is_gone(land: Land, landmark: Landmark) -> Bool {
+  if landmark.kind != :tower { return land.is_under(:lake, landmark.at) }
+  not land.features.any(feature => feature.kind == :tower and feature.at == landmark.at)
+}
+
+// Returns the perch of the flying bird that's nearest to a point, unless none is within reach.
+pub fn bird_near(world: World, point: Vec2, reach: F32) -> Size? {
+  var nearest: Size? = none, least = reach
+  for outing in world.colony.outings {
+    distance = (world.position_of(world.colony.birds[outing.lead]) - point).length()
+    if distance < least { (nearest, least) = (outing.lead, distance) }
+  }
+
+  nearest
+}

@@ -1,0 +1,63 @@
+// The notebook's page on the bird that's being followed.
+import icons { Icon }
+import ../bird { lifespan }
+import ../profile { Profile }
+import ../session
+
+fn schooling_of(bird: Profile) -> Text {
+  teacher = bird.teacher else return "It has had no teacher."
+  "Taught by {teacher}, it’s generation {bird.generation}."
+}
+
+fn company_of(bird: Profile) -> Text {
+  partner = bird.partner else return "It’s flying alone."
+  "It flies with {partner}."
+}
+
+pub view BirdCard() {
+  <section class="bird">
+    <h2>"One bird"</h2>
+    if session.followed is some(bird) {
+      <article>
+        <header>
+          <h3>"{bird.name} of {bird.flock.label}"</h3>
+          <button
+            class="ghost icon small"
+            aria-label="Stop following"
+            on.click={session.ask(:let_go)}
+          >
+            <Icon name={icons.x}/>
+          </button>
+        </header>
+        <p>"Season {bird.age} of its {lifespan}. {schooling_of(bird)} {company_of(bird)}"</p>
+        <Route bird={bird}/>
+      </article>
+    } else {
+      <p>
+        "Press a bird to see what it remembers, or "
+        <button class="link" on.click={session.follow_any()}>"pick one for me"</button>
+        ". Green birds are newcomers."
+      </p>
+    }
+  </section>
+}
+
+view Route(bird: Profile) {
+  if bird.energy is some(energy) {
+    <p>"Its way home, in white, cost {energy.with_commas()} energy:"</p>
+    <ol class="stops">
+      for k, stop in bird.stops key k {
+        <li>
+          if stop.is_gone {
+            <del>{stop.landmark.kind.label}</del>
+          } else {
+            {stop.landmark.kind.label}
+          }
+        </li>
+      }
+      <li>"Home"</li>
+    </ol>
+  } else {
+    <p>"It has no way home yet, and is learning the landmarks that it passes, in green."</p>
+  }
+}
