@@ -63,7 +63,7 @@ aside section p { font-size: 0.88rem; }
 .stops li:not(:last-child)::after { content: " ›"; color: var(--faint); }
 .stops del { color: #9fe0ff; }
 
-aside label { gap: 0.1rem; font-weight: normal; }
+aside label { row-gap: 0.1rem; font-weight: normal; }
 aside label span, .ends { display: flex; justify-content: space-between; }
 aside output, .ends { font-size: 0.85rem; color: var(--faint); }
 aside input[type="range"] { width: 100%; min-height: 1.5rem; margin: 0; }

@@ -6,7 +6,7 @@ import ./session
 import ./views/bird_card { BirdCard }
 import ./views/detours { Detours }
 import ./views/map { MapView }
-import ./views/settings { Character, Layers }
+import ./views/settings { Character, Layers, Restlessness }
 import ./views/toolbar { Toolbar }
 
 view Page() {
@@ -27,6 +27,7 @@ view Page() {
       <BirdCard/>
       <Detours/>
       <Character/>
+      <Restlessness/>
     </aside>
     <ToastList/>
     <Tooltips/>

@@ -1,5 +1,5 @@
 import shading { Vec2, vec2 }
-import test_tabs { BrowserTab, TestColor, css, open_blank_tab, open_tab, wait }
+import test_tabs { BrowserTab, TestColor, becomes_true, css, open_blank_tab, open_tab, wait }
 import ./bird { Flock }
 import ./camera { Camera }
 import ./landmarks { Countryside }
@@ -173,8 +173,8 @@ test "what's taken away leaves a ghost, and a count of the birds that still bend
   expect tab.texts(css(".detours .fate")) == ["In living memory"]
   [epitaph] = tab.texts(css(".epitaph")) else panic("there should be one ghost")
   expect 300 < (epitaph.strip_suffix(" still bend")?.to_int() else 0) < 450
-  expect is_near(tab, vec2(4300 + 920, 750), 3, is_ghostly)
-  expect not is_near(tab, vec2(4300, 750), 0, is_water)
+  expect is_near(tab, vec2(4300 + 920, 500), 3, is_ghostly)
+  expect not is_near(tab, vec2(4300, 500), 0, is_water)
 
   tab.click("Remove tower 3")
   look(tab)
@@ -273,4 +273,17 @@ test "a bird that's pressed shows its route, and a tower on it that has gone" {
   tab.click("pick one for me")
   wait(100ms)
   expect tab.count(css(".bird h3")) == 1
+}
+
+test "a storm topples a tower, and its bend becomes a tradition" {
+  set_time_limit(10m)
+  tab = open_world()
+  tab.click("8×")
+  expect becomes_true(8s, () => tab.is_visible("A storm has toppled the tower on the way from Ashby."))
+  expect tab.texts(css(".detours .fate")) == ["In living memory"]
+
+  tab.click("Let the land change by itself")
+  news = "The last bird that knew Ashby’s tower has retired. The bend goes on."
+  expect becomes_true(10s, () => tab.is_visible(news))
+  expect tab.texts(css(".detours .fate")) == ["Tradition"]
 }

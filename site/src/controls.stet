@@ -5,6 +5,7 @@ pub const speeds: List<Int> = [1, 3, 8]
 
 pub var speed = 1
 pub var is_paused = false
+pub var is_restless = true
 pub var shows_birds = true
 pub var past_season: Int? = none
 pub var temperament = Temperament {}
@@ -18,6 +19,8 @@ pub fn play_at(speed: Int) {
 }
 
 pub fn toggle_pause() { @is_paused = not @is_paused }
+
+pub fn toggle_restless() { @is_restless = not @is_restless }
 
 pub fn toggle_birds() { @shows_birds = not @shows_birds }
 

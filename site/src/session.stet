@@ -5,6 +5,7 @@ import gpu
 import graphics
 import shading { Vec2, smoothstep, vec2 }
 import extra/gestures { Motion }
+import widgets/toasts
 import ./bird { Flock }
 import ./camera { Camera }
 import ./controls
@@ -79,8 +80,10 @@ pub fn play(canvas: HTMLCanvasElement) {
     for request in replace(edit @requests, []) { grant(edit world, request) }
     seconds += elapsed
     world.set_temperament(controls.temperament)
+    world.is_restless = controls.is_restless
     world.pass_time(elapsed * controls.pace * opening_rush(world))
     publish(world)
+    for news in world.take_news() { toasts.show(news) }
     @camera.pixels = vec2(F32(canvas.client_width), F32(canvas.client_height))
     graphics.resize_to_display(canvas)
     lines.update(world.history)

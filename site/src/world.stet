@@ -6,6 +6,7 @@ import ./ghosts { Haunting }
 import ./history { History }
 import ./land { Feature, FeatureKind, Land }
 import ./landmarks { Countryside }
+import ./nature { Nature }
 import ./place { Place }
 
 pub const flock_size = 400
@@ -14,13 +15,17 @@ pub const ticks_per_second: F32 = 12
 // Every bird looks at every feature on each stroke, so this keeps the page quick.
 pub const most_features = 16
 
-// `between_ticks` runs from 0.0 to 1.0, and lets birds be drawn partway through a stroke.
+// `between_ticks` runs from 0.0 to 1.0, and lets birds be drawn partway through a stroke. While the
+// world `is_restless`, its land changes by itself.
 pub type World {
   pub readonly land: Land,
   pub readonly colony: Colony,
   pub readonly history: History = History(),
   pub readonly haunting: Haunting = Haunting(),
   pub readonly between_ticks: F32 = 0,
+  pub is_restless: Bool = false,
+  nature: Nature,
+  news: List<Text> = [],
   next_feature_id: Int = first_features.size,
 }
 
@@ -29,13 +34,14 @@ const first_features: List<Feature> = [
   Feature { id: 1, kind: :lake, at: Place { x: 2700, y: -2700 } },
   Feature { id: 2, kind: :tower, at: Place { x: 1200, y: 3500 } },
   Feature { id: 3, kind: :fog, at: Place { x: -1200, y: -3400 } },
-  Feature { id: 4, kind: :lake, at: Place { x: 4300, y: 750 } },
+  Feature { id: 4, kind: :lake, at: Place { x: 4300, y: 500 } },
 ]
 
 pub fn World.new(seed: Int, birds_per_flock: Size = flock_size) -> World {
   World {
     land: Land { countryside: Countryside(seed), features: first_features },
     colony: Colony(seed, birds_per_flock),
+    nature: Nature(seed, first_features),
   }
 }
 
@@ -51,7 +57,22 @@ pub fn World.tick(edit self) {
   @colony.tick(@land)
   @history.record(@colony, @land)
   @haunting.watch(@land, @colony)
+  if @is_restless { @let_nature_act() }
 }
+
+fn World.let_nature_act(edit self) {
+  @nature.blow(edit @land.features, @colony.ticks)
+  change = @nature.change_at(@colony.ticks, @land.features, @haunting.ghosts) else return
+  match change {
+    :vanishes(feature) => @remove(feature.id)
+    :appears(kind, at) => @nature.adopt(@add(kind, at) else return)
+  }
+
+  @news.push(change.news())
+}
+
+// Returns what has happened since this was last called.
+pub fn World.take_news(edit self) -> List<Text> { replace(edit @news, []) }
 
 // The season, with a fraction for how much of it has passed.
 pub fn World.now(self) -> F32 {
@@ -89,6 +110,7 @@ pub fn World.add(edit self, kind: FeatureKind, at: Place) -> ignorable Int? {
 }
 
 pub fn World.move(edit self, id: Int, to: Place) {
+  @nature.give_up(id)
   for edit feature in @land.features {
     if feature.id == id { feature.at = on_the_map(to) }
   }
@@ -97,6 +119,7 @@ pub fn World.move(edit self, id: Int, to: Place) {
 }
 
 pub fn World.remove(edit self, id: Int) {
+  @nature.give_up(id)
   @land.features.retain(feature => feature.id != id)
   @haunting.notice_changes(@land, @colony)
 }

@@ -1,4 +1,4 @@
-// The notebook's sliders.
+// The notebook's sliders and its switch.
 import ../controls
 import ../session
 
@@ -67,5 +67,19 @@ pub view Character() {
     <p class="tally">
       "{session.separations.with_noun("pair has", "pairs have")} split in mid-air so far."
     </p>
+  </section>
+}
+
+pub view Restlessness() {
+  <section>
+    <label>
+      <input
+        type="checkbox"
+        role="switch"
+        checked={controls.is_restless}
+        on.change={controls.toggle_restless()}
+      />
+      "Let the land change by itself"
+    </label>
   </section>
 }

@@ -1,0 +1,44 @@
+import ./world { World }
+
+// Returns the news.
+fn run_seasons(edit world: World, seasons: Int) -> List<Text> {
+  for _ in 0..seasons * ticks_per_season { world.tick() }
+  world.take_news()
+}
+
+test "left alone, the land goes on making detours and taking their causes away" {
+  var world = World(1, birds_per_flock: 10)
+  world.is_restless = true
+  expect run_seasons(edit world, 4) == ["A storm has toppled the tower on the way from Ashby."]
+  expect run_seasons(edit world, 4) == ["The lake on the way from Coldwell has dried up."]
+  expect run_seasons(edit world, 40).size >= 7
+  expect world.haunting.ghosts.any(ghost => ghost.feature.id > 4)
+}
+
+test "fog drifts, and stays on the map" {
+  var world = World(1, birds_per_flock: 1)
+  world.is_restless = true
+  for _ in 0..60 {
+    before = world.land.features.filter(it => it.kind == :fog)[0].at
+    _ = run_seasons(edit world, 1)
+    after = world.land.features.filter(it => it.kind == :fog)[0].at
+    expect not after.is_within(300, before) and after.x.abs() <= 8400 and after.y.abs() <= 5400
+  }
+}
+
+test "nature leaves alone what the viewer has placed" {
+  var world = World(1, birds_per_flock: 2)
+  world.is_restless = true
+  world.move(0, Place { x: -4000, y: 900 })
+  world.move(3, Place { x: 0, y: -4000 })
+  world.add(:lake, Place { x: -3000, y: 2000 })
+  placed = world.land.features.filter(feature => feature.id is 0 | 3 | 5)
+  _ = run_seasons(edit world, 40)
+  expect placed.size == 3 and placed.all(feature => world.land.features.has(feature))
+}
+
+test "the land stays as it is unless it's restless" {
+  var world = World(1, birds_per_flock: 2)
+  before = copy world.land.features
+  expect run_seasons(edit world, 9).is_empty() and world.land.features == before
+}
