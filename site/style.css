@@ -67,6 +67,11 @@ aside label { row-gap: 0.1rem; font-weight: normal; }
 aside label span, .ends { display: flex; justify-content: space-between; }
 aside output, .ends { font-size: 0.85rem; color: var(--faint); }
 aside input[type="range"] { width: 100%; min-height: 1.5rem; margin: 0; }
+aside footer { display: flex; gap: 0.5rem; margin-top: auto; }
+.help { width: 42rem; background: #151d30; }
+.help :is(p, ul) { margin: 0.6rem 0 0; color: inherit; }
+.help dl { display: grid; grid-template-columns: 1fr 1fr; column-gap: 2rem; }
+.help h2 { outline: none; }
 
 /* These are the colors of draw/lines.stet, from the oldest layer to the newest. */
 .spectrum { appearance: none; height: 1.5rem; background: linear-gradient(to right, #1fd1d1, #2b9dff 22%, #6a6cff 42%, #c44dff 60%, #ff4f81 77%, #ff8a4c 91%, #ffd166) center / 100% 8px no-repeat; cursor: pointer; }
@@ -77,6 +82,8 @@ aside input[type="range"] { width: 100%; min-height: 1.5rem; margin: 0; }
   main { grid-template: 58% 42% / 100%; }
   aside { border-left: 0; border-top: 1px solid var(--rule); }
   .season { top: 0.6rem; left: 0.9rem; font-size: 1.2rem; }
-  .site { font-size: 0.8rem; }
+  .site, .epitaph { font-size: 0.75rem; }
+  .site.northern { translate: 0 -2.2rem; }
+  .pin .name:not(:focus) { width: 0; padding: 0; overflow: hidden; }
   .toasts { --toasts-inset: auto 1rem 1rem auto; }
 }

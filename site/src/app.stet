@@ -5,12 +5,13 @@ import ./controls
 import ./session
 import ./views/bird_card { BirdCard }
 import ./views/detours { Detours }
+import ./views/help { Help }
 import ./views/map { MapView }
 import ./views/settings { Character, Layers, Restlessness }
 import ./views/toolbar { Toolbar }
 
 view Page() {
-  <main class="dark">
+  <main class="dark" on.keydown={help.press_key(event)}>
     <div class="stage">
       <MapView/>
       <p class="season">"Season {controls.past_season else session.season}"</p>
@@ -28,7 +29,12 @@ view Page() {
       <Detours/>
       <Character/>
       <Restlessness/>
+      <footer>
+        <button on.click={help.open()}>"How it works"</button>
+        <button on.click={session.start_again()}>"New countryside"</button>
+      </footer>
     </aside>
+    <Help/>
     <ToastList/>
     <Tooltips/>
   </main>

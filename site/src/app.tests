@@ -279,11 +279,74 @@ test "a storm topples a tower, and its bend becomes a tradition" {
   set_time_limit(10m)
   tab = open_world()
   tab.click("8×")
-  expect becomes_true(8s, () => tab.is_visible("A storm has toppled the tower on the way from Ashby."))
+  expect becomes_true(
+    8s,
+    () => tab.is_visible("A storm has toppled the tower on the way from Ashby."),
+  )
   expect tab.texts(css(".detours .fate")) == ["In living memory"]
 
   tab.click("Let the land change by itself")
   news = "The last bird that knew Ashby’s tower has retired. The bend goes on."
   expect becomes_true(10s, () => tab.is_visible(news))
   expect tab.texts(css(".detours .fate")) == ["Tradition"]
+}
+
+test "the keys pause, choose a tool and open the help" {
+  tab = open_tab("/")
+  tab.press("p")
+  tab.press("l")
+  expect tab.attribute("Pause", "aria-pressed") == "true"
+  expect tab.attribute("Add a lake", "aria-pressed") == "true"
+  expect not tab.is_visible("Things to try")
+  tab.press("?")
+  expect tab.is_visible("Things to try")
+  tab.click("Close")
+  expect not tab.is_visible("Things to try")
+}
+
+test "a new countryside starts from the first season, with everything back in place" {
+  set_time_limit(5m)
+  tab = open_world()
+  wait(2s)
+  tab.click("Remove lake 5")
+  tab.click("pick one for me")
+  wait(100ms)
+  expect tab.count(css("article")) == 2 and tab.texts(css(".season")) != ["Season 1"]
+
+  tab.click("New countryside")
+  look(tab)
+  expect tab.count(css("article")) == 0 and tab.texts(css(".season")) == ["Season 1"]
+  expect is_near(tab, vec2(4300, 500), 0, is_water)
+    and not is_near(tab, vec2(-1200, 200), 2, is_gold)
+}
+
+test "the world and its lines come back after the GPU is lost" {
+  set_time_limit(5m)
+  tab = open_world()
+  wait(1s)
+  tab.click("Remove lake 2")
+  tab.click("Pause")
+  wait(100ms)
+  tab.lose_gpu(missing_for: 1s)
+  wait(5s)
+  look(tab)
+  expect is_near(tab, vec2(-1200, 200), 4, is_gold) and tab.count(css(".pin")) == 4
+}
+
+test "on a phone, everything fits and a finger can drag a lake" {
+  set_time_limit(5m)
+  tab = open_world()
+  tab.resize(390, 800)
+  wait(100ms)
+  for control in ["Add a tower", "Hide the birds"] {
+    box = tab.bounding_box(control)
+    expect box.x >= 0.0 and box.x + box.width <= 390.0
+  }
+
+  (from, to) = (pixel_of(tab, vec2(2700, -3200)), pixel_of(tab, vec2(6500, 2500)))
+  tab.finger_down(css("canvas"), F64(from.x), F64(from.y))
+  tab.finger_move(css("canvas"), F64(to.x), F64(to.y))
+  tab.finger_up()
+  look(tab)
+  expect is_near(tab, vec2(6500, 3000), 0, is_water)
 }

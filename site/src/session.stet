@@ -3,7 +3,7 @@
 import browser
 import gpu
 import graphics
-import shading { Vec2, smoothstep, vec2 }
+import shading { Vec2, modulo, smoothstep, vec2 }
 import extra/gestures { Motion }
 import widgets/toasts
 import ./bird { Flock }
@@ -32,10 +32,14 @@ pub type Request =
   | remove(id: Int)
   | follow(near: Vec2, reach: F32)
   | let_go
+  | start_again(seed: Int)
 
 // When the bird that's followed retires, the newcomer on its perch is followed in turn.
 var followed_perch: Size? = none
 var requests: List<Request> = []
+
+// The GPU's copies of the flight lines are no use once it has been lost, or the world is new.
+var are_lines_stale = false
 
 pub fn move_camera(motion: Motion) {
   (pixel, shift) = (vec2(F32(motion.x), F32(motion.y)), vec2(F32(motion.dx), F32(motion.dy)))
@@ -49,13 +53,18 @@ pub fn follow_any() {
   ask(:follow(Flock.all[Random.below(Flock.all.size)].site.point(), 20_000))
 }
 
+pub fn start_again() {
+  controls.play_at(1)
+  ask(:start_again(Random.below(1_000_000)))
+}
+
 // A browser may take its GPU away, as after a long sleep, and then have none for a while.
 task find_gpu {
   loop {
     @has_gpu = await gpu.start()
     if @has_gpu == true {
       await gpu.lost()
-      @has_gpu = none
+      (@has_gpu, @are_lines_stale) = (none, true)
     }
 
     await sleep(2s)
@@ -72,29 +81,37 @@ pub fn play(canvas: HTMLCanvasElement) {
     // A hidden tab gets no frames, so the gap is limited.
     elapsed = F32(min(now - last_frame, 100.0) / 1000.0)
     last_frame = now
-    if @has_gpu != true {
-      lines = Lines()
-      continue
-    }
+    if @has_gpu != true { continue }
 
-    for request in replace(edit @requests, []) { grant(edit world, request) }
-    seconds += elapsed
-    world.set_temperament(controls.temperament)
-    world.is_restless = controls.is_restless
-    world.pass_time(elapsed * controls.pace * opening_rush(world))
-    publish(world)
-    for news in world.take_news() { toasts.show(news) }
-    @camera.pixels = vec2(F32(canvas.client_width), F32(canvas.client_height))
-    graphics.resize_to_display(canvas)
+    advance(edit world, elapsed)
+    if replace(edit @are_lines_stale, false) { lines = Lines() }
     lines.update(world.history)
-    scene.draw(canvas, world, lines, Viewing {
-      camera: @camera,
-      seconds,
-      shows_birds: controls.shows_birds,
-      past_season: controls.past_season,
-      followed: @followed_perch,
-    })
+
+    // An F32 would grow too coarse to animate by if the page were left open for a day.
+    seconds = modulo(seconds + elapsed, 3600)
+    draw(canvas, world, lines, seconds)
   }
+}
+
+fn advance(edit world: World, elapsed: F32) {
+  for request in replace(edit @requests, []) { grant(edit world, request) }
+  world.set_temperament(controls.temperament)
+  world.is_restless = controls.is_restless
+  world.pass_time(elapsed * controls.pace * opening_rush(world))
+  publish(world)
+  for news in world.take_news() { toasts.show(news) }
+}
+
+fn draw(canvas: HTMLCanvasElement, world: World, lines: Lines, seconds: F32) {
+  @camera.pixels = vec2(F32(canvas.client_width), F32(canvas.client_height))
+  graphics.resize_to_display(canvas)
+  scene.draw(canvas, world, lines, Viewing {
+    camera: @camera,
+    seconds,
+    shows_birds: controls.shows_birds,
+    past_season: controls.past_season,
+    followed: @followed_perch,
+  })
 }
 
 // The first seasons rush by, so that there are soon routes to play with.
@@ -109,6 +126,7 @@ fn grant(edit world: World, request: Request) {
     :remove(id) => world.remove(id)
     :follow(point, reach) => @followed_perch = profile.bird_near(world, point, reach)
     :let_go => @followed_perch = none
+    :start_again(seed) => (world, @followed_perch, @are_lines_stale) = (World(seed), none, true)
   }
 }
 

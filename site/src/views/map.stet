@@ -111,7 +111,7 @@ pub view MapView() {
     ></canvas>
     if session.has_gpu == true {
       for flock in Flock.all {
-        <Marker at={flock.site.point()}>
+        <Marker at={flock.site.point() * vec2(0.96, 1)}>
           <span class="site" class.northern={flock.site.y < 500}>{flock.label}</span>
         </Marker>
       }

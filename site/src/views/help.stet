@@ -1,0 +1,58 @@
+// The keyboard's shortcuts, and the sheet that explains them and the world.
+import widgets/dialog { Dialog }
+import widgets/shortcuts { Command, Listener, Sheet }
+import ../controls
+import ../land { FeatureKind }
+import ./map
+
+type Action = pause | hide_birds | choose(FeatureKind) | explain
+
+const commands: List<Command<Action>> = [
+  Command { id: :choose(:tower), label: "Add a tower", keys: "t" },
+  Command { id: :choose(:lake), label: "Add a lake", keys: "l" },
+  Command { id: :choose(:fog), label: "Add fog", keys: "f" },
+  Command { id: :pause, label: "Pause", keys: "p" },
+  Command { id: :hide_birds, label: "Hide the birds", keys: "b" },
+  Command { id: :explain, label: "How it works", keys: "?" },
+]
+
+var listener = Listener()
+var is_open = false
+
+pub fn open() { @is_open = true }
+
+pub fn press_key(event: KeyEvent) {
+  match @listener.press(event, commands) else return {
+    :pause => controls.toggle_pause()
+    :hide_birds => controls.toggle_birds()
+    :choose(kind) => map.choose_tool(kind)
+    :explain => open()
+  }
+}
+
+pub view Help() {
+  if @is_open {
+    <Dialog class="help" aria-label="How it works" on.close={@is_open = false}>
+      <h2 tabindex="-1" autofocus>"How it works"</h2>
+      <p>
+        "Six flocks are released again and again, and fly home in pairs. A bird remembers its way as a list of landmarks that it has seen for itself, and gives that up only for a way that it has flown for less energy. Partners meet in the middle if their routes are close, and split if they aren’t."
+      </p>
+      <p>
+        "Each season, the oldest fifth retire. A newcomer follows its partner, and learns the oaks and barns along the way. So when a tower falls, the old birds still fly to where it stood, and the young ones learn the bend without ever seeing its cause."
+      </p>
+      <h3>"Things to try"</h3>
+      <ul>
+        <li>"Put a tower beside a route, wait a few seasons, and take it away."</li>
+        <li>"Drag a lake bit by bit, to push a flock out of its way."</li>
+        <li>"Lay fog over a tradition, so that it can’t be passed on."</li>
+        <li>"Turn daring down to nothing, and see what lasts."</li>
+      </ul>
+      <h3>"Keys"</h3>
+      <Sheet commands={commands}/>
+      <p>
+        "With the focus on the map, Enter puts a thing down. On a thing’s name, the arrows move it."
+      </p>
+      <footer><button on.click={@is_open = false}>"Close"</button></footer>
+    </Dialog>
+  }
+}
