@@ -1,5 +1,5 @@
 import shading { vec2 }
-import ./land { Feature, FeatureKind, is_in_sight }
+import ./land { Feature, FeatureKind }
 import ./landmarks { Countryside }
 import ./place { loft }
 
@@ -81,6 +81,14 @@ test "partners that disagree too much separate, and each flies its own route" {
   expect colony.partner(0) is none and colony.separations == 1
 }
 
+test "a bird that flies alone pays more for it" {
+  var single = Colony(1, 1), paired = Colony(1, 2)
+  single.tick(bare_land())
+  paired.tick(bare_land())
+  expect single.birds[0].memory.flight.energy == 12
+  expect paired.birds[0].memory.flight.energy == 10 and paired.birds[1].memory.flight.energy == 10
+}
+
 // Every bird is either in a basket or in one outing, and is beside its partner.
 fn expect_all_accounted_for(colony: Colony) {
   var seen = colony.baskets.flat_map(basket => basket)
@@ -106,6 +114,20 @@ fn expect_fair_change(before: Bird, after: Bird) {
   }
 }
 
+// Whatever a bird has just added to its list really stands near it, and it's in clear air.
+fn expect_fair_sightings(before: Bird, after: Bird, land: Land) {
+  for landmark in after.memory.flight.landmarks {
+    if after.memory.flight.track.size > 2 and before.memory.flight.landmarks.has(landmark) {
+      continue
+    }
+
+    expect (landmark.at.point() - after.place().point()).length() < 400.5
+    expect not land.is_under(:fog, after.place())
+    expect landmark.kind != :tower
+      or land.features.any(it => it.kind == :tower and it.at == landmark.at)
+  }
+}
+
 data Upheaval { kind: FeatureKind, x: i8, y: i8, ticks: u8 }
 
 test "no bird is lost or cheated, however the land changes" (seed: u8, upheavals: [Upheaval; 6]) {
@@ -118,7 +140,10 @@ test "no bird is lost or cheated, however the land changes" (seed: u8, upheavals
       before = copy colony.birds
       colony.tick(land)
       expect_all_accounted_for(colony)
-      for perch, bird in colony.birds { expect_fair_change(before[perch], bird) }
+      for perch, bird in colony.birds {
+        expect_fair_change(before[perch], bird)
+        expect_fair_sightings(before[perch], bird, land)
+      }
     }
   }
 }

@@ -27,7 +27,11 @@ pub fn Flight.new(start: Place) -> Flight { Flight { track: [start] } }
 
 pub fn Flight.place(self) -> Place { @track[@track.size - 1] }
 
-pub fn Flight.is_home(self) -> Bool { @place().is_within(doorstep, loft) }
+pub fn Flight.is_home(self) -> Bool {
+  claim result == (@track.last() is some(end) and end.x * end.x + end.y * end.y <= 120 * 120)
+
+  @place().is_within(doorstep, loft)
+}
 
 // Flies one stroke, pays for it, and notes the landmark that's in sight, if it's a new one.
 pub fn Flight.advance(edit self, to: Place, land: Land, is_alone: Bool) {

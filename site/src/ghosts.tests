@@ -106,3 +106,12 @@ test "fog leaves no ghost, and nor does a tower that no bird went to" {
     expect world.haunting.ghosts.is_empty()
   }
 }
+
+test "a tower that's built beside an old route bends it" {
+  var world = settled_world(:fog, Place { x: 8000, y: 5000 })
+  tower = Feature { id: 6, kind: :tower, at: Place { x: 1200, y: 3300 } }
+  expect world.colony.birds.count(bird => bends_for(bird, tower)) < 8
+  world.add(:tower, tower.at)
+  run_seasons(edit world, 5)
+  expect world.colony.birds.count(bird => bends_for(bird, tower)) > 20
+}

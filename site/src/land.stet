@@ -20,6 +20,8 @@ pub fn Feature.covers(self, place: Place) -> Bool { place.is_within(@kind.radius
 pub data Land { countryside: Countryside, features: List<Feature> = [] }
 
 pub fn Land.is_under(self, kind: FeatureKind, place: Place) -> Bool {
+  claim result == any it in @features { it.kind == kind and it.at.is_within(kind.radius, place) }
+
   @features.any(feature => feature.kind == kind and feature.covers(place))
 }
 

@@ -33,6 +33,7 @@ pub fn Memory.new(site: Place) -> Memory {
 pub fn Memory.fly(edit self, to: Place, land: Land, is_alone: Bool) {
   require @flight.place().is_within(flight.longest_stroke, to)
   claim @flight.place() == to and identical(@route, old @route)
+  claim @flight.energy == old @flight.energy + land.effort(to, is_alone)
   claim every landmark in @flight.landmarks {
     (old @flight.landmarks).has(landmark) or is_in_sight(land, to, landmark)
   }

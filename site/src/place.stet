@@ -27,6 +27,10 @@ pub fn Place.squared_distance(self, other: Place) -> Int {
 }
 
 pub fn Place.is_within(self, distance: Meters, other: Place) -> Bool {
+  spec east = other.x - @x
+  spec south = other.y - @y
+  claim result == (east * east + south * south <= distance * distance)
+
   @squared_distance(other) <= Int(distance) * distance
 }
 
