@@ -12,7 +12,7 @@ pub table Flock | label: Str  | site: Place {
   coldwell      | "Coldwell"  | Place { x: 5200, y: -4500 }
   dunmere       | "Dunmere"   | Place { x: 7900, y: 400 }
   elmstead      | "Elmstead"  | Place { x: 4100, y: 4600 }
-  foxholes      | "Foxholes"  | Place { x: -5900, y: 4200 }
+  foxley        | "Foxley"    | Place { x: -5900, y: 4200 }
 }
 
 // `ring` is the number on its leg, which counts up from bird to bird. `teacher` is the ring of the

@@ -49,6 +49,10 @@ pub fn draw(canvas: HTMLCanvasElement, world: World, lines: Lines, viewing: View
       if followed is none { 0.8 } else { 0.5 },
       look,
     )
+
+    // A new lake would be lost under the old lines that cross it, so they're sunk beneath the
+    // water.
+    draw_lakes(edit pass, features, 0.8, look)
     if is_present and viewing.shows_birds {
       draw_pigeons(edit pass, pigeons.in_the_air(world, followed), look)
     }
@@ -63,17 +67,21 @@ pub fn draw(canvas: HTMLCanvasElement, world: World, lines: Lines, viewing: View
 fn draw_ground(edit pass: RenderPass, countryside: Countryside, features: [Feature], look: Look) {
   pass.fill(pixel => fields.color_at(pixel.position_2d(), look))
   draw_buildings(edit pass, buildings.low(countryside), look)
-  pass.draw_quads(
-    gpu.Buffer.of(weather.patches(features, :lake)),
-    :premultiplied,
-    lake => lake.quad(),
-    (pixel, lake) => lake.lake_at(pixel.position_2d(), look),
-  )
+  draw_lakes(edit pass, features, 1, look)
   pass.draw_quads(
     gpu.Buffer.of(weather.patches(features, :tower)),
     :premultiplied,
     tower => tower.quad(),
     (pixel, tower) => tower.warmth_at(pixel.position_2d(), look),
+  )
+}
+
+fn draw_lakes(edit pass: RenderPass, features: [Feature], opacity: F32, look: Look) {
+  pass.draw_quads(
+    gpu.Buffer.of(weather.patches(features, :lake)),
+    :premultiplied,
+    lake => lake.quad(),
+    (pixel, lake) => lake.lake_at(pixel.position_2d(), look) * opacity,
   )
 }
 
