@@ -171,7 +171,7 @@ fn Colony.separate_quarrelers(edit self) {
 fn Colony.fly(edit self, index: Size, land: Land) {
   Outing { lead, heading, whim } = @outings[index]
   place = @birds[lead].place()
-  wished = steering.wish(land, place, @goal(lead, whim), whim)
+  wished = steering.wish(land, place, heading, @goal(lead, whim), whim)
   turned = steering.turn(heading, wished, place.point())
   @outings[index].heading = turned
 

@@ -147,3 +147,18 @@ test "no bird is lost or cheated, however the land changes" (seed: u8, upheavals
     }
   }
 }
+
+test "birds go round a lake that's put down on the route that they know" {
+  var colony = Colony(1, 40), land = bare_land()
+  run_seasons(edit colony, land, 3)
+  lake = Feature { id: 0, kind: :lake, at: Place { x: each(-2200, -2000), y: -2700 } }
+  land.features.push(lake)
+  run_seasons(edit colony, land, 1)
+  var strokes_over_water = 0
+  for _ in 0..ticks_per_season {
+    colony.tick(land)
+    strokes_over_water += colony.birds.count(bird => lake.covers(bird.place()))
+  }
+
+  expect strokes_over_water == 0
+}

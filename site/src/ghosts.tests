@@ -77,11 +77,11 @@ test "daring birds straighten a detour, and its ghost then fades" {
   expect world.haunting.ghosts.is_empty()
 }
 
-test "fog wipes out a tradition" {
+test "fog that covers a tradition wipes it out" {
   var world = settled_world(:lake, lake_spot)
   world.remove(5)
-  for y in [-700, 1900] { world.add(:fog, Place { x: 5600, y }) }
-  run_seasons(edit world, 12)
+  for (x, y) in [(6000, 0), (4300, -500), (4300, 1900)] { world.add(:fog, Place { x, y }) }
+  run_seasons(edit world, 8)
   expect only_ghost(world).followers < 10
 }
 

@@ -23,14 +23,12 @@ pub fn Whim.new(edit rng: Rng, daring: F64) -> Whim {
 
 // Where a route's chain of landmarks first comes this near to home.
 pub fn crossing(route: Flight, from_home: F32) -> Vec2 {
-  var outer = route.track[0].point()
-  for landmark in route.landmarks {
-    inner = landmark.at.point()
-    if inner.length() < from_home { return point_between(outer, inner, from_home) }
-    outer = inner
-  }
-
-  point_between(outer, Vec2.zero(), from_home)
+  limit = (max(from_home, 0) * from_home).to_int_clamped()
+  stops = route.landmarks
+  next = stops.find_where(stop => stop.at.squared_distance(loft) < limit) else stops.size
+  outer = if next == 0 { route.track[0] } else { stops[next - 1].at }
+  inner = if next == stops.size { loft } else { stops[next].at }
+  point_between(outer.point(), inner.point(), from_home)
 }
 
 fn point_between(outer: Vec2, inner: Vec2, from_home: F32) -> Vec2 {
@@ -48,22 +46,22 @@ pub fn disagreement(a: Flight, b: Flight, at: Vec2) -> F32 {
   (crossing(a, at.length() - 300) - crossing(b, at.length() - 300)).length()
 }
 
-// The direction to fly in. A bird with no goal, or in fog, has only its rough compass to go by.
-pub fn wish(land: Land, place: Place, goal: Vec2?, whim: Whim) -> Vec2 {
+// The direction to fly in, for a bird that's now on `heading`. One with no goal, or in fog, has
+// only its rough compass to go by.
+pub fn wish(land: Land, place: Place, heading: Vec2, goal: Vec2?, whim: Whim) -> Vec2 {
   at = place.point()
   gust = (noise(Vec2 { x: whim.phase, y: at.length() / 1300 }) - 0.5) * saturate(at.length() / 900)
   homeward = toward(at, Vec2.zero())
   if land.is_under(:fog, place) { return homeward.rotate(direction(gust * 1.7)) }
 
   tower = if whim.is_lured or goal is none { tower_ahead(land, at) } else { none }
-  var heading = homeward.rotate(direction(gust * 0.95))
-  if goal is some(point) { heading = toward(at, point).rotate(direction(gust * 0.45)) }
-  if tower is some(point) { heading = toward(at, point).rotate(direction(gust * 0.45)) }
+  var wished = homeward.rotate(direction(gust * 0.95))
+  if (tower else goal) is some(point) { wished = toward(at, point).rotate(direction(gust * 0.45)) }
   for feature in land.features {
-    if feature.kind == :lake { heading = skirt(feature, at, heading) }
+    if feature.kind == :lake { wished = skirt(feature, at, heading, wished) }
   }
 
-  heading
+  wished
 }
 
 fn toward(from: Vec2, to: Vec2) -> Vec2 { (to - from).normalize_or_zero() }
@@ -84,19 +82,20 @@ fn tower_ahead(land: Land, at: Vec2) -> Vec2? {
   nearest
 }
 
-// Turns a heading that would cross a lake to graze its nearer shore. A bird that's already over the
+// Turns a wish that would cross a lake to graze its shore. The bird keeps to the side that it's
+// already heading for, since dithering would land it in the middle. One that's already over the
 // water carries on, and so does one whose loft is in the lake.
-fn skirt(lake: Feature, at: Vec2, heading: Vec2) -> Vec2 {
+fn skirt(lake: Feature, at: Vec2, heading: Vec2, wished: Vec2) -> Vec2 {
   offset = lake.at.point() - at
   (distance, radius) = (offset.length(), F32(lake.kind.radius))
   if distance < radius or distance > min(lake_warning, at.length()) or lake.covers(loft) {
-    return heading
+    return wished
   }
 
   to_center = offset / distance
   sine = min((radius + shore_margin) / distance, 1)
   cosine = (1 - sine * sine).sqrt()
-  if heading.dot(to_center) <= cosine { return heading }
+  if wished.dot(to_center) <= cosine { return wished }
   side: F32 = if to_center.cross(heading) < 0 { -1 } else { 1 }
   to_center.rotate(Vec2 { x: cosine, y: sine * side })
 }

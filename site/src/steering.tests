@@ -14,7 +14,7 @@ fn fly_home(land: Land, whim: Whim) -> Flight {
   var flight = Flight(start), heading = vec2(-1, 0)
   while not flight.is_home() and flight.track.size < 200 {
     at = flight.place().point()
-    heading = turn(heading, wish(land, flight.place(), Vec2.zero(), whim), at)
+    heading = turn(heading, wish(land, flight.place(), heading, Vec2.zero(), whim), at)
     flight.advance(Place.nearest_to(at + heading * 90), land, false)
   }
 
