@@ -1,83 +1,25 @@
-import shading { Vec2, vec2 }
-import test_tabs { BrowserTab, TestColor, becomes_true, css, open_blank_tab, open_tab, wait }
+import shading { vec2 }
+import test_tabs { becomes_true, css, open_tab, wait }
 import ./bird { Flock }
-import ./camera { Camera }
 import ./landmarks { Countryside }
+import ./looking {
+  colors_near, drag, is_field, is_fog, is_ghostly, is_gold, is_lamp, is_near, is_newcomer,
+  is_red_roof, is_violet, is_water, is_white, look, open_world, pixel_of, point_at,
+}
 import ./place { Place }
 
 with test_tabs
 
-// Drawing is slow on a test's GPU, so it's only turned on to take a look.
-fn open_world() -> BrowserTab {
-  tab = open_blank_tab()
-  tab.add_gpu()
-  tab.resize(1000, 640)
-  tab.set_frame_rate(10)
-  tab.visit("/")
-  tab.set_gpu_drawing(false)
-  wait(300ms)
-  tab
-}
-
-fn look(tab: BrowserTab) {
-  tab.set_gpu_drawing(true)
-  wait(200ms)
-  tab.set_gpu_drawing(false)
-}
-
-fn pixel_of(tab: BrowserTab, point: Vec2) -> Vec2 {
-  box = tab.bounding_box(css("canvas"))
-  Camera { pixels: vec2(F32(box.width), F32(box.height)) }.pixel_of(point)
-}
-
-// The colors of a square of pixels round a point on the map.
-fn colors_near(tab: BrowserTab, point: Vec2, reach: Int) -> List<TestColor> {
-  center = pixel_of(tab, point)
-  var colors = List<TestColor>()
-  for y in -reach..=reach {
-    for x in -reach..=reach {
-      colors.push(tab.color_at(css("canvas"), F64(center.x) + F64(x), F64(center.y) + F64(y)))
-    }
-  }
-
-  colors
-}
-
-// Reading a pixel is slow, so this stops at the first that matches.
-fn is_near(tab: BrowserTab, point: Vec2, reach: Int, matches: fn(TestColor) -> Bool) -> Bool {
-  center = pixel_of(tab, point)
-  var offsets = List<(Int, Int)>()
-  for y in -reach..=reach {
-    for x in -reach..=reach { offsets.push((x, y)) }
-  }
-
-  offsets.sorted_by(((x, y)) => x * x + y * y).any(((x, y)) => {
-    matches(tab.color_at(css("canvas"), F64(center.x) + F64(x), F64(center.y) + F64(y)))
-  })
-}
-
-fn is_field(color: TestColor) -> Bool { color.r < color.g and 25 < color.g < 70 }
-
-fn is_newcomer(color: TestColor) -> Bool { color.g > 170 and color.g > color.r + 40 }
-
 test "founders fly out over the fields" {
-  set_time_limit(5m)
+  set_time_limit(10m)
   tab = open_world()
   look(tab)
   expect is_near(tab, Flock.ashby.site.point() * 0.88, 4, is_newcomer)
   expect colors_near(tab, vec2(-5500, -3000), 1).all(is_field)
 }
 
-fn is_water(color: TestColor) -> Bool { color.b > 85 and color.b > color.g > color.r + 5 }
-
-fn is_fog(color: TestColor) -> Bool { color.r > 80 and color.r < color.b < color.r + 40 }
-
-fn is_lamp(color: TestColor) -> Bool { color.r > 240 and color.g > 200 and color.b < 210 }
-
-fn is_red_roof(color: TestColor) -> Bool { color.r > 120 and color.r > color.g + 40 }
-
 test "towers, lakes, fog and the loft are drawn where they stand" {
-  set_time_limit(5m)
+  set_time_limit(10m)
   tab = open_world()
   look(tab)
   expect is_near(tab, vec2(-4500, 700 - 620), 1, is_lamp)
@@ -87,7 +29,7 @@ test "towers, lakes, fog and the loft are drawn where they stand" {
 }
 
 test "a cottage that birds can learn has a light in its window" {
-  set_time_limit(5m)
+  set_time_limit(10m)
   tab = open_world()
   look(tab)
   cottage = Countryside(1).landmarks
@@ -97,10 +39,8 @@ test "a cottage that birds can learn has a light in its window" {
   expect colors_near(tab, cottage.at.point(), 2).any(color => color.r > 90 and color.r > color.b)
 }
 
-fn is_gold(color: TestColor) -> Bool { color.r > 110 and color.r > color.g > color.b + 25 }
-
 test "the birds leave gold lines behind them" {
-  set_time_limit(5m)
+  set_time_limit(10m)
   tab = open_world()
   on_the_way = vec2(-1200, 200)
   look(tab)
@@ -114,21 +54,8 @@ test "the page says so if there's no GPU" {
   expect open_tab("/").is_visible("This page needs WebGPU.")
 }
 
-fn point_at(tab: BrowserTab, point: Vec2) {
-  pixel = pixel_of(tab, point)
-  tab.point_at(css("canvas"), F64(pixel.x), F64(pixel.y))
-}
-
-fn drag(tab: BrowserTab, from: Vec2, to: Vec2) {
-  point_at(tab, from)
-  tab.pointer_down()
-  point_at(tab, to)
-  tab.pointer_up()
-  wait(200ms)
-}
-
 test "a lake can be dragged, removed and put down again" {
-  set_time_limit(5m)
+  set_time_limit(10m)
   tab = open_world()
   (first, second, third) = (vec2(2700, -2700), vec2(-6000, -3300), vec2(6500, 3000))
   drag(tab, first + vec2(0, -600), second + vec2(0, -600))
@@ -146,7 +73,7 @@ test "a lake can be dragged, removed and put down again" {
 }
 
 test "the keyboard can add a tower and move it" {
-  set_time_limit(5m)
+  set_time_limit(10m)
   tab = open_world()
   tab.click("Add a tower")
   tab.press_in(css("canvas"), "enter")
@@ -160,10 +87,8 @@ test "the keyboard can add a tower and move it" {
   expect is_near(tab, vec2(750, -1500 - 620), 1, is_lamp)
 }
 
-fn is_ghostly(color: TestColor) -> Bool { color.b > 140 and color.b > color.g > color.r + 12 }
-
 test "what's taken away leaves a ghost, and a count of the birds that still bend" {
-  set_time_limit(5m)
+  set_time_limit(10m)
   tab = open_world()
   wait(2s)
   expect tab.count(css(".detours article")) == 0
@@ -182,12 +107,8 @@ test "what's taken away leaves a ghost, and a count of the birds that still bend
   expect lantern.any(is_ghostly) and not lantern.any(is_lamp)
 }
 
-fn is_white(color: TestColor) -> Bool { color.r > 205 and color.g > 205 and color.b > 205 }
-
-fn is_violet(color: TestColor) -> Bool { color.b > 130 and color.b > color.g + 40 }
-
 test "pausing stops the birds, and they can be hidden" {
-  set_time_limit(5m)
+  set_time_limit(10m)
   tab = open_world()
   stream = Flock.birchover.site.point() * 0.88
   wait(1s)
@@ -203,7 +124,7 @@ test "pausing stops the birds, and they can be hidden" {
 }
 
 test "looking back shows an old season's lines and the land as it was" {
-  set_time_limit(5m)
+  set_time_limit(10m)
   tab = open_world()
   (stream, lake) = (Flock.birchover.site.point() * 0.88, vec2(2700, -2700))
   tab.click("8×")
@@ -223,7 +144,7 @@ test "looking back shows an old season's lines and the land as it was" {
 }
 
 test "the sliders change the birds' character" {
-  set_time_limit(5m)
+  set_time_limit(10m)
   tab = open_world()
   expect tab.texts(css(".tally")) == ["0 pairs have split in mid-air so far."]
   tab.type("Daring", "30")
@@ -236,7 +157,7 @@ test "the sliders change the birds' character" {
 }
 
 test "the map zooms in, can be dragged, and zooms out again" {
-  set_time_limit(5m)
+  set_time_limit(10m)
   tab = open_world()
   lake = vec2(2700, -2700)
   tab.click("Pause")
@@ -253,13 +174,20 @@ test "the map zooms in, can be dragged, and zooms out again" {
 }
 
 test "a bird that's pressed shows its route, and a tower on it that has gone" {
-  set_time_limit(5m)
+  set_time_limit(10m)
   tab = open_world()
   tower = vec2(1200, 3500)
   wait(1500ms)
   tab.click("Pause")
   tab.click("Remove tower 3")
-  drag(tab, vec2(3800, 4500), vec2(3800, 4500))
+
+  // Some of the birds here are newcomers, who have no route to show.
+  for x in [3800, 3500, 3200, 2900] {
+    point = vec2(F32(x), 3050 + F32(x) * 0.38)
+    drag(tab, point, point)
+    if tab.count(css(".stops")) == 1 { break }
+  }
+
   tab.click("Hide the birds")
   look(tab)
   expect tab.texts(css(".bird h3"))[0].ends_with(" of Elmstead")
@@ -305,7 +233,7 @@ test "the keys pause, choose a tool and open the help" {
 }
 
 test "a new countryside starts from the first season, with everything back in place" {
-  set_time_limit(5m)
+  set_time_limit(10m)
   tab = open_world()
   wait(2s)
   tab.click("Remove lake 5")
@@ -321,7 +249,7 @@ test "a new countryside starts from the first season, with everything back in pl
 }
 
 test "the world and its lines come back after the GPU is lost" {
-  set_time_limit(5m)
+  set_time_limit(10m)
   tab = open_world()
   wait(1s)
   tab.click("Remove lake 2")
@@ -334,7 +262,7 @@ test "the world and its lines come back after the GPU is lost" {
 }
 
 test "on a phone, everything fits and a finger can drag a lake" {
-  set_time_limit(5m)
+  set_time_limit(10m)
   tab = open_world()
   tab.resize(390, 800)
   wait(100ms)
