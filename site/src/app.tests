@@ -48,6 +48,10 @@ test "the birds leave gold lines behind them" {
   wait(1s)
   look(tab)
   expect is_near(tab, on_the_way, 4, is_gold)
+
+  // Elmstead's birds pass here on their way to the tower, and no flock has a route opposite.
+  expect is_near(tab, vec2(2000, 3800), 3, is_gold)
+    and not is_near(tab, vec2(-2000, -3800), 1, is_gold)
 }
 
 test "the page says so if there's no GPU" {
