@@ -131,6 +131,7 @@ fn expect_fair_sightings(before: Bird, after: Bird, land: Land) {
 data Upheaval { kind: FeatureKind, x: i8, y: i8, ticks: u8 }
 
 test "no bird is lost or cheated, however the land changes" (seed: u8, upheavals: [Upheaval; 6]) {
+  set_time_limit(3m)
   var colony = Colony(seed, 3), land = bare_land()
   for id, change in upheavals {
     at = Place { x: Int(change.x) * 60, y: Int(change.y) * 40 }

@@ -11,6 +11,7 @@ pub type Memory {
   pub readonly flight: Flight,
 }
   claim @flight.track[0] == @site
+  claim every method { @site == old @site }
   // A remembered route was flown all the way from the release site to the loft.
   claim if @route is some(route) { route.track[0] == @site and route.is_home() }
   // Whatever a bird does, it keeps its route or takes up the cheaper one that it has just flown.
@@ -32,7 +33,7 @@ pub fn Memory.new(site: Place) -> Memory {
 
 pub fn Memory.fly(edit self, to: Place, land: Land, is_alone: Bool) {
   require @flight.place().is_within(flight.longest_stroke, to)
-  claim @flight.place() == to and identical(@route, old @route)
+  claim @flight.track == old @flight.track + [to] and identical(@route, old @route)
   claim @flight.energy == old @flight.energy + land.effort(to, is_alone)
   claim every landmark in @flight.landmarks {
     (old @flight.landmarks).has(landmark) or is_in_sight(land, to, landmark)
