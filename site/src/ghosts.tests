@@ -115,3 +115,57 @@ test "a tower that's built beside an old route bends it" {
   run_seasons(edit world, 5)
   expect world.colony.birds.count(bird => bends_for(bird, tower)) > 20
 }
+
+// ## At full size, in the first countryside
+
+// Puts a feature down as season 6 begins, and takes it away as season 11 begins.
+fn after_a_visit(kind: FeatureKind, at: Place) -> World {
+  var world = World(1)
+  run_seasons(edit world, 5)
+  world.add(kind, at)
+  run_seasons(edit world, 5)
+  world.remove(5)
+  world
+}
+
+test "a lake on a stream that a tower has bent leaves a ghost" {
+  set_time_limit(5m)
+  spot = Place { x: 600, y: 2000 }
+  ghost = only_ghost(after_a_visit(:lake, spot))
+  expect ghost.title() == "Elmstead’s lake" and ghost.feature.at == spot
+  expect ghost.fate == :remembered and ghost.followers >= 300
+}
+
+test "a lake that sent a stream round the far side of another lake leaves a tradition" {
+  set_time_limit(5m)
+  var world = after_a_visit(:lake, Place { x: 4200, y: -2600 })
+  expect only_ghost(world).title() == "Coldwell’s lake" and only_ghost(world).followers >= 150
+  run_seasons(edit world, 7)
+  expect only_ghost(world).fate == :tradition
+}
+
+test "a lake on a straight way home that no bird takes leaves no ghost" {
+  set_time_limit(5m)
+  var world = after_a_visit(:lake, Place { x: -4400, y: -1300 })
+  expect world.haunting.ghosts.is_empty()
+  run_seasons(edit world, 7)
+  expect world.haunting.ghosts.is_empty()
+}
+
+test "each of the opening towers and lakes leaves a tradition" {
+  set_time_limit(5m)
+  var world = World(1)
+  run_seasons(edit world, 5)
+  for id in [0, 1, 2, 4] { world.remove(id) }
+  titles = ["Ashby’s tower", "Coldwell’s lake", "Elmstead’s tower", "Dunmere’s lake"]
+  expect world.haunting.ghosts.map(ghost => ghost.title()).join(", ") == titles.join(", ")
+  expect world.haunting.ghosts.all(ghost => ghost.followers >= 300)
+  run_seasons(edit world, 7)
+  expect world.haunting.ghosts.count(ghost => ghost.fate == :tradition) == 4
+}
+
+test "a tower that drew a flock aside leaves a ghost" {
+  set_time_limit(5m)
+  ghost = only_ghost(after_a_visit(:tower, Place { x: -4000, y: -2400 }))
+  expect ghost.title() == "Birchover’s tower" and ghost.followers >= 250
+}
