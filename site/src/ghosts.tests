@@ -1,6 +1,6 @@
 import ./colony { Temperament }
 import ./land { FeatureKind }
-import ./place { Place }
+import ./place { Meters, Place }
 import ./world { World }
 
 const tower_spot = Place { x: -4500, y: 700 }
@@ -168,4 +168,83 @@ test "a tower that drew a flock aside leaves a ghost" {
   set_time_limit(5m)
   ghost = only_ghost(after_a_visit(:tower, Place { x: -4000, y: -2400 }))
   expect ghost.title() == "Birchover’s tower" and ghost.followers >= 250
+}
+
+// ## Anywhere, in any countryside
+// These judge by the tracks that the birds remember, and share nothing with the notebook's rule.
+
+type Percent = Int where 25 <= it <= 70
+
+// With the opening towers and lakes, most flocks' ways home are bent before the test begins.
+fn bent_world(seed: Int) -> World {
+  var world = World(seed, birds_per_flock: 60)
+  run_seasons(edit world, 5)
+  world
+}
+
+fn routes_within(world: World, distance: Meters, spot: Place) -> Int {
+  world.colony.birds.count(bird => {
+    bird.memory.route?.track.any(place => place.is_within(distance, spot)) == true
+  })
+}
+
+// A place that's partway along the route of one of a flock's birds.
+fn on_a_route(world: World, flock: Flock, along: Percent) -> Place {
+  bird = world.colony.birds.first_where(it => it.flock == flock and it.knows_the_way())
+  track = bird?.memory.route?.track else panic("no bird knows the way")
+  track[track.size * along / 100]
+}
+
+// Returns the id of a feature that has stood for five seasons.
+fn stand(edit world: World, kind: FeatureKind, at: Place) -> Int {
+  id = world.add(kind, at) else panic("the map is full")
+  run_seasons(edit world, 5)
+  id
+}
+
+test "a lake that turned a stream aside leaves a ghost" (seed: u8, flock: Flock, along: Percent) {
+  set_time_limit(10m)
+  var world = bent_world(seed)
+  spot = on_a_route(world, flock, along)
+  (through_middle, over_water) = (routes_within(world, 700, spot), routes_within(world, 1000, spot))
+  id = stand(edit world, :lake, spot)
+  turned = through_middle - routes_within(world, 1000, spot)
+  world.remove(id)
+  if turned < 20 { return }
+
+  ghost = only_ghost(world)
+  expect ghost.feature.at == spot and turned * 2 / 3 <= ghost.followers <= over_water + 30
+}
+
+test "a lake that's in no route's way leaves no ghost" (seed: u8, along: Percent) {
+  set_time_limit(10m)
+  before = bent_world(seed)
+  var without = copy before
+  run_seasons(edit without, 5)
+  for flock in Flock.all {
+    // The inside of a bend is where a lake most looks as if it were the cause.
+    (site, passing) = (flock.site.point(), on_a_route(before, flock, along).point())
+    straight = site.normalize_or_zero() * passing.length()
+    spot = Place.nearest_to(passing + (straight - passing).normalize_or_zero() * 1600)
+
+    // Birds keep 160 m off the water, so a lake that's any nearer is in their way.
+    if [before, without].any(world => routes_within(world, 1160, spot) > 0) { continue }
+
+    var world = copy before
+    id = stand(edit world, :lake, spot)
+    world.remove(id)
+    expect world.haunting.ghosts.is_empty()
+  }
+}
+
+test "a tower on a way that birds flew anyway leaves no ghost" (seed: u8, along: Percent) {
+  set_time_limit(10m)
+  var world = bent_world(seed)
+
+  spot = on_a_route(world, :elmstead, along)
+  passing = routes_within(world, 600, spot)
+  id = stand(edit world, :tower, spot)
+  drawn_in = routes_within(world, 900, spot) - passing
+  world.remove(id)
+  if drawn_in < 5 { expect world.haunting.ghosts.is_empty() }
 }
