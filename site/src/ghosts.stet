@@ -1,9 +1,9 @@
 // A ghost is the place where a tower or a lake used to be, and the count of birds that still bend
 // for it. Ghosts are the viewer's bookkeeping, and no bird can see one.
-import ./bird { Bird, Flock }
+import ./bird { Flock }
 import ./colony { Colony, ticks_per_season }
 import ./land { Feature, Land }
-import ./steering
+import ./ways { Ways }
 
 const most_ghosts = 8
 const ticks_per_survey = 24
@@ -20,7 +20,7 @@ const seasons_to_fade = 8
 pub type Fate = remembered | tradition | straightened(season: Int)
 
 // Birds whose rings are below `first_late_ring` were alive when it went. `trend` has the latest
-// counts of its followers.
+// counts of its followers, and `old_ways` are the ways that birds flew before it came.
 pub data Ghost {
   key id: Int,
   feature: Feature,
@@ -30,56 +30,36 @@ pub data Ghost {
   first_followers: Int,
   followers: Int,
   trend: List<Int>,
+  old_ways: Ways,
   fate: Fate = :remembered,
 }
 
 pub fn Ghost.title(self) -> Text { "{@flock.label}’s {@feature.kind.name}" }
 
-// Compares a bird's route with the straight way home, at the feature's distance from the loft.
-pub fn bends_for(bird: Bird, feature: Feature) -> Bool {
-  route = bird.memory.route else return false
-  (site, center) = (bird.flock.site.point(), feature.at.point())
-  if center.length() >= site.length() { return false }
-  straight = (site.normalize_or_zero() * center.length() - center).length()
-  remembered = (steering.crossing(route, center.length()) - center).length()
-  match feature.kind {
-    :tower => straight > 600 and remembered < min(straight / 2, 900)
-    :lake => straight < 700 and remembered > max(800, straight + 400)
-    :fog => false
-  }
-}
+fn is_worth_watching(followers: Int, colony: Colony) -> Bool { followers * 50 >= colony.birds.size }
 
-// The flock of each bird that bends for a feature. A newcomer goes wherever its partner does.
-fn followers_of(feature: Feature, colony: Colony) -> List<Flock> {
-  var flocks = List<Flock>()
-  for perch, bird in colony.birds {
-    guide = if bird.knows_the_way() { perch } else { colony.partner(perch) else perch }
-    if bends_for(colony.birds[guide], feature) { flocks.push(bird.flock) }
-  }
-
-  flocks
-}
-
-// Returns none if too few birds bend for the feature to be worth watching.
-fn Ghost.of(id: Int, feature: Feature, colony: Colony) -> Ghost? {
-  flocks = followers_of(feature, colony)
-  if flocks.size * 50 < colony.birds.size { return none }
+// Returns none if too few birds bend for the feature.
+fn Ghost.of(id: Int, feature: Feature, old_ways: Ways, colony: Colony) -> Ghost? {
+  counts = Flock.all.map(flock => old_ways.followers(feature, flock, colony))
+  followers = counts.sum()
+  if not is_worth_watching(followers, colony) { return none }
   Ghost {
     id,
     feature,
-    flock: try Flock.all.max_by(flock => flocks.count(it => it == flock)),
+    flock: try Flock.all.max_by(flock => counts[Int(flock)]),
     season: colony.season(),
     first_late_ring: colony.next_ring,
-    first_followers: flocks.size,
-    followers: flocks.size,
-    trend: [flocks.size],
+    first_followers: followers,
+    followers,
+    trend: [followers],
+    old_ways,
   }
 }
 
 fn Ghost.survey(edit self, colony: Colony) {
   if @fate is :straightened(_) { return }
 
-  @followers = followers_of(@feature, colony).size
+  @followers = Flock.all.sum(flock => @old_ways.followers(@feature, flock, colony))
   if @trend.size == longest_trend { _ = @trend.remove(0) }
   @trend.push(@followers)
   if @followers * 6 < @first_followers {
@@ -93,8 +73,17 @@ fn Ghost.has_faded(self, season: Int) -> Bool {
   @fate is :straightened(since) and season - since >= seasons_to_fade
 }
 
-// A feature as it was when it came to rest, and the tick at which it did.
-data Anchor { feature: Feature, since: Int }
+// A feature as it was when it came to rest, the tick at which it did, and the ways flown till then.
+data Anchor { feature: Feature, since: Int, old_ways: Ways }
+
+// A flock that bent for the feature where it `was`, and still does, isn't back on its own way yet.
+fn Anchor.carry_on(edit self, was: Feature, old_ways: Ways, colony: Colony) {
+  for flock in Flock.all {
+    followers =
+      min(old_ways.followers(was, flock, colony), old_ways.followers(@feature, flock, colony))
+    if is_worth_watching(followers, colony) { @old_ways.take_over(flock, old_ways) }
+  }
+}
 
 pub type Haunting {
   pub readonly ghosts: List<Ghost> = [],
@@ -111,18 +100,18 @@ pub fn Haunting.notice_changes(edit self, land: Land, colony: Colony) {
     if land.features.any(feature => feature.id == was.id and was.covers(feature.at)) {
       @anchors.push(anchor)
     } else if colony.ticks - anchor.since >= ticks_to_settle {
-      @raise(was, colony)
+      @raise(was, anchor.old_ways, colony)
     }
   }
 
   for feature in land.features {
-    if @anchors.any(anchor => anchor.feature.id == feature.id) { continue }
-    @anchors.push(Anchor { feature, since: colony.ticks })
+    if feature.kind == :fog or @anchors.any(anchor => anchor.feature.id == feature.id) { continue }
+    @anchors.push(Anchor { feature, since: colony.ticks, old_ways: Ways.of(colony) })
   }
 }
 
-fn Haunting.raise(edit self, feature: Feature, colony: Colony) {
-  ghost = Ghost.of(@next_id, feature, colony) else return
+fn Haunting.raise(edit self, feature: Feature, old_ways: Ways, colony: Colony) {
+  ghost = Ghost.of(@next_id, feature, old_ways, colony) else return
   @next_id += 1
   if @ghosts.size == most_ghosts {
     _ = @ghosts.remove(@ghosts.find_where(it => it.fate is :straightened(_)) else 0)
@@ -136,10 +125,15 @@ pub fn Haunting.watch(edit self, land: Land, colony: Colony) {
   @notice_changes(land, colony)
 
   // A bend isn't pointless once its cause is back.
-  for anchor in @anchors {
+  for edit anchor in @anchors {
     if colony.ticks - anchor.since != ticks_to_settle { continue }
-    back = anchor.feature
-    @ghosts.retain(ghost => ghost.feature.kind != back.kind or not back.covers(ghost.feature.at))
+    for ghost in replace(edit @ghosts, []) {
+      if ghost.feature.kind == anchor.feature.kind and anchor.feature.covers(ghost.feature.at) {
+        anchor.carry_on(ghost.feature, ghost.old_ways, colony)
+      } else {
+        @ghosts.push(ghost)
+      }
+    }
   }
 
   @ghosts.retain(ghost => not ghost.has_faded(colony.season()))

@@ -1,3 +1,4 @@
+import ./bird { Bird }
 import ./colony { Temperament }
 import ./land { FeatureKind }
 import ./place { Meters, Place }
@@ -22,6 +23,10 @@ fn settled_world(kind: FeatureKind, at: Place) -> World {
 fn only_ghost(world: World) -> Ghost {
   [ghost] = world.haunting.ghosts else panic("there should be one ghost")
   ghost
+}
+
+fn followers_of(feature: Feature, old_ways: Ways, world: World) -> Int {
+  Flock.all.sum(flock => old_ways.followers(feature, flock, world.colony))
 }
 
 fn knows_a_tower(bird: Bird) -> Bool {
@@ -53,18 +58,10 @@ test "birds go on flying round a lake that dried up before they hatched" {
 test "few birds bend at those spots if nothing was ever there" {
   var world = World(1, birds_per_flock: 30)
   for id in 0..5 { world.remove(id) }
+  straight = Ways.of(world.colony)
   run_seasons(edit world, 17)
-  expect world.colony.birds.count(it => bends_for(it, Feature {
-    id: 0,
-    kind: :tower,
-    at: tower_spot,
-  })) < 5
-
-  expect world.colony.birds.count(it => bends_for(it, Feature {
-    id: 0,
-    kind: :lake,
-    at: lake_spot,
-  })) < 5
+  expect followers_of(Feature { id: 0, kind: :tower, at: tower_spot }, straight, world) < 5
+  expect followers_of(Feature { id: 0, kind: :lake, at: lake_spot }, straight, world) < 5
 }
 
 test "daring birds straighten a detour, and its ghost then fades" {
@@ -98,6 +95,29 @@ test "a nudge leaves no ghost, a move does, and moving back lays it" {
   expect world.haunting.ghosts.is_empty()
 }
 
+test "a lake that's put back in its own bend leaves a ghost again" {
+  var world = settled_world(:lake, lake_spot)
+  world.remove(5)
+  world.add(:lake, lake_spot)
+  run_seasons(edit world, 2)
+  expect world.haunting.ghosts.is_empty()
+
+  world.remove(6)
+  expect only_ghost(world).title() == "Dunmere’s lake" and only_ghost(world).followers > 20
+}
+
+test "a lake that a flock only comes to go round later leaves a ghost" {
+  var world = settled_world(:tower, tower_spot)
+  world.add(:lake, Place { x: -4400, y: -1100 })
+  world.remove(5)
+  world.set_temperament(Temperament { daring: 0.5 })
+  run_seasons(edit world, 15)
+  world.remove(6)
+  expect world.haunting.ghosts.any(
+    ghost => ghost.title() == "Ashby’s lake" and ghost.followers > 15
+  )
+}
+
 test "fog leaves no ghost, and nor does a tower that no bird went to" {
   for kind in [FeatureKind.fog, FeatureKind.tower] {
     var world =
@@ -110,10 +130,11 @@ test "fog leaves no ghost, and nor does a tower that no bird went to" {
 test "a tower that's built beside an old route bends it" {
   var world = settled_world(:fog, Place { x: 8000, y: 5000 })
   tower = Feature { id: 6, kind: :tower, at: Place { x: 1200, y: 3300 } }
-  expect world.colony.birds.count(bird => bends_for(bird, tower)) < 8
+  old_ways = Ways.of(world.colony)
+  expect followers_of(tower, Ways.of(Colony(1, 30)), world) < 8
   world.add(:tower, tower.at)
   run_seasons(edit world, 5)
-  expect world.colony.birds.count(bird => bends_for(bird, tower)) > 20
+  expect followers_of(tower, old_ways, world) > 20
 }
 
 // ## At full size, in the first countryside

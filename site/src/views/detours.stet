@@ -1,9 +1,11 @@
 // The notebook's page on each detour that has outlived its cause.
 import widgets/toasts
+import ../colony
 import ../ghosts { Fate, Ghost }
 import ../land
 import ../place
 import ../session
+import ../ways
 
 table label_of(fate: Fate) -> Str {
   :remembered      => "In living memory"
@@ -99,6 +101,7 @@ test "each fate has its own story" {
     first_followers: 40,
     followers: 31,
     trend: [],
+    old_ways: ways.Ways.of(colony.Colony(1, 1)),
   }
 
   expect story_of(ghost, 4) == "Gone 1 season, and 31 birds still bend for it."

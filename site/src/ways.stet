@@ -1,0 +1,105 @@
+// The ways that the flocks fly home, and which birds have changed theirs for a tower or a lake.
+import ./bird { Flock }
+import ./colony { Colony }
+import ./land { Feature, FeatureKind }
+import ./place { Place }
+
+// Every so many strokes of a track are enough to tell where it goes.
+const strokes_per_stop = 4
+const stops_on_the_straight_way = 24
+
+// Streams wander by this much with no cause at all.
+const wander = 200
+
+// A route that's this near to the middle of a lake runs along its shore.
+const shore = 1300
+
+// The one rule for who bends for what. It's given how far from the feature's middle a route passes
+// `now`, and how far it passed `before` the feature came. One side is positive, and one negative.
+fn bends_for(kind: FeatureKind, before: Int, now: Int) -> Bool {
+  // A bird that flies as its flock always did bends for nothing, however crooked that way is.
+  claim if (now - before).abs() <= 200 { not result }
+  // Nor does one that has kept well clear on one side, or one that flies through a lake.
+  claim if min(before, now) >= 1300 or max(before, now) <= -1300 { not result }
+  claim if kind == :lake and now.abs() <= 800 { not result }
+  // One that went through a lake and now goes round it always does, by either side and however wide.
+  claim if kind == :lake and before.abs() < 800 and now.abs() >= 1000 { result }
+  // So does one that was out of a tower's warm air, and now flies close enough to learn it.
+  claim if kind == :tower and before.abs() > 800 and now.abs() < 400 { result }
+
+  if (now - before).abs() <= wander { return false }
+  match kind {
+    :tower => before.abs() > 600 and now.abs() < min(before.abs() / 2, 900)
+    :lake => {
+      was_clear = (if now > 0 { before } else { -before }) >= kind.radius
+      now.abs() > 800 and (not was_clear or now.abs() < shore)
+    }
+    :fog => false
+  }
+}
+
+type Track = List<Place> where it.size >= 1
+
+// Each flock's routes as they were at one moment. Copies share them.
+pub type Ways { flocks: List<Frozen<List<Track>>> }
+
+// A flock that has no routes yet would fly straight home.
+pub fn Ways.of(colony: Colony) -> Ways {
+  Ways {
+    flocks: Flock.all.map(flock => {
+      tracks = tracks_of(flock, colony)
+      Frozen.of(if tracks.is_empty() { [straight_way(flock)] } else { tracks })
+    }),
+  }
+}
+
+// A newcomer goes wherever its partner does.
+fn tracks_of(flock: Flock, colony: Colony) -> List<Track> {
+  var tracks = List<Track>()
+  for perch, bird in colony.birds {
+    if bird.flock != flock { continue }
+    guide = if bird.knows_the_way() { perch } else { colony.partner(perch) else perch }
+    route = colony.birds[guide].memory.route else continue
+    stops = route.track.size.ceil_div(strokes_per_stop)
+    tracks.push(List.filled_by(stops, k => route.track[k * strokes_per_stop]))
+  }
+
+  tracks
+}
+
+fn straight_way(flock: Flock) -> Track {
+  step = flock.site.point() / stops_on_the_straight_way
+  List.filled_by(stops_on_the_straight_way, k => Place.nearest_to(step * F32(k + 1)))
+}
+
+// How far from a spot each track passes, from the farthest on one side to the farthest on the other.
+fn line_up(tracks: [Track], flock: Flock, spot: Place) -> List<Int> {
+  tracks
+    .map(track => {
+      nearest = track.min_by(place => place.squared_distance(spot)) else panic("an empty track")
+      offset = nearest.point() - spot.point()
+      side: F32 = if flock.site.point().cross(offset) < 0 { -1 } else { 1 }
+      (offset.length() * side).to_int_clamped()
+    })
+    .sorted()
+}
+
+// How many of a flock bend for a feature, if these are the ways from before it came. Birds retire
+// and swap routes, so each is compared with the one that had the same place in the line.
+pub fn Ways.followers(self, feature: Feature, flock: Flock, colony: Colony) -> Int {
+  // What's beyond the loft is on neither side of a flock's way.
+  if flock.site.point().dot(feature.at.point()) <= 0 { return 0 }
+
+  before = line_up(@flocks[Int(flock)].value, flock, feature.at)
+  now = line_up(tracks_of(flock, colony), flock, feature.at)
+  var count = 0
+  for k, offset in now {
+    if bends_for(feature.kind, before[k * before.size / now.size], offset) { count += 1 }
+  }
+
+  count
+}
+
+pub fn Ways.take_over(edit self, flock: Flock, older: Ways) {
+  @flocks[Int(flock)] = older.flocks[Int(flock)]
+}
