@@ -173,6 +173,23 @@ test "a lake on a straight way home that no bird takes leaves no ghost" {
   expect world.haunting.ghosts.is_empty()
 }
 
+test "a lake that's dragged bit by bit leaves a ghost where it last stood" {
+  set_time_limit(5m)
+  var world = World(1)
+  for id in 0..5 { world.remove(id) }
+  world.add(:lake, Place { x: -1700, y: -2900 })
+  run_seasons(edit world, 5)
+  for step in 1..=8 {
+    world.move(5, Place { x: -1700 - 190 * step, y: -2900 + 160 * step })
+    run_seasons(edit world, 2)
+  }
+
+  world.remove(5)
+  ghost = world.haunting.ghosts.last() else panic("there should be a ghost")
+  expect ghost.feature.at == Place { x: -3220, y: -1620 }
+  expect ghost.title() == "Birchover’s lake" and ghost.followers >= 100
+}
+
 test "each of the opening towers and lakes leaves a tradition" {
   set_time_limit(5m)
   var world = World(1)
