@@ -254,6 +254,41 @@ test "a lake that turned a stream aside leaves a ghost" (seed: u8, flock: Flock,
   expect ghost.feature.at == spot and turned * 2 / 3 <= ghost.followers <= over_water + 30
 }
 
+// Moves a feature as a pointer does, a little way on each tick.
+fn glide(edit world: World, id: Int, from: Place, to: Place) {
+  for step in 1..=20 {
+    world.move(id, Place.nearest_to(from.point().mix(to.point(), F32(step) / 20)))
+    world.tick()
+  }
+}
+
+// A lake starts some way `east` and `south` of its spot, in units of 12 m.
+data Journey { east: i8, south: i8, rests_first: Bool, is_dragged_away: Bool }
+
+test "a ghost is where its lake stood, however that came and went" (flock: Flock, trip: Journey) {
+  set_time_limit(10m)
+  var world = bent_world(1)
+  spot = on_a_route(world, flock, 50)
+  through_middle = routes_within(world, 700, spot)
+  start = Place { x: spot.x + Int(trip.east) * 12, y: spot.y + Int(trip.south) * 12 }
+  id = world.add(:lake, start) else panic("the map is full")
+  run_seasons(edit world, if trip.rests_first { 1 } else { 0 })
+  glide(edit world, id, start, spot)
+  run_seasons(edit world, 5)
+  if through_middle - routes_within(world, 1000, spot) < 20 { return }
+
+  if trip.is_dragged_away {
+    glide(edit world, id, spot, Place { x: 0, y: -5400 })
+  } else {
+    world.remove(id)
+  }
+
+  expect world.haunting.ghosts
+      .filter(it => it.season == world.colony.season())
+      .map(it => it.feature.at)
+    == [spot]
+}
+
 test "a lake that's in no route's way leaves no ghost" (seed: u8, along: Percent) {
   set_time_limit(10m)
   before = bent_world(seed)
