@@ -73,8 +73,32 @@ fn Ghost.has_faded(self, season: Int) -> Bool {
   @fate is :straightened(since) and season - since >= seasons_to_fade
 }
 
-// A feature as it was when it came to rest, the tick at which it did, and the ways flown till then.
-data Anchor { feature: Feature, since: Int, old_ways: Ways }
+// Follows a tower or a lake until it's taken away. `feature` is how it stands now, since the tick
+// at which it `moved`. It's nudged from where it last `rested`, and the nudges began from `first`.
+// `old_ways` are the ways that birds flew before it came.
+data Anchor {
+  feature: Feature,
+  moved: Int,
+  rested: Feature,
+  first: Feature,
+  came: Int,
+  old_ways: Ways,
+}
+
+fn Anchor.new(feature: Feature, colony: Colony) -> Anchor {
+  (moved, came) = (colony.ticks, colony.ticks)
+  Anchor { feature, moved, rested: feature, first: feature, came, old_ways: Ways.of(colony) }
+}
+
+fn Anchor.is_settled(self, tick: Int) -> Bool { tick - @came >= ticks_to_settle }
+
+// Returns false if the feature has been taken off its spot, and not just nudged.
+fn Anchor.follow(edit self, feature: Feature, tick: Int) -> Bool {
+  if not @is_settled(tick) { (@rested, @first) = (feature, feature) }
+  if not @rested.covers(feature.at) { return false }
+  if feature != @feature { (@feature, @moved) = (feature, tick) }
+  true
+}
 
 // A flock that bent for the feature where it `was`, and still does, isn't back on its own way yet.
 fn Anchor.carry_on(edit self, was: Feature, old_ways: Ways, colony: Colony) {
@@ -95,47 +119,73 @@ pub fn Haunting.new() -> Haunting { Haunting {} }
 
 // Leaves a ghost for each settled feature that has gone, or has been moved off its spot.
 pub fn Haunting.notice_changes(edit self, land: Land, colony: Colony) {
-  for anchor in replace(edit @anchors, []) {
-    was = anchor.feature
-    if land.features.any(feature => feature.id == was.id and was.covers(feature.at)) {
-      @anchors.push(anchor)
-    } else if colony.ticks - anchor.since >= ticks_to_settle {
-      @raise(was, anchor.old_ways, colony)
+  var anchors = replace(edit @anchors, [])
+  for edit anchor in anchors {
+    match land.features.first_where(feature => feature.id == anchor.feature.id) {
+      some(feature) => if anchor.follow(feature, colony.ticks) {
+        @anchors.push(anchor)
+      } else {
+        @let_go(anchor, [anchor.rested, anchor.first], colony)
+      }
+      none => @let_go(anchor, [anchor.feature, anchor.rested, anchor.first], colony)
     }
   }
 
   for feature in land.features {
     if feature.kind == :fog or @anchors.any(anchor => anchor.feature.id == feature.id) { continue }
-    @anchors.push(Anchor { feature, since: colony.ticks, old_ways: Ways.of(colony) })
+    @anchors.push(Anchor(feature, colony))
   }
 }
 
-fn Haunting.raise(edit self, feature: Feature, old_ways: Ways, colony: Colony) {
-  ghost = Ghost.of(@next_id, feature, old_ways, colony) else return
+// Birds may not have caught up with a nudge, so the ghost takes the latest spot that they bend for.
+fn Haunting.let_go(edit self, anchor: Anchor, spots: [Feature], colony: Colony) {
+  if not anchor.is_settled(colony.ticks) { return }
+  for spot in spots {
+    if @raise(spot, anchor.old_ways, colony) { return }
+  }
+}
+
+// Returns whether enough birds bend for the feature to leave a ghost.
+fn Haunting.raise(edit self, feature: Feature, old_ways: Ways, colony: Colony) -> ignorable Bool {
+  ghost = Ghost.of(@next_id, feature, old_ways, colony) else return false
   @next_id += 1
   if @ghosts.size == most_ghosts {
     _ = @ghosts.remove(@ghosts.find_where(it => it.fate is :straightened(_)) else 0)
   }
 
   @ghosts.push(ghost)
+  true
+}
+
+fn Haunting.bring_to_rest(edit self, edit anchor: Anchor, colony: Colony) {
+  was = replace(edit anchor.rested, anchor.feature)
+
+  // Nudges add up to a move.
+  if not anchor.first.covers(anchor.feature.at) {
+    old_ways = replace(edit anchor.old_ways, Ways.of(colony))
+    @raise(replace(edit anchor.first, anchor.feature), old_ways, colony)
+    anchor.carry_on(was, old_ways, colony)
+  }
+
+  // A bend isn't pointless once its cause is back.
+  for ghost in replace(edit @ghosts, []) {
+    if ghost.feature.kind == anchor.feature.kind and anchor.feature.covers(ghost.feature.at) {
+      anchor.carry_on(ghost.feature, ghost.old_ways, colony)
+    } else {
+      @ghosts.push(ghost)
+    }
+  }
 }
 
 // This is called after each tick.
 pub fn Haunting.watch(edit self, land: Land, colony: Colony) {
   @notice_changes(land, colony)
-
-  // A bend isn't pointless once its cause is back.
-  for edit anchor in @anchors {
-    if colony.ticks - anchor.since != ticks_to_settle { continue }
-    for ghost in replace(edit @ghosts, []) {
-      if ghost.feature.kind == anchor.feature.kind and anchor.feature.covers(ghost.feature.at) {
-        anchor.carry_on(ghost.feature, ghost.old_ways, colony)
-      } else {
-        @ghosts.push(ghost)
-      }
-    }
+  var anchors = replace(edit @anchors, [])
+  for edit anchor in anchors {
+    if colony.ticks - anchor.moved == ticks_to_settle { @bring_to_rest(edit anchor, colony) }
   }
 
+  @anchors = anchors
   @ghosts.retain(ghost => not ghost.has_faded(colony.season()))
 
   // The ghosts take turns, so that no one tick is slow.

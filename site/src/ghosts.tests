@@ -95,6 +95,35 @@ test "a nudge leaves no ghost, a move does, and moving back lays it" {
   expect world.haunting.ghosts.is_empty()
 }
 
+test "a lake that's nudged off the old way and removed at once leaves a ghost where it rested" {
+  var world = settled_world(:lake, lake_spot)
+  world.move(5, Place { x: 4300, y: 1700 })
+  world.remove(5)
+  expect only_ghost(world).feature.at == lake_spot
+}
+
+test "a lake that's drawn out of a flock's way bit by bit leaves its ghost behind" {
+  var world = settled_world(:lake, lake_spot)
+  for step in 1..=10 {
+    world.move(5, Place { x: 4300, y: 750 + 250 * step })
+    run_seasons(edit world, 1)
+  }
+
+  expect world.haunting.ghosts.first()?.feature.at == lake_spot
+}
+
+test "a flock that's pushed too gently for its routes to get wet still bends for the lake" {
+  var world = settled_world(:lake, lake_spot)
+  for step in 1..=20 {
+    world.move(5, Place { x: 4300, y: 750 - 100 * step })
+    run_seasons(edit world, 2)
+  }
+
+  world.remove(5)
+  last_spot = Place { x: 4300, y: -1250 }
+  expect world.haunting.ghosts.any(ghost => ghost.feature.at == last_spot and ghost.followers > 15)
+}
+
 test "a lake that's put back in its own bend leaves a ghost again" {
   var world = settled_world(:lake, lake_spot)
   world.remove(5)
