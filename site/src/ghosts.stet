@@ -39,7 +39,9 @@ pub fn Ghost.title(self) -> Text { "{@flock.label}’s {@feature.kind.name}" }
 fn is_worth_watching(followers: Int, colony: Colony) -> Bool { followers * 50 >= colony.birds.size }
 
 // Returns none if too few birds bend for the feature.
-fn Ghost.of(id: Int, feature: Feature, old_ways: Ways, colony: Colony) -> Ghost? {
+fn Ghost.of(id: Int, feature: Feature, ways: Ways, colony: Colony) -> Ghost? {
+  var old_ways = ways
+  if feature.kind == :lake { old_ways.allow_for_latecomers(feature, colony) }
   counts = Flock.all.map(flock => old_ways.followers(feature, flock, colony))
   followers = counts.sum()
   if not is_worth_watching(followers, colony) { return none }

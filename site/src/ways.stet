@@ -19,21 +19,22 @@ const shore = 1300
 fn bends_for(kind: FeatureKind, before: Int, now: Int) -> Bool {
   // A bird that flies as its flock always did bends for nothing, however crooked that way is.
   claim if (now - before).abs() <= 200 { not result }
-  // Nor does one that has kept well clear on one side, or one that flies through a lake.
-  claim if min(before, now) >= 1300 or max(before, now) <= -1300 { not result }
+
+  // Nor does one that has kept clear on the same side, or one that flies through a lake.
+  claim if min(before, now) >= 1000 or max(before, now) <= -1000 { not result }
   claim if kind == :lake and now.abs() <= 800 { not result }
-  // One that went through a lake and now goes round it always does, by either side and however wide.
+
+  // One that went through a lake and now goes round it always does, by either side and however
+  // wide.
   claim if kind == :lake and before.abs() < 800 and now.abs() >= 1000 { result }
+
   // So does one that was out of a tower's warm air, and now flies close enough to learn it.
   claim if kind == :tower and before.abs() > 800 and now.abs() < 400 { result }
 
   if (now - before).abs() <= wander { return false }
   match kind {
     :tower => before.abs() > 600 and now.abs() < min(before.abs() / 2, 900)
-    :lake => {
-      was_clear = (if now > 0 { before } else { -before }) >= kind.radius
-      now.abs() > 800 and (not was_clear or now.abs() < shore)
-    }
+    :lake => now.abs() > 800 and before * now.sign() < kind.radius
     :fog => false
   }
 }
@@ -72,32 +73,56 @@ fn straight_way(flock: Flock) -> Track {
   List.filled_by(stops_on_the_straight_way, k => Place.nearest_to(step * F32(k + 1)))
 }
 
-// How far from a spot each track passes, from the farthest on one side to the farthest on the other.
-fn line_up(tracks: [Track], flock: Flock, spot: Place) -> List<Int> {
-  tracks
-    .map(track => {
-      nearest = track.min_by(place => place.squared_distance(spot)) else panic("an empty track")
-      offset = nearest.point() - spot.point()
-      side: F32 = if flock.site.point().cross(offset) < 0 { -1 } else { 1 }
-      (offset.length() * side).to_int_clamped()
-    })
-    .sorted()
+// How far from a spot a track passes. It's negative on one side of the flock's way home.
+fn offset_of(track: Track, flock: Flock, spot: Place) -> Int {
+  nearest = track.min_by(place => place.squared_distance(spot)) else panic("an empty track")
+  offset = nearest.point() - spot.point()
+  side: F32 = if flock.site.point().cross(offset) < 0 { -1 } else { 1 }
+  (offset.length() * side).to_int_clamped()
 }
 
-// How many of a flock bend for a feature, if these are the ways from before it came. Birds retire
-// and swap routes, so each is compared with the one that had the same place in the line.
-pub fn Ways.followers(self, feature: Feature, flock: Flock, colony: Colony) -> Int {
+// How a bird passes a spot `now`, and how the `old_track` with that index did `before`.
+data Passing { now: Int, before: Int, old_track: Int }
+
+// Birds retire and swap routes, so a flock's old and new tracks are each lined up from one side to
+// the other, and those that have the same place in line are compared.
+fn Ways.passings(self, spot: Place, flock: Flock, colony: Colony) -> List<Passing> {
   // What's beyond the loft is on neither side of a flock's way.
-  if flock.site.point().dot(feature.at.point()) <= 0 { return 0 }
+  if flock.site.point().dot(spot.point()) <= 0 { return [] }
 
-  before = line_up(@flocks[Int(flock)].value, flock, feature.at)
-  now = line_up(tracks_of(flock, colony), flock, feature.at)
-  var count = 0
-  for k, offset in now {
-    if bends_for(feature.kind, before[k * before.size / now.size], offset) { count += 1 }
+  tracks = @flocks[Int(flock)].value
+  old_line = List.filled_by(tracks.size, k => (offset_of(tracks[k], flock, spot), k)).sorted()
+  line = tracks_of(flock, colony).map(track => offset_of(track, flock, spot)).sorted()
+  List.filled_by(line.size, k => {
+    (before, old_track) = old_line[k * old_line.size / line.size]
+    Passing { now: line[k], before, old_track }
+  })
+}
+
+// How many of a flock bend for a feature, if these are the ways from before it came.
+pub fn Ways.followers(self, feature: Feature, flock: Flock, colony: Colony) -> Int {
+  @passings(feature.at, flock, colony).count(it => bends_for(feature.kind, it.before, it.now))
+}
+
+// A bird that has only come up to a lake's shore since it came was on its way through it.
+pub fn Ways.allow_for_latecomers(edit self, lake: Feature, colony: Colony) {
+  for flock in Flock.all {
+    passings = @passings(lake.at, flock, colony)
+    if not passings.any(has_come_to_the_shore) { continue }
+    tracks = passings.map(it => if has_come_to_the_shore(it) {
+      [lake.at]
+    } else {
+      @flocks[Int(flock)].value[it.old_track]
+    })
+
+    @flocks[Int(flock)] = Frozen.of(tracks)
   }
+}
 
-  count
+fn has_come_to_the_shore(passing: Passing) -> Bool {
+  distance = passing.now.abs()
+  FeatureKind.lake.radius < distance < shore
+    and passing.before * passing.now.sign() > distance + wander
 }
 
 pub fn Ways.take_over(edit self, flock: Flock, older: Ways) {
