@@ -111,6 +111,28 @@ test "what's taken away leaves a ghost, and a count of the birds that still bend
   expect lantern.any(is_ghostly) and not lantern.any(is_lamp)
 }
 
+test "a lake on a bent stream leaves a ghost, and one in nobody's way doesn't" {
+  set_time_limit(10m)
+  tab = open_world()
+  tab.click("Let the land change by itself")
+  tab.click("8×")
+  wait(4s)
+  for spot in [vec2(600, 2000), vec2(-4400, -1300)] {
+    tab.click("Add a lake")
+    drag(tab, spot, spot)
+  }
+
+  wait(5s)
+  tab.click("Pause")
+  tab.click("Remove lake 6")
+  tab.click("Remove lake 7")
+  look(tab)
+  expect tab.texts(css(".detours h3")) == ["Elmstead’s lake"]
+  [epitaph] = tab.texts(css(".epitaph")) else panic("there should be one ghost")
+  expect 150 < (epitaph.strip_suffix(" still bend")?.to_int() else 0) <= 400
+  expect is_near(tab, vec2(600 + 920, 2000), 3, is_ghostly)
+}
+
 test "pausing stops the birds, and they can be hidden" {
   set_time_limit(10m)
   tab = open_world()

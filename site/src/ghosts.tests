@@ -166,6 +166,19 @@ test "a tower that's built beside an old route bends it" {
   expect followers_of(tower, old_ways, world) > 20
 }
 
+test "birds fly just as they would if nobody kept a notebook" {
+  var world = settled_world(:lake, lake_spot)
+  var unwatched = copy world.colony
+  for season in 0..8 {
+    if season == 0 { world.move(5, Place { x: 4300, y: 2000 }) }
+    if season == 2 { world.add(:tower, tower_spot) }
+    if season == 5 { world.remove(6) }
+    run_seasons(edit world, 1)
+    for _ in 0..ticks_per_season { unwatched.tick(world.land) }
+    expect world.colony.birds == unwatched.birds and not world.haunting.ghosts.is_empty()
+  }
+}
+
 // ## At full size, in the first countryside
 
 // Puts a feature down as season 6 begins, and takes it away as season 11 begins.
