@@ -22,6 +22,11 @@ pub type Flight {
   // It never skipped a part of the way, and no part was free.
   claim every i in 1..@track.size { @track[i - 1].is_within(longest_stroke, @track[i]) }
   claim @energy >= @track.size - 1
+  // Birds steer by the list, so nothing on it is ever dropped, moved or repeated.
+  claim every method { @landmarks.starts_with(old @landmarks) }
+  claim every later in 0..@landmarks.size {
+    every earlier in 0..later { @landmarks[earlier] != @landmarks[later] }
+  }
 
 pub fn Flight.new(start: Place) -> Flight { Flight { track: [start] } }
 
@@ -33,16 +38,23 @@ pub fn Flight.is_home(self) -> Bool {
   @place().is_within(doorstep, loft)
 }
 
+// A stroke adds one place to the track, and is paid for there. It keeps the landmarks in their
+// order, and what the bird notices goes at the end, unless it's on the list already.
+pub spec fn is_one_stroke(before: Flight, after: Flight, land: Land, is_alone: Bool) -> Bool {
+  to = after.place()
+  noted = if land.landmark_seen(to) is some(it) and not before.landmarks.has(it) { [it] } else { [] }
+  after.track == before.track + [to]
+    and after.energy == before.energy + land.effort(to, is_alone)
+    and after.landmarks == before.landmarks + noted
+}
+
 // Flies one stroke, pays for it, and notes the landmark that's in sight, if it's a new one.
 pub fn Flight.advance(edit self, to: Place, land: Land, is_alone: Bool) {
   require @place().is_within(longest_stroke, to)
-  claim @track == old @track + [to]
-  claim @energy == old @energy + land.effort(to, is_alone)
+  claim @place() == to and is_one_stroke(old self, self, land, is_alone)
   claim every landmark in @landmarks {
     (old @landmarks).has(landmark) or is_in_sight(land, to, landmark)
   }
-
-  claim if land.landmark_seen(to) is some(landmark) { @landmarks.has(landmark) }
 
   @track.push(to)
   @energy += land.effort(to, is_alone)

@@ -1,6 +1,6 @@
 // What one pigeon knows. No other module can write it, so a route can't be handed from bird to
 // bird. The only way to learn one is to fly it.
-import ./flight { Flight }
+import ./flight { Flight, is_one_stroke }
 import ./land { Land, is_in_sight }
 import ./place { Place }
 
@@ -33,8 +33,8 @@ pub fn Memory.new(site: Place) -> Memory {
 
 pub fn Memory.fly(edit self, to: Place, land: Land, is_alone: Bool) {
   require @flight.place().is_within(flight.longest_stroke, to)
-  claim @flight.track == old @flight.track + [to] and identical(@route, old @route)
-  claim @flight.energy == old @flight.energy + land.effort(to, is_alone)
+  claim @flight.place() == to and is_one_stroke(old @flight, @flight, land, is_alone)
+  claim identical(@route, old @route)
   claim every landmark in @flight.landmarks {
     (old @flight.landmarks).has(landmark) or is_in_sight(land, to, landmark)
   }

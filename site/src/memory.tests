@@ -62,3 +62,14 @@ test "a bird doesn't learn a tower that it passed at a distance" {
   expect travel(edit memory, land_with_tower(), [loft])
   expect not knows_tower(memory)
 }
+
+test "a route lists its landmarks once each, in the order that the bird passed them" {
+  towers = [2400, 600, 1500].map(x => Feature { id: x, kind: :tower, at: Place { x, y: 0 } })
+  land = Land { countryside: Countryside(1), features: towers }
+  var memory = Memory(site)
+
+  // It doubles back, and so passes the middle tower three times.
+  expect travel(edit memory, land, [Place { x: 1200, y: 0 }, Place { x: 1800, y: 0 }, loft])
+  landmarks = memory.route?.landmarks else panic("there should be a route")
+  expect landmarks.filter(it => it.kind == :tower).map(it => it.at.x) == [2400, 1500, 600]
+}
