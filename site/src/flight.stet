@@ -1,6 +1,6 @@
 // One flight, stroke by stroke. It holds its own evidence: the track that was flown is kept beside
 // the landmarks that were learned from it.
-import ./land { Land, is_in_sight, sight }
+import ./land { Land, is_in_sight }
 import ./landmarks { Landmark }
 import ./place { Place, loft }
 
@@ -17,10 +17,10 @@ pub type Flight {
 } where track.size >= 1
   // The bird has flown within sight of every landmark.
   claim every landmark in @landmarks {
-    any place in @track { place.is_within(sight, landmark.at) }
+    any place in @track { place.is_within(400, landmark.at) }
   }
   // It never skipped a part of the way, and no part was free.
-  claim every i in 1..@track.size { @track[i - 1].is_within(longest_stroke, @track[i]) }
+  claim every i in 1..@track.size { @track[i - 1].is_within(100, @track[i]) }
   claim @energy >= @track.size - 1
   // Birds steer by the list, so nothing on it is ever dropped, moved or repeated.
   claim every method { @landmarks.starts_with(old @landmarks) }

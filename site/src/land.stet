@@ -32,7 +32,7 @@ pub spec fn is_in_sight(land: Land, from: Place, landmark: Landmark) -> Bool {
   is_on_dry_land =
     land.countryside.landmarks.has(landmark) and not land.is_under(:lake, landmark.at)
   (is_tower or is_on_dry_land)
-    and from.is_within(sight, landmark.at)
+    and from.is_within(400, landmark.at)
     and not land.is_under(:fog, from)
     and not land.is_under(:fog, landmark.at)
 }
@@ -40,6 +40,16 @@ pub spec fn is_in_sight(land: Land, from: Place, landmark: Landmark) -> Bool {
 // Returns the landmark that a bird would notice from here. A tower outdoes anything nearer.
 pub fn Land.landmark_seen(self, from: Place) -> Landmark? {
   claim if result is some(landmark) { is_in_sight(self, from, landmark) }
+
+  // Birds aren't blind. One notices a tower that's near, unless fog hides one that's near too.
+  // With no tower near, it notices the closest fixed landmark if that's in sight.
+  spec towers = @features.filter(it => it.kind == :tower and from.is_within(400, it.at))
+  spec closest = @countryside.landmark_near(from)
+  claim if towers.is_empty() {
+    (result == closest) == is_in_sight(self, from, closest)
+  } else if not @is_under(:fog, from) and towers.all(it => not @is_under(:fog, it.at)) {
+    result?.kind == :tower
+  }
 
   landmark = try @landmark_beside(from)
   if @is_under(:fog, from) or @is_under(:fog, landmark.at) { return none }
@@ -59,6 +69,13 @@ fn Land.landmark_beside(self, place: Place) -> Landmark? {
 // bird hesitate, and one that's alone has to keep its own watch for hawks.
 pub fn Land.effort(self, place: Place, is_alone: Bool) -> Int {
   claim 1 <= result <= 40
+
+  spec extras = (if @is_under(:fog, place) { 6 } else { 0 }) + (if is_alone { 2 } else { 0 })
+  claim match (@is_under(:lake, place), @is_under(:tower, place)) {
+    (false, false) => result == 10 + extras
+    (false, true) => result == 2 + extras
+    (true, _) => result == 30 + extras
+  }
 
   air = if @is_under(:lake, place) { 30 } else if @is_under(:tower, place) { 2 } else { 10 }
   air + (if @is_under(:fog, place) { 6 } else { 0 }) + (if is_alone { 2 } else { 0 })

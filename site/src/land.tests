@@ -1,3 +1,4 @@
+import random
 import ./place { loft }
 
 const spot = Place { x: 3000, y: -1000 }
@@ -31,4 +32,22 @@ test "a tower makes flying cheaper, and water, fog and solitude make it dearer" 
   expect land_with([:lake]).effort(spot, false) == 30
   expect land_with([:fog]).effort(spot, false) == 16
   expect land_with([:tower, :lake, :fog]).effort(loft, false) == 10
+}
+
+test "a tower's warm air reaches 800 m, a lake 1,000 m and fog 1,200 m" {
+  (kind, reach) = each((FeatureKind.tower, 800), (FeatureKind.lake, 1000), (FeatureKind.fog, 1200))
+  expect land_with([kind]).is_under(kind, Place { x: 3000 + reach, y: -1000 })
+  expect not land_with([kind]).is_under(kind, Place { x: 3001 + reach, y: -1000 })
+}
+
+// Only four plots are searched, and a landmark in any other is at least 320 m away.
+test "the closest fixed landmark is found, if it's within 300 m" (seed: u8) {
+  countryside = Countryside(seed)
+  var rng = random.new(seed)
+  for _ in 0..50 {
+    from = Place { x: rng.between(-10_300, 10_300), y: rng.between(-7300, 7300) }
+    least = countryside.landmarks.map(it => it.at.squared_distance(from)).min() else 0
+    found = countryside.landmark_near(from).at.squared_distance(from)
+    expect found == least or least > 300 * 300
+  }
 }
