@@ -2,6 +2,7 @@ import shading { vec2 }
 import ./land { Feature, FeatureKind }
 import ./landmarks { Countryside }
 import ./place { loft }
+import ./referee { lives_in }
 
 fn bare_land() -> Land { Land { countryside: Countryside(1) } }
 
@@ -21,7 +22,7 @@ test "each season, newcomers replace the oldest fifth and nobody else" {
   land = bare_land()
   for _ in 1..ticks_per_season { colony.tick(land) }
   for season in 2..=8 {
-    staying = colony.birds.filter(bird => bird.first_season > season - 5).map(bird => bird.ring)
+    staying = lives_in(colony).filter(it => it.first_season > season - 5).map(it => it.ring)
     run_seasons(edit colony, land, 1)
     expect colony.birds.count(bird => bird.first_season == season) == 12
     expect colony.birds.count(bird => staying.has(bird.ring)) == 48
@@ -32,7 +33,7 @@ test "every newcomer has a teacher, so the generations mount up" {
   var colony = Colony(1, 20)
   run_seasons(edit colony, bare_land(), 10)
   expect colony.birds.all(bird => bird.teacher is not none or not bird.knows_the_way())
-  expect colony.birds.filter(bird => bird.knows_the_way()).all(bird => bird.generation >= 3)
+  expect colony.birds.all(bird => bird.generation >= 3 or not bird.knows_the_way())
 }
 
 // Gives a bird a route by flying it out to one side of the straight way, and then home.

@@ -42,7 +42,8 @@ pub fn Flight.is_home(self) -> Bool {
 // order, and what the bird notices goes at the end, unless it's on the list already.
 pub spec fn is_one_stroke(before: Flight, after: Flight, land: Land, is_alone: Bool) -> Bool {
   to = after.place()
-  noted = if land.landmark_seen(to) is some(it) and not before.landmarks.has(it) { [it] } else { [] }
+  seen = land.landmark_seen(to)
+  noted = if seen is some(it) and not before.landmarks.has(it) { [it] } else { [] }
   after.track == before.track + [to]
     and after.energy == before.energy + land.effort(to, is_alone)
     and after.landmarks == before.landmarks + noted

@@ -2,6 +2,7 @@ import ./bird { Bird }
 import ./colony { Temperament }
 import ./land { FeatureKind }
 import ./place { Meters, Place }
+import ./referee { lives_in }
 import ./world { World }
 
 const tower_spot = Place { x: -4500, y: 700 }
@@ -175,7 +176,7 @@ test "birds fly just as they would if nobody kept a notebook" {
     if season == 5 { world.remove(6) }
     run_seasons(edit world, 1)
     for _ in 0..ticks_per_season { unwatched.tick(world.land) }
-    expect world.colony.birds == unwatched.birds and not world.haunting.ghosts.is_empty()
+    expect lives_in(world.colony) == lives_in(unwatched) and not world.haunting.ghosts.is_empty()
   }
 }
 
@@ -274,8 +275,9 @@ fn routes_within(world: World, distance: Meters, spot: Place) -> Int {
 
 // A place that's partway along the route of one of a flock's birds.
 fn on_a_route(world: World, flock: Flock, along: Percent) -> Place {
-  bird = world.colony.birds.first_where(it => it.flock == flock and it.knows_the_way())
-  track = bird?.memory.route?.track else panic("no bird knows the way")
+  perch = world.colony.birds.find_where(it => it.flock == flock and it.knows_the_way())
+    else panic("no bird knows the way")
+  track = world.colony.birds[perch].memory.route?.track else panic("it has no route")
   track[track.size * along / 100]
 }
 
@@ -347,7 +349,7 @@ test "a lake that's in no route's way leaves no ghost" (seed: u8, along: Percent
     spot = Place.nearest_to(passing + (straight - passing).normalize_or_zero() * 1600)
 
     // Birds keep 160 m off the water, so a lake that's any nearer is in their way.
-    if [before, without].any(world => routes_within(world, 1160, spot) > 0) { continue }
+    if routes_within(before, 1160, spot) + routes_within(without, 1160, spot) > 0 { continue }
 
     var world = copy before
     id = stand(edit world, :lake, spot)

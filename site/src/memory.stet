@@ -1,11 +1,11 @@
-// What one pigeon knows. No other module can write it, so a route can't be handed from bird to
-// bird. The only way to learn one is to fly it.
+// What one pigeon knows. It can't be copied, and no other module can write its fields, so the only
+// way to put a route in it is to fly one.
 import ./flight { Flight, is_one_stroke }
 import ./land { Land, is_in_sight }
 import ./place { Place }
 
 // `route` is the flight that the bird remembers, and `flight` is the one that it's on.
-pub type Memory {
+pub unique type Memory {
   pub readonly site: Place,
   pub readonly route: Flight? = none,
   pub readonly flight: Flight,
