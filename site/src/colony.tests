@@ -2,7 +2,7 @@ import shading { vec2 }
 import ./land { Feature, FeatureKind }
 import ./landmarks { Countryside }
 import ./place { loft }
-import ./referee { lives_in }
+import ./referee { expect_fair_tick, lives_in }
 
 fn bare_land() -> Land { Land { countryside: Countryside(1) } }
 
@@ -90,64 +90,46 @@ test "a bird that flies alone pays more for it" {
   expect paired.birds[0].memory.flight.energy == 10 and paired.birds[1].memory.flight.energy == 10
 }
 
-// Every bird is either in a basket or in one outing, and is beside its partner.
-fn expect_all_accounted_for(colony: Colony) {
-  var seen = colony.baskets.flat_map(basket => basket)
-  for outing in colony.outings {
-    seen.push(outing.lead)
-    if colony.partner(outing.lead) is some(partner) { seen.push(partner) }
-  }
-
-  expect seen.sorted() == List.filled_by(colony.birds.size, perch => perch)
-  for perch, bird in colony.birds {
-    partner = colony.birds[colony.partner(perch) else continue]
-    expect partner.flock == bird.flock and partner.place() == bird.place()
-  }
-}
-
-// A bird that holds the same perch has the same route or a cheaper one. A new one knows nothing.
-fn expect_fair_change(before: Bird, after: Bird) {
-  if after.ring != before.ring {
-    expect not after.knows_the_way()
-  } else if before.memory.route is some(known) and after.memory.route != known {
-    expect after.memory.route == before.memory.flight
-    expect before.memory.flight.energy < known.energy
-  }
-}
-
-// Whatever a bird has just added to its list really stands near it, and it's in clear air.
-fn expect_fair_sightings(before: Bird, after: Bird, land: Land) {
-  for landmark in after.memory.flight.landmarks {
-    if after.memory.flight.track.size > 2 and before.memory.flight.landmarks.has(landmark) {
-      continue
-    }
-
-    expect (landmark.at.point() - after.place().point()).length() < 400.5
-    expect not land.is_under(:fog, after.place())
-    expect landmark.kind != :tower
-      or land.features.any(it => it.kind == :tower and it.at == landmark.at)
-  }
-}
-
 data Upheaval { kind: FeatureKind, x: i8, y: i8, ticks: u8 }
 
-test "no bird is lost or cheated, however the land changes" (seed: u8, upheavals: [Upheaval; 6]) {
+// It takes five birds in a flock for one to retire in the second season.
+type FlockSize = Int where 1 <= it <= 6
+
+data Trial { seed: u8, flock_size: FlockSize, is_touchy: Bool, upheavals: [Upheaval; 6] }
+
+test "no bird is lost or cheated, however the land changes" (trial: Trial) {
   set_time_limit(3m)
-  var colony = Colony(seed, 3), land = bare_land()
-  for id, change in upheavals {
+  var colony = Colony(trial.seed, trial.flock_size), land = bare_land()
+  if trial.is_touchy { colony.temperament.tolerance = 100 }
+  for id, change in trial.upheavals {
     at = Place { x: Int(change.x) * 60, y: Int(change.y) * 40 }
     land.features.push(Feature { id, kind: change.kind, at })
     if land.features.size > 4 { _ = land.features.remove(0) }
-    for _ in 0..Int(change.ticks) / 3 {
-      before = copy colony.birds
-      colony.tick(land)
-      expect_all_accounted_for(colony)
-      for perch, bird in colony.birds {
-        expect_fair_change(before[perch], bird)
-        expect_fair_sightings(before[perch], bird, land)
-      }
-    }
+    for _ in 0..Int(change.ticks) / 3 { tick_fairly(edit colony, land) }
   }
+}
+
+fn tick_fairly(edit colony: Colony, land: Land) {
+  before = copy colony
+  colony.tick(land)
+  expect_fair_tick(before, colony, land)
+}
+
+// Random runs are short and their flocks are small. This one sees every founder out, and its
+// baskets are full enough to release several pairs at once.
+test "no bird is lost or cheated in a lifetime among towers, lakes and fog" {
+  set_time_limit(3m)
+  var colony = Colony(1, 51), land = bare_land()
+  colony.temperament = Temperament { daring: 0.3, tolerance: 300 }
+  for id, flock in Flock.all {
+    at = Place.nearest_to(flock.site.point() * 0.5)
+    land.features.push(Feature { id, kind: FeatureKind.all[id % 3], at })
+  }
+
+  // Birds can't keep off a lake that has the loft in it.
+  land.features.push(Feature { id: 6, kind: :lake, at: Place { x: 500, y: 0 } })
+  for _ in 0..7 * ticks_per_season { tick_fairly(edit colony, land) }
+  expect colony.separations > 0 and colony.birds.all(bird => bird.first_season > 1)
 }
 
 test "birds go round a lake that's put down on the route that they know" {
