@@ -28,6 +28,10 @@ pub type World {
   news: List<Text> = [],
   next_feature_id: Int = first_features.size,
 }
+  // Nothing but time changes a bird or its partner.
+  claim every method except [pass_time, tick] {
+    identical(@colony.birds, old @colony.birds) and identical(@colony.pairs, old @colony.pairs)
+  }
 
 const first_features: List<Feature> = [
   Feature { id: 0, kind: :tower, at: Place { x: -4500, y: 700 } },
@@ -54,6 +58,14 @@ pub fn World.pass_time(edit self, seconds: F32) {
 }
 
 pub fn World.tick(edit self) {
+  // The birds fly over the land as it stands, and nothing else, such as a ghost, has a say.
+  claim Colony.tick.calls.size == 1
+  claim before Colony.tick(colony, shown) {
+    identical(colony, old @colony) and identical(shown, old @land)
+  }
+
+  claim every Colony.tick(colony, _) returned _ { identical(colony, @colony) }
+
   @colony.tick(@land)
   @history.record(@colony, @land)
   @haunting.watch(@land, @colony)
