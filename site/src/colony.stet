@@ -2,7 +2,9 @@
 import random { Rng }
 import shading { Vec2 }
 import ./bird { Bird, Flock, lifespan }
+import ./flight { Flight }
 import ./land { Land }
+import ./memory { Memory }
 import ./pairs { Pairs }
 import ./place { Place }
 import ./steering { Whim }
@@ -34,13 +36,54 @@ pub type Colony {
   baskets: List<List<Size>>,
   rng: Rng,
 }
+  claim @pairs.partners.size == @birds.size and @baskets.size == Flock.all.size
+  claim every outing in @outings { outing.lead < @birds.size }
+  claim every flock, basket in @baskets {
+    every perch in basket { perch < @birds.size and Int(@birds[perch].flock) == flock }
+  }
+  // No bird is lost, or in two places. It's in its flock's basket, or else on just one outing.
+  claim every perch, bird in @birds {
+    @baskets[Int(bird.flock)].has(perch) != @outings.any(outing => is_on(outing, perch, @pairs))
+  }
+  claim every i, ours in @outings {
+    every j, theirs in @outings { i == j or not is_on(ours, theirs.lead, @pairs) }
+  }
+  // Each flight begins at the flock's release site, and one in a basket hasn't begun.
+  claim every perch, bird in @birds {
+    bird.memory.site == bird.flock.site
+      and if @baskets[Int(bird.flock)].has(perch) { bird.memory.flight == Flight(bird.flock.site) }
+  }
+  // Partners are of one flock, and have flown every stroke of this flight side by side.
+  claim every perch, bird in @birds {
+    if @pairs.partners[perch] is some(other) {
+      @birds[other].flock == bird.flock
+        and @birds[other].memory.flight.track == bird.memory.flight.track
+    }
+  }
+
+spec fn is_on(outing: Outing, perch: Int, pairs: Pairs) -> Bool {
+  outing.lead == perch or pairs.partners.get(perch) == some(some(outing.lead))
+}
 
 // The founders are of every age, and none of them knows the way.
 pub fn Colony.new(seed: Int, flock_size: Size) -> Colony {
   var birds = List<Bird>(), baskets = List<List<Size>>()
-  for flock in Flock.all {
-    baskets.push(List.filled_by(flock_size, k => birds.size + k))
-    for k in 0..flock_size { birds.push(Bird(birds.size, flock, 1 - k % lifespan)) }
+  for done, flock in Flock.all {
+    invariant baskets.size == done
+    invariant every perch, bird in birds {
+      Int(bird.flock) < done
+        and baskets[Int(bird.flock)].has(perch)
+        and identical(bird.memory, Memory(bird.flock.site))
+    }
+
+    invariant every index, basket in baskets {
+      every perch in basket { perch < birds.size and Int(birds[perch].flock) == index }
+    }
+
+    first = birds.size
+    baskets.push(List.filled_by(flock_size, k => first + k))
+    birds.append(List.filled_by(flock_size, k => Bird(first + k, flock, 1 - k % lifespan)))
+    prove every perch in first..birds.size { baskets[done][perch - first] == perch }
   }
 
   Colony { pairs: Pairs(birds.size), next_ring: birds.size, birds, baskets, rng: random.new(seed) }
@@ -66,21 +109,48 @@ pub fn Colony.tick(edit self, land: Land) {
 // ## At the loft
 
 fn Colony.bring_in_arrivals(edit self) {
-  for outing in replace(edit @outings, []) {
-    flight = @birds[outing.lead].memory.flight
-    if not flight.is_home() and flight.track.size <= endurance {
+  for done, outing in replace(edit @outings, []) {
+    spec seen = (old @outings)[..done]
+
+    invariant @birds.size == old @birds.size and @baskets.size == old @baskets.size
+    invariant identical(
+      @outings,
+      seen.filter(it => not is_over((old @birds)[it.lead].memory.flight)),
+    )
+    invariant every flock, basket in @baskets {
+      every perch in basket { perch < @birds.size and Int(@birds[perch].flock) == flock }
+    }
+
+    invariant every perch, was in old @birds {
+      basket = Int(was.flock)
+      if is_over(was.memory.flight) and seen.any(it => is_on(it, perch, @pairs)) {
+        @baskets[basket].has(perch)
+          and @birds[perch].flock == was.flock
+          and @birds[perch].memory.site == was.memory.site
+          and @birds[perch].memory.flight == Flight(was.flock.site)
+      } else {
+        identical(@birds[perch], was)
+          and @baskets[basket].has(perch) == (old @baskets)[basket].has(perch)
+      }
+    }
+
+    if not is_over(@birds[outing.lead].memory.flight) {
       @outings.push(outing)
       continue
     }
 
-    @bring_in(outing.lead)
-    if @partner(outing.lead) is some(partner) { @bring_in(partner) }
+    bring_in(outing.lead, edit @birds, edit @baskets)
+    if @pairs.partners[outing.lead] is some(partner) {
+      bring_in(partner, edit @birds, edit @baskets)
+    }
   }
 }
 
-fn Colony.bring_in(edit self, perch: Size) {
-  @birds[perch].memory.finish()
-  @baskets[Int(@birds[perch].flock)].push(perch)
+fn is_over(flight: Flight) -> Bool { flight.is_home() or flight.track.size > endurance }
+
+fn bring_in(perch: Size, edit birds: [Bird], edit baskets: [List<Size>]) {
+  birds[perch].memory.finish()
+  baskets[Int(birds[perch].flock)].push(perch)
 }
 
 // A bird whose time is up retires when it's next at the loft, so none vanishes from the sky.
@@ -142,6 +212,8 @@ fn Colony.can_be_spared(self, perch: Size) -> Bool {
 }
 
 fn Colony.introduce(edit self, a: Size, b: Size) {
+  proved require @baskets.any(basket => basket.has(a) and basket.has(b))
+
   @pairs.join(a, b)
   (teacher, pupil) = if @birds[a].knows_the_way() { (a, b) } else { (b, a) }
   if @birds[teacher].knows_the_way() and not @birds[pupil].knows_the_way() {
