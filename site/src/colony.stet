@@ -2,12 +2,17 @@
 import random { Rng }
 import shading { Vec2 }
 import ./bird { Bird, Flock, lifespan }
-import ./flight { Flight }
-import ./land { Land }
+import ./fairness {
+  flight_to_come, has_ended, is_due, is_fair_tick, is_newcomer, is_same_bird, route_to_come,
+}
+import ./flight { Flight, is_one_stroke }
+import ./land { Land, is_in_sight }
 import ./memory { Memory }
 import ./pairs { Pairs }
 import ./place { Place }
 import ./steering { Whim }
+
+part phases
 
 pub const ticks_per_season = 144
 pub const stroke: F32 = 90
@@ -41,6 +46,7 @@ pub type Colony {
   claim every flock, basket in @baskets {
     every perch in basket { perch < @birds.size and Int(@birds[perch].flock) == flock }
   }
+  claim every bird in @birds { bird.ring < @next_ring }
   // No bird is lost, or in two places. It's in its flock's basket, or else on just one outing.
   claim every perch, bird in @birds {
     @baskets[Int(bird.flock)].has(perch) != @outings.any(outing => is_on(outing, perch, @pairs))
@@ -65,6 +71,10 @@ spec fn is_on(outing: Outing, perch: Int, pairs: Pairs) -> Bool {
   outing.lead == perch or pairs.partners.get(perch) == some(some(outing.lead))
 }
 
+pub spec fn Colony.is_flying(self, perch: Int) -> Bool {
+  @outings.any(outing => is_on(outing, perch, @pairs))
+}
+
 // The founders are of every age, and none of them knows the way.
 pub fn Colony.new(seed: Int, flock_size: Size) -> Colony {
   var birds = List<Bird>(), baskets = List<List<Size>>()
@@ -72,6 +82,7 @@ pub fn Colony.new(seed: Int, flock_size: Size) -> Colony {
     invariant baskets.size == done
     invariant every perch, bird in birds {
       Int(bird.flock) < done
+        and bird.ring == perch
         and baskets[Int(bird.flock)].has(perch)
         and identical(bird.memory, Memory(bird.flock.site))
     }
@@ -95,20 +106,41 @@ pub fn Colony.season(self) -> Int { 1 + @ticks / ticks_per_season }
 pub fn Colony.partner(self, perch: Size) -> Size? { @pairs.partners[perch] }
 
 pub fn Colony.tick(edit self, land: Land) {
-  @ticks += 1
-  @bring_in_arrivals()
-  for flock in Flock.all {
-    @retire_oldest(flock)
-    @release(flock)
+  claim is_fair_tick(old self, self, land)
+
+  // No bird comes to know a landmark that it hasn't seen for itself, whoever its partner is.
+  claim every perch, was in old @birds {
+    bird = @birds[perch]
+    every landmark in bird.memory.flight.landmarks {
+      is_in_sight(land, bird.place(), landmark)
+        or (bird.ring == was.ring and was.memory.flight.landmarks.has(landmark))
+    }
   }
 
-  @separate_quarrelers()
-  for k in 0..@outings.size { @fly(k, land) }
+  // Nor does it lose its way home, or take a dearer one, until it retires.
+  claim every perch, was in old @birds {
+    bird = @birds[perch]
+    if bird.ring == was.ring and was.memory.route is some(before) {
+      bird.memory.route is some(after) and after.energy <= before.energy
+    }
+  }
+
+  @ticks += 1
+  @bring_in_arrivals()
+  @retire_oldest()
+  @send_out()
+  @fly_all(land)
 }
 
 // ## At the loft
 
 fn Colony.bring_in_arrivals(edit self) {
+  claim @birds.size == old @birds.size and @ticks == old @ticks and @next_ring == old @next_ring
+  claim every perch, was in old @birds {
+    has_rested(was, @birds[perch])
+      and @is_flying(perch) == (old @is_flying(perch) and not has_ended(was.memory.flight))
+  }
+
   for done, outing in replace(edit @outings, []) {
     spec seen = (old @outings)[..done]
 
@@ -124,10 +156,7 @@ fn Colony.bring_in_arrivals(edit self) {
     invariant every perch, was in old @birds {
       basket = Int(was.flock)
       if is_over(was.memory.flight) and seen.any(it => is_on(it, perch, @pairs)) {
-        @baskets[basket].has(perch)
-          and @birds[perch].flock == was.flock
-          and @birds[perch].memory.site == was.memory.site
-          and @birds[perch].memory.flight == Flight(was.flock.site)
+        @baskets[basket].has(perch) and has_rested(was, @birds[perch])
       } else {
         identical(@birds[perch], was)
           and @baskets[basket].has(perch) == (old @baskets)[basket].has(perch)
@@ -154,9 +183,29 @@ fn bring_in(perch: Size, edit birds: [Bird], edit baskets: [List<Size>]) {
 }
 
 // A bird whose time is up retires when it's next at the loft, so none vanishes from the sky.
-fn Colony.retire_oldest(edit self, flock: Flock) {
+fn Colony.retire_oldest(edit self) {
+  claim has_only_retired(old self, self)
+  claim every perch, bird in @birds { @is_flying(perch) or not is_due(bird, @season()) }
+
+  for done, flock in Flock.all {
+    invariant has_only_retired(old self, self)
+    invariant every perch, bird in @birds {
+      Int(bird.flock) >= done or @is_flying(perch) or not is_due(bird, @season())
+    }
+
+    @retire_from(flock)
+  }
+}
+
+fn Colony.retire_from(edit self, flock: Flock) {
+  claim has_only_retired(old self, self)
+  claim every perch in @baskets[Int(flock)] { not is_due(@birds[perch], @season()) }
+
   season = @season()
-  for perch in @baskets[Int(flock)] {
+  for done, perch in @baskets[Int(flock)] {
+    invariant has_only_retired(old self, self)
+    invariant every other in @baskets[Int(flock)][..done] { not is_due(@birds[other], season) }
+
     if not @birds[perch].is_too_old(season) { continue }
     @pairs.separate(perch)
     @birds[perch] = Bird(@next_ring, flock, season)
@@ -164,16 +213,35 @@ fn Colony.retire_oldest(edit self, flock: Flock) {
   }
 }
 
+fn Colony.send_out(edit self) {
+  claim is_regrouped(old self, self)
+
+  for flock in Flock.all { @release(flock) }
+  @separate_quarrelers()
+}
+
 // A fuller basket empties faster, up to a point, which evens the birds out into a steady stream.
 fn Colony.release(edit self, flock: Flock) {
+  claim is_regrouped(old self, self)
+
   for _ in 0..min(@baskets[Int(flock)].size.ceil_div(24), 3) {
+    invariant is_regrouped(old self, self)
+
     lead = @baskets[Int(flock)].first_where(perch => not @waits_for_teacher(perch)) else return
     if @partner(lead) is none and @match_for(lead) is some(other) { @introduce(lead, other) }
-    partner = @partner(lead)
-    @baskets[Int(flock)].retain(perch => perch != lead and perch != partner)
-    heading = (flock.site.point() * -1).normalize_or_zero()
-    @outings.push(Outing { lead, heading, whim: Whim(edit @rng, @temperament.daring) })
+    @launch(lead, flock)
   }
+}
+
+fn Colony.launch(edit self, lead: Size, flock: Flock) {
+  proved require @baskets[Int(flock)].has(lead)
+  claim is_regrouped(old self, self)
+
+  partner = @partner(lead)
+  prove if partner is some(other) { not @is_flying(other) }
+  @baskets[Int(flock)].retain(perch => perch != lead and perch != partner)
+  heading = (flock.site.point() * -1).normalize_or_zero()
+  @outings.push(Outing { lead, heading, whim: Whim(edit @rng, @temperament.daring) })
 }
 
 // A newcomer only sets out untaught if nobody in its flock knows the way.
@@ -213,6 +281,7 @@ fn Colony.can_be_spared(self, perch: Size) -> Bool {
 
 fn Colony.introduce(edit self, a: Size, b: Size) {
   proved require @baskets.any(basket => basket.has(a) and basket.has(b))
+  claim is_regrouped(old self, self) and @baskets == old @baskets
 
   @pairs.join(a, b)
   (teacher, pupil) = if @birds[a].knows_the_way() { (a, b) } else { (b, a) }
@@ -225,6 +294,8 @@ fn Colony.introduce(edit self, a: Size, b: Size) {
 // ## In the air
 
 fn Colony.separate_quarrelers(edit self) {
+  claim is_regrouped(old self, self)
+
   for k in 0..@outings.size {
     outing = @outings[k]
     partner = @partner(outing.lead) else continue
@@ -239,8 +310,21 @@ fn Colony.separate_quarrelers(edit self) {
   }
 }
 
+fn Colony.fly_all(edit self, land: Land) {
+  claim has_flown(old self, self, @outings, land)
+
+  for k in 0..@outings.size {
+    invariant has_flown(old self, self, (old @outings)[..k], land)
+
+    @fly(k, land)
+  }
+}
+
 // Partners fly wing to wing, so they pay the same and see the same.
 fn Colony.fly(edit self, index: Size, land: Land) {
+  require index < @outings.size
+  claim has_flown(old self, self, [(old @outings)[index]], land)
+
   Outing { lead, heading, whim } = @outings[index]
   place = @birds[lead].place()
   wished = steering.wish(land, place, heading, @goal(lead, whim), whim)

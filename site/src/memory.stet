@@ -21,7 +21,7 @@ pub unique type Memory {
   }
 
 // Any way home is better than none.
-spec fn is_cheaper(flight: Flight, route: Flight?) -> Bool {
+pub spec fn is_cheaper(flight: Flight, route: Flight?) -> Bool {
   if route is some(known) { flight.energy < known.energy } else { true }
 }
 

@@ -2,6 +2,7 @@
 import shading { Vec2 }
 import ./bird { Bird }
 import ./colony { Colony, Temperament, ticks_per_season }
+import ./fairness { is_fair_tick }
 import ./ghosts { Haunting }
 import ./history { History }
 import ./land { Feature, FeatureKind, Land }
@@ -59,6 +60,7 @@ pub fn World.pass_time(edit self, seconds: F32) {
 
 pub fn World.tick(edit self) {
   // The birds fly over the land as it stands, and nothing else, such as a ghost, has a say.
+  claim is_fair_tick(old @colony, @colony, old @land)
   claim Colony.tick.calls.size == 1
   claim before Colony.tick(colony, shown) {
     identical(colony, old @colony) and identical(shown, old @land)

@@ -1,0 +1,57 @@
+// What one tick may do to the colony's birds. These are words for claims, and none of them runs.
+import ./bird { Bird }
+import ./colony { Colony }
+import ./flight { Flight, is_one_stroke }
+import ./land { Land }
+import ./memory { Memory, is_cheaper }
+
+pub spec fn is_fair_tick(before: Colony, after: Colony, land: Land) -> Bool {
+  after.ticks == before.ticks + 1
+    and after.birds.size == before.birds.size
+    and every perch, was in before.birds {
+      bird = after.birds[perch]
+      start = flight_to_come(was.memory)
+      is_at_the_loft = has_ended(was.memory.flight) or not before.is_flying(perch)
+
+      // A bird retires just when it's due to, and otherwise only its own flight can be its route.
+      has_fair_route = if is_at_the_loft and is_due(was, after.season()) {
+        is_newcomer(was, bird, after.season()) and bird.ring >= before.next_ring
+      } else {
+        is_same_bird(was, bird) and bird.memory.route == route_to_come(was.memory)
+      }
+
+      // In the air, it flies one stroke over this land, and pays for being alone just if it is.
+      has_fair_flight = if after.is_flying(perch) {
+        is_one_stroke(start, bird.memory.flight, land, after.partner(perch) is none)
+      } else {
+        is_at_the_loft and bird.memory.flight == start
+      }
+
+      has_fair_route and has_fair_flight
+    }
+}
+
+pub spec fn is_due(bird: Bird, season: Int) -> Bool { season - bird.first_season >= 5 }
+
+pub spec fn is_same_bird(was: Bird, bird: Bird) -> Bool {
+  bird.ring == was.ring and bird.flock == was.flock and bird.first_season == was.first_season
+}
+
+pub spec fn is_newcomer(was: Bird, bird: Bird, season: Int) -> Bool {
+  bird.flock == was.flock and bird.first_season == season and bird.memory.route is none
+}
+
+pub spec fn has_ended(flight: Flight) -> Bool { flight.is_home() or flight.track.size > 140 }
+
+// What a bird has in mind once a flight that has ended is behind it.
+pub spec fn flight_to_come(memory: Memory) -> Flight {
+  if has_ended(memory.flight) { Flight(memory.site) } else { memory.flight }
+}
+
+pub spec fn route_to_come(memory: Memory) -> Flight? {
+  if memory.flight.is_home() and is_cheaper(memory.flight, memory.route) {
+    some(memory.flight)
+  } else {
+    memory.route
+  }
+}
