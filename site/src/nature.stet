@@ -30,7 +30,7 @@ fn whereabouts(place: Place) -> Text {
 }
 
 // `wild` has the ids of the features that nature may still change, oldest first.
-pub type Nature { wild: List<Int>, rng: Rng }
+pub type Nature { pub readonly wild: List<Int>, rng: Rng }
 
 pub fn Nature.new(seed: Int, features: [Feature]) -> Nature {
   Nature { wild: features.map(feature => feature.id), rng: random.stream(seed, 1) }
@@ -42,6 +42,12 @@ pub fn Nature.give_up(edit self, id: Int) { @wild.retain(other => other != id) }
 
 // Every few seasons, the oldest tower or lake goes, or a new one comes if there are few left.
 pub fn Nature.change_at(edit self, tick: Int, features: [Feature], ghosts: [Ghost]) -> Change? {
+  claim @wild == old @wild
+  claim if result is some(:vanishes(feature)) { @wild.has(feature.id) }
+  claim if result is some(:appears(_, at)) {
+    every ghost in ghosts { not ghost.feature.at.is_within(2300, at) }
+  }
+
   if tick % ticks_per_change != 0 { return none }
   mortal = features.filter(feature => feature.kind != :fog and @wild.has(feature.id))
   if mortal.size >= 3 { return :vanishes(mortal[0]) }
@@ -66,6 +72,11 @@ fn Nature.spot_for(edit self, kind: FeatureKind) -> Place {
 
 // Wild fog circles the loft, wandering in and out as it goes.
 pub fn Nature.blow(self, edit features: [Feature], tick: Int) {
+  claim features.size == old features.size
+  claim every k, was in old features {
+    features[k].id == was.id and (features[k] == was or @wild.has(was.id))
+  }
+
   for edit feature in features {
     if feature.kind != :fog or not @wild.has(feature.id) { continue }
     at = feature.at.point()

@@ -42,3 +42,23 @@ test "the land stays as it is unless it's restless" {
   before = copy world.land.features
   expect run_seasons(edit world, 9).is_empty() and world.land.features == before
 }
+
+test "what comes by itself keeps away from the ghosts" (seed: u8) {
+  set_time_limit(5m)
+  var world = World(seed, birds_per_flock: 3), arrivals_among_ghosts = 0
+  _ = run_seasons(edit world, 3)
+  for id in 0..5 { world.remove(id) }
+  world.is_restless = true
+  for _ in 0..13 * ticks_per_season {
+    before = world.land.features.map(feature => feature.id)
+    world.tick()
+    ghosts = world.haunting.ghosts
+    for feature in world.land.features {
+      if before.has(feature.id) { continue }
+      expect not ghosts.any(ghost => ghost.feature.at.is_within(2300, feature.at))
+      if not ghosts.is_empty() { arrivals_among_ghosts += 1 }
+    }
+  }
+
+  expect arrivals_among_ghosts > 0
+}

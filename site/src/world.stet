@@ -29,6 +29,14 @@ pub type World {
   news: List<Text> = [],
   next_feature_id: Int = first_features.size,
 }
+  claim @land.features.size <= 16
+  claim every feature in @land.features { feature.id < @next_feature_id }
+  claim every id in @nature.wild { id < @next_feature_id }
+  // A feature that the viewer has taken over is never handed back to nature.
+  claim every method {
+    @next_feature_id >= old @next_feature_id
+      and every id in @nature.wild { (old @nature.wild).has(id) or id >= old @next_feature_id }
+  }
   // Nothing but time changes a bird or its partner.
   claim every method except [pass_time, tick] {
     identical(@colony.birds, old @colony.birds) and identical(@colony.pairs, old @colony.pairs)
@@ -50,7 +58,18 @@ pub fn World.new(seed: Int, birds_per_flock: Size = flock_size) -> World {
   }
 }
 
+// Time leaves alone what the viewer has placed, and changes nothing unless the world is restless.
+spec fn spares_the_viewer(before: World, after: World) -> Bool {
+  after.is_restless == before.is_restless
+    and (before.is_restless or after.land == before.land)
+    and every feature in before.land.features {
+      before.nature.wild.has(feature.id) or after.land.features.has(feature)
+    }
+}
+
 pub fn World.pass_time(edit self, seconds: F32) {
+  claim spares_the_viewer(old self, self)
+
   @between_ticks += seconds * ticks_per_second
   while @between_ticks >= 1 {
     @tick()
@@ -59,6 +78,8 @@ pub fn World.pass_time(edit self, seconds: F32) {
 }
 
 pub fn World.tick(edit self) {
+  claim spares_the_viewer(old self, self)
+
   // The birds fly over the land as it stands, and nothing else, such as a ghost, has a say.
   claim is_fair_tick(old @colony, @colony, old @land)
   claim Colony.tick.calls.size == 1
@@ -116,6 +137,12 @@ pub fn World.set_temperament(edit self, temperament: Temperament) {
 
 // Returns the new feature's id, or none if the map is full.
 pub fn World.add(edit self, kind: FeatureKind, at: Place) -> ignorable Int? {
+  claim (result is none) == (old @land.features.size == 16)
+  claim @nature.wild == old @nature.wild and @land.features.starts_with(old @land.features)
+  claim if result is some(id) {
+    @land.features.last()?.id == id and id == old @next_feature_id and not @nature.wild.has(id)
+  }
+
   if @land.features.size >= most_features { return none }
   id = @next_feature_id
   @next_feature_id += 1
@@ -124,6 +151,8 @@ pub fn World.add(edit self, kind: FeatureKind, at: Place) -> ignorable Int? {
 }
 
 pub fn World.move(edit self, id: Int, to: Place) {
+  claim not @nature.wild.has(id)
+
   @nature.give_up(id)
   for edit feature in @land.features {
     if feature.id == id { feature.at = on_the_map(to) }
