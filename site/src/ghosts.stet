@@ -40,6 +40,19 @@ fn is_worth_watching(followers: Int, colony: Colony) -> Bool { followers * 50 >=
 
 // Returns none if too few birds bend for the feature.
 fn Ghost.of(id: Int, feature: Feature, ways: Ways, colony: Colony) -> Ghost? {
+  claim if result is some(ghost) {
+    ghost.feature == feature
+      and ghost.fate == :remembered
+      and ghost.first_followers == ghost.followers
+      and ghost.followers * 50 >= colony.birds.size
+  }
+
+  // The birds that are alive now count as from its time, and any that come later don't.
+  claim if result is some(ghost) {
+    ghost.first_late_ring == colony.next_ring
+      and every bird in colony.birds { bird.ring < ghost.first_late_ring }
+  }
+
   var old_ways = ways
   if feature.kind == :lake { old_ways.allow_for_latecomers(feature, colony) }
   counts = Flock.all.map(flock => old_ways.followers(feature, flock, colony))
@@ -59,6 +72,16 @@ fn Ghost.of(id: Int, feature: Feature, ways: Ways, colony: Colony) -> Ghost? {
 }
 
 fn Ghost.survey(edit self, colony: Colony) {
+  spec is_remembered = any bird in colony.birds { bird.ring < old @first_late_ring }
+  claim @first_followers == old @first_followers and @first_late_ring == old @first_late_ring
+  claim if old @fate is :straightened(_) {
+    identical(self, old self)
+  } else if @followers * 6 < @first_followers {
+    @fate == :straightened(colony.season())
+  } else {
+    @fate == (if is_remembered { old @fate } else { Fate.tradition })
+  }
+
   if @fate is :straightened(_) { return }
 
   @followers = Flock.all.sum(flock => @old_ways.followers(@feature, flock, colony))

@@ -157,6 +157,33 @@ test "fog leaves no ghost, and nor does a tower that no bird went to" {
   }
 }
 
+test "a lake that has stood for under half a season leaves no ghost, though birds went round it" {
+  var world = World(1, birds_per_flock: 30)
+  for id in 0..5 { world.remove(id) }
+  for _ in 0..15 { world.tick() }
+  world.add(:lake, Place { x: -1950, y: -2350 })
+  for _ in 0..71 { world.tick() }
+  var longer = copy world
+  world.remove(5)
+  expect world.haunting.ghosts.is_empty()
+
+  for _ in 0..2 { longer.tick() }
+  longer.remove(5)
+  expect only_ghost(longer).title() == "Birchover’s lake"
+}
+
+test "a bend is a tradition within two seconds of its last witness retiring, and not before" {
+  var world = settled_world(:lake, lake_spot), ticks_unwitnessed = 0
+  world.remove(5)
+  witnesses = Set.of(world.colony.birds.map(bird => bird.ring))
+  while only_ghost(world).fate == :remembered and ticks_unwitnessed <= 24 {
+    world.tick()
+    if not world.colony.birds.any(bird => witnesses.has(bird.ring)) { ticks_unwitnessed += 1 }
+  }
+
+  expect only_ghost(world).fate == :tradition and 1 <= ticks_unwitnessed <= 24
+}
+
 test "a tower that's built beside an old route bends it" {
   var world = settled_world(:fog, Place { x: 8000, y: 5000 })
   tower = Feature { id: 6, kind: :tower, at: Place { x: 1200, y: 3300 } }

@@ -31,6 +31,16 @@ fn bends_for(kind: FeatureKind, before: Int, now: Int) -> Bool {
   // So does one that was out of a tower's warm air, and now flies close enough to learn it.
   claim if kind == :tower and before.abs() > 800 and now.abs() < 400 { result }
 
+  // No other bird counts: only one that has come much nearer to a tower, or one whose old way led
+  // through a lake or on its other side.
+  claim if result {
+    match kind {
+      :tower => before.abs() > 600 and now.abs() < 900 and now.abs() * 2 < before.abs()
+      :lake => before.abs() < 1000 or (before < 0) != (now < 0)
+      :fog => false
+    }
+  }
+
   if (now - before).abs() <= wander { return false }
   match kind {
     :tower => before.abs() > 600 and now.abs() < min(before.abs() / 2, 900)
