@@ -75,6 +75,12 @@ test "partners that can bear their difference fly between their routes" {
   expect colony.partner(0) == 1 and colony.separations == 0
 }
 
+test "a compromise is the same whichever partner leads" {
+  var one = Colony(1, 2), other = Colony(1, 2)
+  (one.temperament.tolerance, other.temperament.tolerance) = (2000, 2000)
+  expect (fly_pair(edit one, 1500, 0).0 - fly_pair(edit other, 0, 1500).0).abs() < 5
+}
+
 test "partners that disagree too much separate, and each flies its own route" {
   var colony = Colony(1, 2)
   (first, second) = fly_pair(edit colony, 1500, -1500)

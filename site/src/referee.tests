@@ -6,6 +6,7 @@ import ./flight { Flight }
 import ./land { FeatureKind, Land }
 import ./landmarks { Landmark }
 import ./place { Place, loft }
+import ./steering
 
 // All that there is to a bird. Unlike a Bird, it can be copied and compared.
 pub data Life {
@@ -59,6 +60,7 @@ pub fn expect_fair_tick(before: Colony, after: Colony, land: Land) {
     } else {
       start = if has_landed { Flight(bird.flock.site) } else { was.memory.flight }
       expect_fair_stroke(start, bird.memory.flight, land, after.partner(perch) is none)
+      expect_fair_company(before, after, perch, start)
     }
   }
 }
@@ -87,6 +89,28 @@ fn expect_fair_route(before: Bird, after: Bird, has_landed: Bool) {
   } else {
     expect after.memory.route == before.memory.route
   }
+}
+
+// In the air, partners stay together just as long as their routes agree, and no new pair forms.
+fn expect_fair_company(before: Colony, after: Colony, perch: Size, start: Flight) {
+  bird = after.birds[perch]
+  if after.partner(perch) is some(other) {
+    partner = after.birds[other]
+    expect start.track.size == 1 or before.partner(perch) == other
+    expect gap_between(bird, partner, start.place()) <= after.temperament.tolerance
+    if partner.knows_the_way() and not bird.knows_the_way() {
+      expect bird.teacher == partner.ring and bird.generation == partner.generation + 1
+    }
+  } else if start.track.size > 1 and before.partner(perch) is some(other) {
+    expect gap_between(bird, after.birds[other], start.place()) > after.temperament.tolerance
+  }
+}
+
+// A bird that has no route has nothing to disagree about.
+fn gap_between(a: Bird, b: Bird, place: Place) -> F32 {
+  ours = a.memory.route else return 0
+  theirs = b.memory.route else return 0
+  steering.disagreement(ours, theirs, place.point())
 }
 
 fn expect_fair_stroke(before: Flight, after: Flight, land: Land, is_alone: Bool) {

@@ -46,3 +46,11 @@ test "a route leads back to a tower that has gone" {
   expect (crossing(route, tower.length()) - tower).length() < 1
   expect crossing(route, 9000) == start.point() and crossing(route, -50) == Vec2.zero()
 }
+
+test "two routes disagree by how far apart they are 300 m ahead" {
+  lured = Whim { ..steady, is_lured: true }
+  south = fly_home(land_with(:tower, 3500, 1300), lured)
+  north = fly_home(land_with(:tower, 3500, -1300), lured)
+  at = vec2(vec2(3500, 1300).length() + 300, 0)
+  expect (disagreement(south, north, at) - 2600).abs() < 2 and disagreement(south, south, at) == 0
+}

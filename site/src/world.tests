@@ -1,3 +1,4 @@
+import ./bird { Flock }
 import ./referee { expect_fair_tick, lives_in }
 
 test "a feature can't be put out of reach, and the map holds only so many" {
@@ -77,6 +78,21 @@ test "birds fly over the real land, whatever the viewer does" (seed: u8, turns: 
 
     // That's long enough in all for the land to change by itself.
     play_fairly(edit world, 100 + Int(turn.ticks) / 4)
+  }
+}
+
+test "at full size, a fifth of each flock is new each season, and has soon learned the way" {
+  set_time_limit(5m)
+  var world = World(1)
+  for _ in 1..ticks_per_season { world.tick() }
+  for season in 2..=7 {
+    for _ in 0..ticks_per_season { world.tick() }
+    birds = world.colony.birds
+    for flock in Flock.all {
+      expect birds.count(bird => bird.flock == flock and bird.first_season == season) == 80
+    }
+
+    expect birds.all(bird => bird.knows_the_way() or bird.first_season >= season - 1)
   }
 }
 
