@@ -1,6 +1,8 @@
 import ./bird { Flock }
 import ./colony { ticks_per_season }
 import ./landmarks { Countryside }
+import ./place { Place }
+import ./world { World }
 
 fn history_after(ticks: Int) -> History {
   land = Land { countryside: Countryside(1) }
@@ -24,4 +26,31 @@ test "the latest 24 seasons are kept, in order" {
   expect history.layers.map(layer => layer.season) == List.filled_by(24, k => 7 + k)
   expect history.layer_of(9)?.season == 9
   expect history.layer_of(6) is none and history.layer_of(31) is none
+}
+
+test "the lines are the tracks of one bird in fifteen" {
+  var world = World(1, birds_per_flock: 20), expected = List<Segment>()
+
+  // By then every bird has set out, and none is home.
+  for _ in 0..40 { world.tick() }
+  for perch in [0, 15, 30, 45, 60, 75, 90, 105] {
+    points = world.colony.birds[perch].memory.flight.track.map(place => place.point())
+    for k in 2..points.size - 1 by 2 {
+      expected.push(Segment { from: points[k - 2], to: points[k] })
+    }
+  }
+
+  segments = world.history.layers[0].segments
+  expect segments.size == expected.size and expected.all(segment => segments.has(segment))
+}
+
+test "a past season has the land as it was when that season ended" {
+  var world = World(1, birds_per_flock: 1)
+  for season in 1..=3 {
+    // That leaves the season one more tick.
+    while world.colony.ticks < season * ticks_per_season - 2 { world.tick() }
+    world.move(0, Place { x: season * 1000, y: 0 })
+  }
+
+  expect [1, 2, 3].map(season => world.features_in(season)[0].at.x) == [1000, 2000, 3000]
 }

@@ -21,3 +21,16 @@ test "a press picks the nearest bird, if one is in reach" {
   expect bird_near(world, near_coldwell, 20_000) == 4
     and bird_near(world, near_coldwell, 250) is none
 }
+
+test "a profile lists the route's landmarks in order, and marks those that are under water" {
+  var world = World(1, birds_per_flock: 2)
+  for _ in 0..ticks_per_season { world.tick() }
+  route = copy world.colony.birds[0].memory.route else panic("there should be a route")
+  flooded = route.landmarks[0]
+  world.add(:lake, flooded.at)
+
+  profile = Profile.of(world, 0)
+  expect profile.stops.map(stop => stop.landmark) == route.landmarks
+  expect profile.energy == route.energy and profile.stops[0].is_gone
+  expect profile.stops.all(stop => stop.is_gone == stop.landmark.at.is_within(1000, flooded.at))
+}
