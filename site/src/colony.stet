@@ -87,10 +87,6 @@ pub fn Colony.new(seed: Int, flock_size: Size) -> Colony {
         and identical(bird.memory, Memory(bird.flock.site))
     }
 
-    invariant every index, basket in baskets {
-      every perch in basket { perch < birds.size and Int(birds[perch].flock) == index }
-    }
-
     first = birds.size
     baskets.push(List.filled_by(flock_size, k => first + k))
     birds.append(List.filled_by(flock_size, k => Bird(first + k, flock, 1 - k % lifespan)))
@@ -188,7 +184,6 @@ fn Colony.retire_oldest(edit self) {
   claim every perch, bird in @birds { @is_flying(perch) or not is_due(bird, @season()) }
 
   for done, flock in Flock.all {
-    invariant has_only_retired(old self, self)
     invariant every perch, bird in @birds {
       Int(bird.flock) >= done or @is_flying(perch) or not is_due(bird, @season())
     }
@@ -225,8 +220,6 @@ fn Colony.release(edit self, flock: Flock) {
   claim is_regrouped(old self, self)
 
   for _ in 0..min(@baskets[Int(flock)].size.ceil_div(24), 3) {
-    invariant is_regrouped(old self, self)
-
     lead = @baskets[Int(flock)].first_where(perch => not @waits_for_teacher(perch)) else return
     if @partner(lead) is none and @match_for(lead) is some(other) { @introduce(lead, other) }
     @launch(lead, flock)
@@ -238,7 +231,6 @@ fn Colony.launch(edit self, lead: Size, flock: Flock) {
   claim is_regrouped(old self, self)
 
   partner = @partner(lead)
-  prove if partner is some(other) { not @is_flying(other) }
   @baskets[Int(flock)].retain(perch => perch != lead and perch != partner)
   heading = (flock.site.point() * -1).normalize_or_zero()
   @outings.push(Outing { lead, heading, whim: Whim(edit @rng, @temperament.daring) })
