@@ -36,4 +36,8 @@ pub fn Bird.knows_the_way(self) -> Bool { @memory.route is not none }
 
 pub fn Bird.is_too_old(self, season: Int) -> Bool { season - @first_season >= lifespan }
 
-pub fn Bird.place(self) -> Place { @memory.flight.place() }
+pub fn Bird.place(self) -> Place {
+  claim @memory.flight.track.last() == result
+
+  @memory.flight.place()
+}

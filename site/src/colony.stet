@@ -77,6 +77,8 @@ pub spec fn Colony.is_flying(self, perch: Int) -> Bool {
 
 // The founders are of every age, and none of them knows the way.
 pub fn Colony.new(seed: Int, flock_size: Size) -> Colony {
+  claim every bird in result.birds { bird.memory.route is none }
+
   var birds = List<Bird>(), baskets = List<List<Size>>()
   for done, flock in Flock.all {
     invariant baskets.size == done
@@ -97,9 +99,17 @@ pub fn Colony.new(seed: Int, flock_size: Size) -> Colony {
 }
 
 // Seasons count from 1.
-pub fn Colony.season(self) -> Int { 1 + @ticks / ticks_per_season }
+pub fn Colony.season(self) -> Int {
+  claim if @ticks >= 0 { (result - 1) * 144 <= @ticks < result * 144 }
 
-pub fn Colony.partner(self, perch: Size) -> Size? { @pairs.partners[perch] }
+  1 + @ticks / ticks_per_season
+}
+
+pub fn Colony.partner(self, perch: Size) -> Size? {
+  claim @pairs.partners.get(perch) == some(result)
+
+  @pairs.partners[perch]
+}
 
 pub fn Colony.tick(edit self, land: Land) {
   claim is_fair_tick(old self, self, land)

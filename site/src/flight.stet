@@ -28,9 +28,17 @@ pub type Flight {
     every earlier in 0..later { @landmarks[earlier] != @landmarks[later] }
   }
 
-pub fn Flight.new(start: Place) -> Flight { Flight { track: [start] } }
+pub fn Flight.new(start: Place) -> Flight {
+  claim result.track == [start] and result.landmarks.is_empty() and result.energy == 0
 
-pub fn Flight.place(self) -> Place { @track[@track.size - 1] }
+  Flight { track: [start] }
+}
+
+pub fn Flight.place(self) -> Place {
+  claim @track.last() == result
+
+  @track[@track.size - 1]
+}
 
 pub fn Flight.is_home(self) -> Bool {
   claim result == (@track.last() is some(end) and end.x * end.x + end.y * end.y <= 120 * 120)

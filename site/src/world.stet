@@ -58,7 +58,7 @@ pub fn World.new(seed: Int, birds_per_flock: Size = flock_size) -> World {
   }
 }
 
-// Time leaves alone what the viewer has placed, and changes nothing unless the world is restless.
+// Time leaves alone what the viewer has placed, and all of the land unless the world is restless.
 spec fn spares_the_viewer(before: World, after: World) -> Bool {
   after.is_restless == before.is_restless
     and (before.is_restless or after.land == before.land)
@@ -69,6 +69,7 @@ spec fn spares_the_viewer(before: World, after: World) -> Bool {
 
 pub fn World.pass_time(edit self, seconds: F32) {
   claim spares_the_viewer(old self, self)
+  claim never uses Colony.tick except [World.tick]
 
   @between_ticks += seconds * ticks_per_second
   while @between_ticks >= 1 {
