@@ -184,6 +184,24 @@ test "a bend is a tradition within two seconds of its last witness retiring, and
   expect only_ghost(world).fate == :tradition and 1 <= ticks_unwitnessed <= 24
 }
 
+test "a tradition stays in the notebook, however many ghosts come after it" {
+  var world = World(1, birds_per_flock: 30)
+  for id in 0..5 { world.remove(id) }
+  for flock in Flock.all {
+    for along in [0.72, 0.38] {
+      world.add(:lake, Place.nearest_to(flock.site.point() * F32(along)))
+    }
+  }
+
+  run_seasons(edit world, 5)
+  for id in 5..11 { world.remove(id) }
+  run_seasons(edit world, 7)
+  expect world.haunting.ghosts.count(ghost => ghost.fate == :tradition) == 6
+
+  for id in 11..17 { world.remove(id) }
+  expect world.haunting.ghosts.map(ghost => ghost.feature.id) == List.filled_by(12, k => 5 + k)
+}
+
 test "a tower that's built beside an old route bends it" {
   var world = settled_world(:fog, Place { x: 8000, y: 5000 })
   tower = Feature { id: 6, kind: :tower, at: Place { x: 1200, y: 3300 } }
