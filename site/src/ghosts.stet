@@ -142,8 +142,19 @@ pub type Haunting {
 
 pub fn Haunting.new() -> Haunting { Haunting {} }
 
+// A bend that birds still fly keeps its ghost, unless a thing of its kind stands on the spot again.
+spec fn loses_no_bend(before: Haunting, after: Haunting, land: Land) -> Bool {
+  every ghost in before.ghosts {
+    after.ghosts.any(it => it.id == ghost.id and it.feature == ghost.feature)
+      or ghost.fate is :straightened(_)
+      or land.features.any(it => it.kind == ghost.feature.kind and it.covers(ghost.feature.at))
+  }
+}
+
 // Leaves a ghost for each settled feature that has gone, or has been moved off its spot.
 pub fn Haunting.notice_changes(edit self, land: Land, colony: Colony) {
+  claim loses_no_bend(old self, self, land)
+
   var anchors = replace(edit @anchors, [])
   for edit anchor in anchors {
     match land.features.first_where(feature => feature.id == anchor.feature.id) {
@@ -204,6 +215,8 @@ fn Haunting.bring_to_rest(edit self, edit anchor: Anchor, colony: Colony) {
 
 // This is called after each tick.
 pub fn Haunting.watch(edit self, land: Land, colony: Colony) {
+  claim loses_no_bend(old self, self, land)
+
   @notice_changes(land, colony)
   var anchors = replace(edit @anchors, [])
   for edit anchor in anchors {
