@@ -5,7 +5,6 @@ import ./colony { Colony, ticks_per_season }
 import ./land { Feature, Land }
 import ./ways { Ways }
 
-const most_ghosts = 8
 const ticks_per_survey = 24
 const longest_trend = 240
 
@@ -185,10 +184,6 @@ fn Haunting.let_go(edit self, anchor: Anchor, spots: [Feature], colony: Colony) 
 fn Haunting.raise(edit self, feature: Feature, old_ways: Ways, colony: Colony) -> ignorable Bool {
   ghost = Ghost.of(@next_id, feature, old_ways, colony) else return false
   @next_id += 1
-  if @ghosts.size == most_ghosts {
-    _ = @ghosts.remove(@ghosts.find_where(it => it.fate is :straightened(_)) else 0)
-  }
-
   @ghosts.push(ghost)
   true
 }
