@@ -136,6 +136,30 @@ test "a lake that's put back in its own bend leaves a ghost again" {
   expect only_ghost(world).title() == "Dunmere’s lake" and only_ghost(world).followers > 20
 }
 
+test "a bend isn't pointless while a twin of its cause stands on the spot" {
+  (kind, spot) = each((FeatureKind.lake, lake_spot), (FeatureKind.tower, tower_spot))
+  var world = settled_world(kind, spot)
+  world.add(kind, spot)
+  run_seasons(edit world, 1)
+  world.remove(5)
+  expect world.haunting.ghosts.is_empty()
+
+  run_seasons(edit world, 7)
+  expect world.haunting.ghosts.is_empty()
+  world.remove(6)
+  expect only_ghost(world).fate == :remembered and only_ghost(world).followers > 20
+}
+
+test "a tradition outlasts a lake that only stands at its edge" {
+  var world = settled_world(:lake, lake_spot)
+  world.remove(5)
+  run_seasons(edit world, 7)
+  world.add(:lake, Place { x: 4300, y: 1700 })
+  run_seasons(edit world, 1)
+  world.remove(6)
+  expect world.haunting.ghosts.any(it => it.feature.at == lake_spot and it.fate == :tradition)
+}
+
 test "a lake that a flock only comes to go round later leaves a ghost" {
   var world = settled_world(:tower, tower_spot)
   world.add(:lake, Place { x: -4400, y: -1100 })
