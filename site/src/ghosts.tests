@@ -406,6 +406,33 @@ test "a ghost is where its lake stood, however that came and went" (flock: Flock
     == [spot]
 }
 
+type Hundreds = Int where -9 <= it <= 9
+
+// A second lake stands some way `east` and `south` of the first.
+data Neighbor { east: Hundreds, south: Hundreds, comes_in_time: Bool }
+
+test "a bend has a ghost just when its lakes have gone" (flock: Flock, neighbor: Neighbor) {
+  set_time_limit(10m)
+  var world = bent_world(1)
+  spot = on_a_route(world, flock, 50)
+  through_middle = routes_within(world, 700, spot)
+  first = stand(edit world, :lake, spot)
+  if not neighbor.comes_in_time { world.remove(first) }
+  near = Place { x: spot.x + neighbor.east * 100, y: spot.y + neighbor.south * 100 }
+  second = world.add(:lake, near) else panic("the map is full")
+  run_seasons(edit world, 1)
+  world.remove(first)
+  if near.is_within(200, spot) {
+    run_seasons(edit world, 2)
+    expect world.haunting.ghosts.is_empty()
+  }
+
+  world.remove(second)
+  turned = through_middle - routes_within(world, 1000, spot)
+  if turned < 20 { return }
+  expect world.haunting.ghosts.sum(ghost => ghost.followers) >= turned / 2
+}
+
 test "a lake that's in no route's way leaves no ghost" (seed: u8, along: Percent) {
   set_time_limit(10m)
   before = bent_world(seed)
