@@ -70,6 +70,14 @@ fn Ghost.of(id: Int, feature: Feature, ways: Ways, colony: Colony) -> Ghost? {
   }
 }
 
+// How many birds bend for a feature, compared with the ways from before this ghost's own came.
+fn Ghost.followers_of(self, feature: Feature, colony: Colony) -> Int {
+  Flock.all.sum(flock => @old_ways.followers(feature, flock, colony))
+}
+
+// The ghosts take turns to be counted, so that no one tick is slow.
+fn Ghost.has_its_turn(self, tick: Int) -> Bool { (tick + @id * 3) % ticks_per_survey == 0 }
+
 fn Ghost.survey(edit self, colony: Colony) {
   spec is_remembered = any bird in colony.birds { bird.ring < old @first_late_ring }
   claim @first_followers == old @first_followers and @first_late_ring == old @first_late_ring
@@ -83,7 +91,7 @@ fn Ghost.survey(edit self, colony: Colony) {
 
   if @fate is :straightened(_) { return }
 
-  @followers = Flock.all.sum(flock => @old_ways.followers(@feature, flock, colony))
+  @followers = @followers_of(@feature, colony)
   if @trend.size == longest_trend { _ = @trend.remove(0) }
   @trend.push(@followers)
   if @followers * 6 < @first_followers {
@@ -124,12 +132,28 @@ fn Anchor.follow(edit self, feature: Feature, tick: Int) -> Bool {
   true
 }
 
+// It has come to rest on the ghost's spot, and accounts for most of its followers. A lake must also
+// block their old way, or birds that were sent round its far side would seem to bend for it.
+fn Anchor.is_cause_of(self, ghost: Ghost, colony: Colony) -> Bool {
+  colony.ticks - @moved >= ticks_to_settle
+    and @feature.kind == ghost.feature.kind
+    and @feature.covers(ghost.feature.at)
+    and is_most(ghost.old_ways.blocked_by(@feature), ghost.old_ways.blocked_by(ghost.feature))
+    and is_most(ghost.followers_of(@feature, colony), ghost.followers_of(ghost.feature, colony))
+}
+
+fn is_most(share: Int, whole: Int) -> Bool { share * 4 >= whole * 3 }
+
 // A flock that bent for the feature where it `was`, and still does, isn't back on its own way yet.
+// The anchor keeps its own ways if they show more of the bend.
 fn Anchor.carry_on(edit self, was: Feature, old_ways: Ways, colony: Colony) {
   for flock in Flock.all {
     followers =
       min(old_ways.followers(was, flock, colony), old_ways.followers(@feature, flock, colony))
-    if is_worth_watching(followers, colony) { @old_ways.take_over(flock, old_ways) }
+    if not is_worth_watching(followers, colony) { continue }
+    if followers > @old_ways.followers(@feature, flock, colony) {
+      @old_ways.take_over(flock, old_ways)
+    }
   }
 }
 
@@ -154,6 +178,7 @@ spec fn loses_no_bend(before: Haunting, after: Haunting, land: Land) -> Bool {
 pub fn Haunting.notice_changes(edit self, land: Land, colony: Colony) {
   claim loses_no_bend(old self, self, land)
 
+  first_new_id = @next_id
   var anchors = replace(edit @anchors, [])
   for edit anchor in anchors {
     match land.features.first_where(feature => feature.id == anchor.feature.id) {
@@ -169,6 +194,19 @@ pub fn Haunting.notice_changes(edit self, land: Land, colony: Colony) {
   for feature in land.features {
     if feature.kind == :fog or @anchors.any(anchor => anchor.feature.id == feature.id) { continue }
     @anchors.push(Anchor(feature, colony))
+  }
+
+  @lay_ghosts(colony, ghost => ghost.id >= first_new_id)
+}
+
+// A bend isn't pointless while it has a cause. That takes a count, so only some ghosts are tried.
+fn Haunting.lay_ghosts(edit self, colony: Colony, is_tried: fn(Ghost) -> Bool) {
+  for ghost in replace(edit @ghosts, []) {
+    if is_tried(ghost) and @anchors.find_where(it => it.is_cause_of(ghost, colony)) is some(k) {
+      @anchors[k].carry_on(ghost.feature, ghost.old_ways, colony)
+    } else {
+      @ghosts.push(ghost)
+    }
   }
 }
 
@@ -197,15 +235,6 @@ fn Haunting.bring_to_rest(edit self, edit anchor: Anchor, colony: Colony) {
     @raise(replace(edit anchor.first, anchor.feature), old_ways, colony)
     anchor.carry_on(was, old_ways, colony)
   }
-
-  // A bend isn't pointless once its cause is back.
-  for ghost in replace(edit @ghosts, []) {
-    if ghost.feature.kind == anchor.feature.kind and anchor.feature.covers(ghost.feature.at) {
-      anchor.carry_on(ghost.feature, ghost.old_ways, colony)
-    } else {
-      @ghosts.push(ghost)
-    }
-  }
 }
 
 // This is called after each tick.
@@ -220,9 +249,8 @@ pub fn Haunting.watch(edit self, land: Land, colony: Colony) {
 
   @anchors = anchors
   @ghosts.retain(ghost => not ghost.has_faded(colony.season()))
-
-  // The ghosts take turns, so that no one tick is slow.
+  @lay_ghosts(colony, ghost => ghost.has_its_turn(colony.ticks))
   for edit ghost in @ghosts {
-    if (colony.ticks + ghost.id * 3) % ticks_per_survey == 0 { ghost.survey(colony) }
+    if ghost.has_its_turn(colony.ticks) { ghost.survey(colony) }
   }
 }

@@ -277,6 +277,12 @@ test "a lake that sent a stream round the far side of another lake leaves a trad
   expect only_ghost(world).fate == :tradition
 }
 
+test "a lake that sent a stream round the far side of one that it overlaps leaves a ghost" {
+  set_time_limit(5m)
+  ghost = only_ghost(after_a_visit(:lake, Place { x: 3600, y: -2600 }))
+  expect ghost.title() == "Coldwell’s lake" and ghost.followers >= 150
+}
+
 test "a lake on a straight way home that no bird takes leaves no ghost" {
   set_time_limit(5m)
   var world = after_a_visit(:lake, Place { x: -4400, y: -1300 })
@@ -408,8 +414,10 @@ test "a ghost is where its lake stood, however that came and went" (flock: Flock
 
 type Hundreds = Int where -9 <= it <= 9
 
+type Visit = follows | overlaps | comes_and_goes
+
 // A second lake stands some way `east` and `south` of the first.
-data Neighbor { east: Hundreds, south: Hundreds, comes_in_time: Bool }
+data Neighbor { east: Hundreds, south: Hundreds, visit: Visit }
 
 test "a bend has a ghost just when its lakes have gone" (flock: Flock, neighbor: Neighbor) {
   set_time_limit(10m)
@@ -417,17 +425,19 @@ test "a bend has a ghost just when its lakes have gone" (flock: Flock, neighbor:
   spot = on_a_route(world, flock, 50)
   through_middle = routes_within(world, 700, spot)
   first = stand(edit world, :lake, spot)
-  if not neighbor.comes_in_time { world.remove(first) }
+  if neighbor.visit == :follows { world.remove(first) }
   near = Place { x: spot.x + neighbor.east * 100, y: spot.y + neighbor.south * 100 }
   second = world.add(:lake, near) else panic("the map is full")
   run_seasons(edit world, 1)
-  world.remove(first)
-  if near.is_within(200, spot) {
+  world.remove(if neighbor.visit == :comes_and_goes { second } else { first })
+
+  // A lake that only visits can push a few birds wider, and those few have a ghost of their own.
+  if near.is_within(200, spot) and neighbor.visit != :comes_and_goes {
     run_seasons(edit world, 2)
     expect world.haunting.ghosts.is_empty()
   }
 
-  world.remove(second)
+  for id in [first, second] { world.remove(id) }
   turned = through_middle - routes_within(world, 1000, spot)
   if turned < 20 { return }
   expect world.haunting.ghosts.sum(ghost => ghost.followers) >= turned / 2

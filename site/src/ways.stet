@@ -114,6 +114,12 @@ pub fn Ways.followers(self, feature: Feature, flock: Flock, colony: Colony) -> I
   @passings(feature.at, flock, colony).count(it => bends_for(feature.kind, it.before, it.now))
 }
 
+// How many of these ways lead through a feature. Only a lake blocks any.
+pub fn Ways.blocked_by(self, feature: Feature) -> Int {
+  if feature.kind != :lake { return 0 }
+  @flocks.sum(tracks => tracks.value.count(track => track.any(place => feature.covers(place))))
+}
+
 // A bird that has only come up to a lake's shore since it came was on its way through it.
 pub fn Ways.allow_for_latecomers(edit self, lake: Feature, colony: Colony) {
   for flock in Flock.all {
