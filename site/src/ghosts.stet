@@ -80,6 +80,7 @@ fn Ghost.has_its_turn(self, tick: Int) -> Bool { (tick + @id * 3) % ticks_per_su
 
 fn Ghost.survey(edit self, colony: Colony) {
   spec is_remembered = any bird in colony.birds { bird.ring < old @first_late_ring }
+  claim @id == old @id and @feature == old @feature
   claim @first_followers == old @first_followers and @first_late_ring == old @first_late_ring
   claim if old @fate is :straightened(_) {
     identical(self, old self)
@@ -170,17 +171,32 @@ spec fn loses_no_bend(before: Haunting, after: Haunting, land: Land) -> Bool {
   every ghost in before.ghosts {
     after.ghosts.any(it => it.id == ghost.id and it.feature == ghost.feature)
       or ghost.fate is :straightened(_)
-      or land.features.any(it => it.kind == ghost.feature.kind and it.covers(ghost.feature.at))
+      or land.features.any(it => is_on_its_spot(it, ghost))
   }
+}
+
+spec fn is_on_its_spot(feature: Feature, ghost: Ghost) -> Bool {
+  feature.kind == ghost.feature.kind and feature.covers(ghost.feature.at)
+}
+
+spec fn keeps_every_ghost(before: Haunting, after: Haunting) -> Bool {
+  every ghost in before.ghosts { after.ghosts.any(it => identical(it, ghost)) }
 }
 
 // Leaves a ghost for each settled feature that has gone, or has been moved off its spot.
 pub fn Haunting.notice_changes(edit self, land: Land, colony: Colony) {
-  claim loses_no_bend(old self, self, land)
+  claim every ghost in old @ghosts {
+    @ghosts.any(it => identical(it, ghost)) or land.features.any(it => is_on_its_spot(it, ghost))
+  }
+
+  claim every anchor in @anchors { land.features.has(anchor.feature) }
 
   first_new_id = @next_id
   var anchors = replace(edit @anchors, [])
   for edit anchor in anchors {
+    invariant keeps_every_ghost(old self, self)
+    invariant every kept in @anchors { land.features.has(kept.feature) }
+
     match land.features.first_where(feature => feature.id == anchor.feature.id) {
       some(feature) => if anchor.follow(feature, colony.ticks) {
         @anchors.push(anchor)
@@ -201,7 +217,19 @@ pub fn Haunting.notice_changes(edit self, land: Land, colony: Colony) {
 
 // A bend isn't pointless while it has a cause. That takes a count, so only some ghosts are tried.
 fn Haunting.lay_ghosts(edit self, colony: Colony, is_tried: fn(Ghost) -> Bool) {
-  for ghost in replace(edit @ghosts, []) {
+  claim @anchors.map(it => it.feature) == old @anchors.map(it => it.feature)
+  claim every ghost in old @ghosts {
+    @ghosts.any(it => identical(it, ghost))
+      or (old @anchors).any(it => is_on_its_spot(it.feature, ghost))
+  }
+
+  for done, ghost in replace(edit @ghosts, []) {
+    invariant @anchors.map(it => it.feature) == old @anchors.map(it => it.feature)
+    invariant every tried in (old @ghosts)[..done] {
+      @ghosts.any(it => identical(it, tried))
+        or (old @anchors).any(it => is_on_its_spot(it.feature, tried))
+    }
+
     if is_tried(ghost) and @anchors.find_where(it => it.is_cause_of(ghost, colony)) is some(k) {
       @anchors[k].carry_on(ghost.feature, ghost.old_ways, colony)
     } else {
@@ -212,6 +240,8 @@ fn Haunting.lay_ghosts(edit self, colony: Colony, is_tried: fn(Ghost) -> Bool) {
 
 // Birds may not have caught up with a nudge, so the ghost takes the latest spot that they bend for.
 fn Haunting.let_go(edit self, anchor: Anchor, spots: [Feature], colony: Colony) {
+  claim keeps_every_ghost(old self, self) and identical(@anchors, old @anchors)
+
   if not anchor.is_settled(colony.ticks) { return }
   for spot in spots {
     if @raise(spot, anchor.old_ways, colony) { return }
@@ -227,6 +257,8 @@ fn Haunting.raise(edit self, feature: Feature, old_ways: Ways, colony: Colony) -
 }
 
 fn Haunting.bring_to_rest(edit self, edit anchor: Anchor, colony: Colony) {
+  claim keeps_every_ghost(old self, self) and anchor.feature == old anchor.feature
+
   was = replace(edit anchor.rested, anchor.feature)
 
   // Nudges add up to a move.
@@ -242,8 +274,12 @@ pub fn Haunting.watch(edit self, land: Land, colony: Colony) {
   claim loses_no_bend(old self, self, land)
 
   @notice_changes(land, colony)
+  spec noticed = self
   var anchors = replace(edit @anchors, [])
   for edit anchor in anchors {
+    invariant keeps_every_ghost(noticed, self)
+    invariant every it in anchors { land.features.has(it.feature) }
+
     if colony.ticks - anchor.moved == ticks_to_settle { @bring_to_rest(edit anchor, colony) }
   }
 
