@@ -26,6 +26,15 @@ test "fog drifts, and stays on the map" {
   }
 }
 
+test "fog is still on the map after twenty minutes" {
+  var world = World(1, birds_per_flock: 1)
+  world.is_restless = true
+  for _ in 0..100 * ticks_per_season {
+    world.tick()
+    expect world.land.features.all(it => it.at.x.abs() <= 8400 and it.at.y.abs() <= 5400)
+  }
+}
+
 test "nature leaves alone what the viewer has placed" {
   var world = World(1, birds_per_flock: 2)
   world.is_restless = true
