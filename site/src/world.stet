@@ -30,6 +30,10 @@ pub type World {
   next_feature_id: Int = first_features.size,
 }
   claim @land.features.size <= 16
+  // Whoever puts or moves a thing, the viewer can still reach it.
+  claim every feature in @land.features {
+    feature.at.x.abs() <= 8400 and feature.at.y.abs() <= 5400
+  }
   claim every feature in @land.features { feature.id < @next_feature_id }
   claim every id in @nature.wild { id < @next_feature_id }
   // A feature that the viewer has taken over is never handed back to nature.
