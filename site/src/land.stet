@@ -17,6 +17,11 @@ pub data Feature { id: Int, kind: FeatureKind, at: Place }
 
 pub fn Feature.covers(self, place: Place) -> Bool { place.is_within(@kind.radius, @at) }
 
+// Keeps a feature where the viewer can still reach it.
+pub fn on_the_map(place: Place) -> Place {
+  Place { x: place.x.clamp(-8400, 8400), y: place.y.clamp(-5400, 5400) }
+}
+
 pub data Land { countryside: Countryside, features: List<Feature> = [] }
 
 pub fn Land.is_under(self, kind: FeatureKind, place: Place) -> Bool {

@@ -5,7 +5,7 @@ import shading { direction, noise, vec2 }
 import ./bird { Flock }
 import ./colony { ticks_per_season }
 import ./ghosts { Ghost }
-import ./land { Feature, FeatureKind }
+import ./land { Feature, FeatureKind, on_the_map }
 import ./place { Place }
 
 const ticks_per_change = 4 * ticks_per_season
@@ -77,12 +77,16 @@ pub fn Nature.blow(self, edit features: [Feature], tick: Int) {
     features[k].id == was.id and (features[k] == was or @wild.has(was.id))
   }
 
+  claim every k, was in old features {
+    features[k] == was or features[k].at == on_the_map(features[k].at)
+  }
+
   for edit feature in features {
     if feature.kind != :fog or not @wild.has(feature.id) { continue }
     at = feature.at.point()
     outward = at.normalize_or_zero()
     wanted_distance = 2500 + noise(vec2(F32(tick % 1_000_000) / 900, 0.5)) * 4500
     wind = outward.rotate(direction(if at.length() < wanted_distance { 1.1 } else { 2.0 }))
-    feature.at = Place.nearest_to(at + wind * 5)
+    feature.at = on_the_map(Place.nearest_to(at + wind * 5))
   }
 }

@@ -5,7 +5,7 @@ import ./colony { Colony, Temperament, ticks_per_season }
 import ./fairness { is_fair_tick }
 import ./ghosts { Haunting }
 import ./history { History }
-import ./land { Feature, FeatureKind, Land }
+import ./land { Feature, FeatureKind, Land, on_the_map }
 import ./landmarks { Countryside }
 import ./nature { Nature }
 import ./place { Place }
@@ -170,9 +170,4 @@ pub fn World.remove(edit self, id: Int) {
   @nature.give_up(id)
   @land.features.retain(feature => feature.id != id)
   @haunting.notice_changes(@land, @colony)
-}
-
-// Keeps a feature where the viewer can still reach it.
-fn on_the_map(place: Place) -> Place {
-  Place { x: place.x.clamp(-8400, 8400), y: place.y.clamp(-5400, 5400) }
 }
