@@ -25,6 +25,19 @@ test "fog hides landmarks, and a lake drowns them" {
   expect land_with([:lake]).landmark_seen(spot) is none
 }
 
+test "a tower that's lost in fog hides nothing that stands in clear air" {
+  var land = land_with([])
+  oak = land.countryside.landmark_near(spot)
+  hidden = Feature { id: 0, kind: :tower, at: Place { x: oak.at.x + 300, y: oak.at.y } }
+  fog = Feature { id: 1, kind: :fog, at: Place { x: oak.at.x + 1400, y: oak.at.y } }
+  land.features = [hidden, fog]
+  expect land.landmark_seen(oak.at) == oak
+
+  clear = Feature { id: 2, kind: :tower, at: Place { x: oak.at.x - 300, y: oak.at.y } }
+  land.features.push(clear)
+  expect land.landmark_seen(oak.at) == Landmark { kind: :tower, at: clear.at }
+}
+
 test "a tower makes flying cheaper, and water, fog and solitude make it dearer" {
   expect land_with([]).effort(spot, false) == 10
   expect land_with([]).effort(spot, true) == 12
