@@ -46,14 +46,17 @@ pub spec fn is_in_sight(land: Land, from: Place, landmark: Landmark) -> Bool {
 pub fn Land.landmark_seen(self, from: Place) -> Landmark? {
   claim if result is some(landmark) { is_in_sight(self, from, landmark) }
 
-  // Birds aren't blind. One notices a tower that's near, unless fog hides one that's near too.
-  // With no tower near, it notices the closest fixed landmark if that's in sight.
-  spec towers = @features.filter(it => it.kind == :tower and from.is_within(400, it.at))
+  // Birds aren't blind. One notices a tower if any is in sight, and otherwise the closest fixed
+  // landmark if that is.
+  spec sees_a_tower = any it in @features {
+    it.kind == :tower and is_in_sight(self, from, Landmark { kind: :tower, at: it.at })
+  }
+
   spec closest = @countryside.landmark_near(from)
-  claim if towers.is_empty() {
-    (result == closest) == is_in_sight(self, from, closest)
-  } else if not @is_under(:fog, from) and towers.all(it => not @is_under(:fog, it.at)) {
+  claim if sees_a_tower {
     result?.kind == :tower
+  } else {
+    (result == closest) == is_in_sight(self, from, closest)
   }
 
   landmark = try @landmark_beside(from)
