@@ -59,18 +59,17 @@ pub fn Land.landmark_seen(self, from: Place) -> Landmark? {
     (result == closest) == is_in_sight(self, from, closest)
   }
 
-  landmark = try @landmark_beside(from)
-  if @is_under(:fog, from) or @is_under(:fog, landmark.at) { return none }
+  if @is_under(:fog, from) { return none }
+  tower = @features.first_where(it => it.kind == :tower and @can_make_out(it.at, from))
+  if tower is some(found) { return Landmark { kind: :tower, at: found.at } }
+
+  landmark = @countryside.landmark_near(from)
+  if not @can_make_out(landmark.at, from) or @is_under(:lake, landmark.at) { return none }
   landmark
 }
 
-fn Land.landmark_beside(self, place: Place) -> Landmark? {
-  tower = @features.first_where(it => it.kind == :tower and place.is_within(sight, it.at))
-  if tower is some(found) { return Landmark { kind: :tower, at: found.at } }
-
-  landmark = @countryside.landmark_near(place)
-  if not place.is_within(sight, landmark.at) or @is_under(:lake, landmark.at) { return none }
-  landmark
+fn Land.can_make_out(self, spot: Place, from: Place) -> Bool {
+  from.is_within(sight, spot) and not @is_under(:fog, spot)
 }
 
 // The energy of one stroke of flight. Air sinks over water and rises round a tower, fog makes a

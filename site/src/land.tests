@@ -27,15 +27,15 @@ test "fog hides landmarks, and a lake drowns them" {
 
 test "a tower that's lost in fog hides nothing that stands in clear air" {
   var land = land_with([])
-  oak = land.countryside.landmark_near(spot)
-  hidden = Feature { id: 0, kind: :tower, at: Place { x: oak.at.x + 300, y: oak.at.y } }
-  fog = Feature { id: 1, kind: :fog, at: Place { x: oak.at.x + 1400, y: oak.at.y } }
+  copse = land.countryside.landmark_near(spot)
+  hidden = Feature { id: 0, kind: :tower, at: Place { x: copse.at.x + 300, y: copse.at.y } }
+  fog = Feature { id: 1, kind: :fog, at: Place { x: copse.at.x + 1400, y: copse.at.y } }
   land.features = [hidden, fog]
-  expect land.landmark_seen(oak.at) == oak
+  expect land.landmark_seen(copse.at) == copse
 
-  clear = Feature { id: 2, kind: :tower, at: Place { x: oak.at.x - 300, y: oak.at.y } }
+  clear = Feature { id: 2, kind: :tower, at: Place { x: copse.at.x - 300, y: copse.at.y } }
   land.features.push(clear)
-  expect land.landmark_seen(oak.at) == Landmark { kind: :tower, at: clear.at }
+  expect land.landmark_seen(copse.at) == Landmark { kind: :tower, at: clear.at }
 }
 
 test "a tower makes flying cheaper, and water, fog and solitude make it dearer" {
