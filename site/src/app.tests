@@ -229,6 +229,16 @@ test "a bird that's pressed shows its route, and a tower on it that has gone" {
   expect tab.count(css(".bird h3")) == 1
 }
 
+test "a bird can be pressed as it passes a tower" {
+  set_time_limit(10m)
+  tab = open_world()
+  wait(1500ms)
+  tab.click("Pause")
+  beside_the_tower = vec2(1600, 3600)
+  drag(tab, beside_the_tower, beside_the_tower)
+  expect tab.texts(css(".bird h3")).any(name => name.ends_with(" of Elmstead"))
+}
+
 test "a storm topples a tower, and its bend becomes a tradition" {
   set_time_limit(10m)
   tab = open_world()
