@@ -239,6 +239,31 @@ test "a bird can be pressed as it passes a tower" {
   expect tab.texts(css(".bird h3")).any(name => name.ends_with(" of Elmstead"))
 }
 
+test "whatever lies under a bird, a press follows the bird and only a drag moves the thing" {
+  set_time_limit(10m)
+  tab = open_world()
+  wait(1500ms)
+  tab.click("Pause")
+  (spot, bird) = (vec2(-2800, -3400), vec2(-3100, -3800))
+  for (tool, thing) in [
+    ("Add a tower", "tower 6"), ("Add a lake", "lake 7"), ("Add fog", "fog 8"),
+  ] {
+    tab.click(tool)
+    drag(tab, spot, spot)
+    pin = tab.bounding_box("Remove {thing}")
+
+    // A hand isn't quite still, so this slips by a pixel or two.
+    drag(tab, bird, bird + vec2(50, 0))
+    expect tab.texts(css(".bird h3")).any(name => name.ends_with(" of Birchover"))
+    expect tab.bounding_box("Remove {thing}").x == pin.x
+
+    tab.click("Stop following")
+    drag(tab, bird, bird + vec2(1000, 0))
+    expect tab.count(css(".bird h3")) == 0 and tab.bounding_box("Remove {thing}").x > pin.x + 30.0
+    tab.click("Remove {thing}")
+  }
+}
+
 test "a storm topples a tower, and its bend becomes a tradition" {
   set_time_limit(10m)
   tab = open_world()
