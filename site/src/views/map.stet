@@ -16,7 +16,7 @@ import ./detours
 pub var tool: FeatureKind? = none
 
 // `offset` leads from the pointer to the middle of the feature that it holds.
-data Grip { id: Int, pointer: Int, offset: Vec2 }
+data Grip { id: Int, offset: Vec2 }
 
 var grip: Grip? = none
 var pointers = gestures.Pointers.new()
@@ -50,27 +50,29 @@ fn press(event: PointerEvent) {
   point = point_under(event)
   if @tool is not none {
     put_down(point)
-  } else if @pointers.count() == 0 and feature_at(point) is some(feature) {
-    @grip = Grip { id: feature.id, pointer: event.id, offset: feature.at.point() - point }
-  } else {
-    @pointers.press(event)
+    return
   }
+
+  // A press on a feature may yet be a tap on a bird, and a second finger makes it a pinch.
+  @pointers.press(event)
+  held = if @pointers.count() == 1 { feature_at(point) } else { none }
+  @grip = held.map(feature => Grip { id: feature.id, offset: feature.at.point() - point })
 }
 
 fn move(event: PointerEvent) {
   point = point_under(event)
   @is_over_feature = feature_at(point) is not none
-  if @grip is some(grip) and grip.pointer == event.id {
+  motion = @pointers.move(event) else return
+  if @grip is some(grip) {
     session.ask(:move(grip.id, Place.nearest_to(point + grip.offset)))
-  } else if @pointers.move(event) is some(motion) {
+  } else {
     session.move_camera(motion)
   }
 }
 
 fn lift(event: PointerEvent) {
-  if @grip?.pointer == event.id {
-    @grip = none
-  } else if @pointers.lift(event) {
+  @grip = none
+  if @pointers.lift(event) {
     session.ask(:follow(point_under(event), session.camera.meters_per_pixel() * 30))
   }
 }
