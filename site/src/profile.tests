@@ -1,5 +1,7 @@
 import shading { vec2 }
 import ./colony { ticks_per_season }
+import ./draw/paint { Look }
+import ./draw/pigeons
 
 test "a profile names the bird's partner, and marks a landmark that has gone" {
   var world = World(1, birds_per_flock: 2)
@@ -20,6 +22,14 @@ test "a press picks the nearest bird, if one is in reach" {
   near_coldwell = Flock.coldwell.site.point() + vec2(300, 0)
   expect bird_near(world, near_coldwell, 20_000) == 4
     and bird_near(world, near_coldwell, 250) is none
+}
+
+test "either bird of a pair can be pressed" {
+  var world = World(1, birds_per_flock: 2)
+  for _ in 0..10 { world.tick() }
+  look = Look { seconds: 0, pixel: 2.5, point: 2.5, zoom: 8 }
+  ashby = pigeons.in_the_air(world, none)[..2].map(pigeon => pigeon.quad(look).center)
+  expect ashby.map(point => bird_near(world, point, 75)) == [0, 1]
 }
 
 test "a profile lists the route's landmarks in order, and marks those that are under water" {
