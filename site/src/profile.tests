@@ -32,6 +32,25 @@ test "either bird of a pair can be pressed" {
   expect ashby.map(point => bird_near(world, point, 75)) == [0, 1]
 }
 
+type Zoom = Int where 1 <= it <= 8
+
+test "a press on any bird that's drawn picks that bird" (seed: u8, ticks: u8, zoom: Zoom) {
+  var world = World(seed, birds_per_flock: 10)
+  for _ in 0..=Int(ticks) { world.tick() }
+  colony = world.colony
+  perches = colony.outings.flat_map(
+    it => [some(it.lead), colony.partner(it.lead)].filter_map(perch => perch)
+  )
+  look = Look { seconds: 0, pixel: 1, point: 1, zoom: F32(zoom) }
+  drawn = pigeons.in_the_air(world, none).map(pigeon => pigeon.quad(look).center)
+  for point in drawn {
+    picked = bird_near(world, point, 75) else panic("there's a bird here")
+
+    // Birds that have just set out can be on top of each other.
+    expect drawn[perches.find(picked) else panic("it isn't flying")] == point
+  }
+}
+
 test "a profile lists the route's landmarks in order, and marks those that are under water" {
   var world = World(1, birds_per_flock: 2)
   for _ in 0..ticks_per_season { world.tick() }
