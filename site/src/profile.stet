@@ -1,5 +1,4 @@
 // What the viewer is told about the bird that they're following.
-import shading { Vec2 }
 import ./bird { Flock, lifespan }
 import ./land { Land }
 import ./landmarks { Landmark }
@@ -52,15 +51,4 @@ pub fn Profile.of(world: World, perch: Size) -> Profile {
 fn is_gone(land: Land, landmark: Landmark) -> Bool {
   if landmark.kind != :tower { return land.is_under(:lake, landmark.at) }
   not land.features.any(feature => feature.kind == :tower and feature.at == landmark.at)
-}
-
-// Returns the perch of the flying bird that's nearest to a point, unless none is within reach.
-pub fn bird_near(world: World, point: Vec2, reach: F32) -> Size? {
-  var nearest: Size? = none, least = reach
-  for outing in world.colony.outings {
-    distance = (world.position_of(world.colony.birds[outing.lead]) - point).length()
-    if distance < least { (nearest, least) = (outing.lead, distance) }
-  }
-
-  nearest
 }

@@ -10,6 +10,7 @@ import ./bird { Flock }
 import ./camera { Camera }
 import ./controls
 import ./draw/lines { Lines }
+import ./draw/pigeons
 import ./draw/scene { Viewing }
 import ./ghosts { Ghost }
 import ./land { Feature, FeatureKind }
@@ -124,7 +125,10 @@ fn grant(edit world: World, request: Request) {
     :add(kind, at) => world.add(kind, at)
     :move(id, to) => world.move(id, to)
     :remove(id) => world.remove(id)
-    :follow(point, reach) => @followed_perch = profile.bird_near(world, point, reach)
+    :follow(point, reach) => {
+      flying = pigeons.in_the_air(world, @followed_perch)
+      @followed_perch = pigeons.bird_near(flying, @camera.zoom, point, reach)
+    }
     :let_go => @followed_perch = none
     :start_again(seed) => (world, @followed_perch, @are_lines_stale) = (World(seed), none, true)
   }

@@ -1,6 +1,5 @@
 // The birds in the air, seen from above.
 import shading { Quad, Rgb, Rgba, Vec2, abs, cos, rgb, saturate, sin, vec2 }
-import ../bird { Bird }
 import ../world { World }
 import ./paint { Look, Sketch, taper }
 
@@ -9,7 +8,7 @@ pub const newcomer = rgb(0.25, 1, 0.6)
 
 // `wing` is -1.0 or 1.0 for the left or right bird of a pair, and 0.0 for one that's alone. `beat`
 // is the angle that its wings have reached in their cycle.
-pub data Pigeon { at: Vec2, heading: Vec2, wing: F32, beat: F32, color: Rgb, size: F32 }
+pub data Pigeon { perch: u32, at: Vec2, heading: Vec2, wing: F32, beat: F32, color: Rgb, size: F32 }
 
 // If a bird is being followed, it and its partner are drawn larger and last, and the rest dimmer.
 pub fn in_the_air(world: World, followed: Size?) -> List<Pigeon> {
@@ -20,10 +19,8 @@ pub fn in_the_air(world: World, followed: Size?) -> List<Pigeon> {
     is_chosen = followed is some(perch) and (perch == outing.lead or perch == partner)
     edit pigeons = if is_chosen { chosen } else { crowd }
     wing: F32 = if partner is none { 0 } else { 1 }
-    pigeons.push(Pigeon.of(world, colony.birds[outing.lead], outing.heading, -wing))
-    if partner is some(other) {
-      pigeons.push(Pigeon.of(world, colony.birds[other], outing.heading, wing))
-    }
+    pigeons.push(Pigeon.of(world, outing.lead, outing.heading, -wing))
+    if partner is some(other) { pigeons.push(Pigeon.of(world, other, outing.heading, wing)) }
   }
 
   if followed is none { return crowd }
@@ -32,10 +29,12 @@ pub fn in_the_air(world: World, followed: Size?) -> List<Pigeon> {
   crowd + chosen
 }
 
-fn Pigeon.of(world: World, bird: Bird, heading: Vec2, wing: F32) -> Pigeon {
+fn Pigeon.of(world: World, perch: Size, heading: Vec2, wing: F32) -> Pigeon {
+  bird = world.colony.birds[perch]
   at = world.position_of(bird)
   strokes = F32(bird.memory.flight.track.size) + world.between_ticks
   Pigeon {
+    perch: u32(perch),
     at,
     heading,
     wing,
@@ -46,14 +45,28 @@ fn Pigeon.of(world: World, bird: Bird, heading: Vec2, wing: F32) -> Pigeon {
   }
 }
 
-// Birds grow more slowly than the map as the viewer zooms in, so that crowds open up into pairs.
-pub fn Pigeon.quad(self, look: Look) -> Quad {
-  half_span = @half_span(look)
-  right = @heading.perpendicular() * half_span
-  Quad { center: @at + right * (@wing * 0.85), across: @heading * half_span, down: right }
+// Returns the perch of the bird that's drawn nearest to a point, unless none is within reach.
+pub fn bird_near(flying: [Pigeon], zoom: F32, point: Vec2, reach: F32) -> Size? {
+  var nearest: Size? = none, least = reach
+  for pigeon in flying {
+    distance = (pigeon.center(zoom) - point).length()
+    if distance < least { (nearest, least) = (pigeon.perch, distance) }
+  }
+
+  nearest
 }
 
-fn Pigeon.half_span(self, look: Look) -> F32 { 58 * @size / look.zoom.pow(0.3) }
+pub fn Pigeon.quad(self, look: Look) -> Quad {
+  across = @heading * @half_span(look.zoom)
+  Quad { center: @center(look.zoom), across, down: across.perpendicular() }
+}
+
+fn Pigeon.center(self, zoom: F32) -> Vec2 {
+  @at + @heading.perpendicular() * (@half_span(zoom) * @wing * 0.85)
+}
+
+// Birds grow more slowly than the map as the viewer zooms in, so that crowds open up into pairs.
+fn Pigeon.half_span(self, zoom: F32) -> F32 { 58 * @size / zoom.pow(0.3) }
 
 pub fn Pigeon.color_at(self, uv: Vec2, look: Look) -> Rgba {
   at = vec2(uv.x * 2 - 1, abs(uv.y * 2 - 1))
@@ -68,7 +81,7 @@ pub fn Pigeon.color_at(self, uv: Vec2, look: Look) -> Rgba {
   shape = min(wing, min(body, tail))
 
   // A dark edge keeps a bird clear against the bright lines.
-  var sketch = Sketch { blur: look.pixel / max(@half_span(look), 1) }
+  var sketch = Sketch { blur: look.pixel / max(@half_span(look.zoom), 1) }
   sketch.wash(paint.dusk, saturate(0.6 - shape * 3) * 0.8)
   sketch.fill(shape, @color * (1 - at.y * 0.3))
   sketch.color
