@@ -169,6 +169,30 @@ test "looking back shows an old season's lines and the land as it was" {
   expect tab.texts(css(".season")) == ["Season 4"] and not is_near(tab, lake, 0, is_water)
 }
 
+test "a thing that's put down while looking back comes into view" {
+  set_time_limit(10m)
+  tab = open_world()
+  wait(1500ms)
+  tab.click("Add a lake")
+  tab.type("Look back", "1")
+  drag(tab, vec2(6500, 3000), vec2(6500, 3000))
+  expect tab.count(css(".pin")) == 6
+}
+
+test "the page says why nothing more can be put on a full map" {
+  set_time_limit(10m)
+  tab = open_world()
+  for added in 0..12 {
+    expect not tab.is_visible("The map is full. Remove something first.")
+    tab.press("t")
+    tab.press_in(css("canvas"), "enter")
+    wait(200ms)
+    expect tab.count(css(".pin")) == min(6 + added, 16)
+  }
+
+  expect tab.is_visible("The map is full. Remove something first.")
+}
+
 test "the sliders change the birds' character" {
   set_time_limit(10m)
   tab = open_world()
