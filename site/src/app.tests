@@ -193,6 +193,32 @@ test "the page says why nothing more can be put on a full map" {
   expect tab.is_visible("The map is full. Remove something first.")
 }
 
+test "however a thing is put down, it appears or the page says why not" {
+  set_time_limit(10m)
+  (is_full, looks_back) = (each(false, true), each(false, true))
+  tab = open_world()
+  wait(1500ms)
+  tab.click("Pause")
+  for _ in 0..(if is_full { 11 } else { 0 }) {
+    tab.press("f")
+    tab.press_in(css("canvas"), "enter")
+  }
+
+  for done, key in ["t", "l", "f"] {
+    tab.press(key)
+    if looks_back { tab.type("Look back", "1") }
+    if key == "l" {
+      tab.press_in(css("canvas"), "enter")
+    } else {
+      drag(tab, vec2(0, 2000), vec2(0, 2000))
+    }
+
+    wait(200ms)
+    expect tab.count(css(".pin")) == (if is_full { 16 } else { 6 + done })
+    expect tab.has_text(css("main"), "The map is full.") == is_full
+  }
+}
+
 test "the sliders change the birds' character" {
   set_time_limit(10m)
   tab = open_world()
