@@ -122,7 +122,9 @@ fn opening_rush(world: World) -> F32 {
 
 fn grant(edit world: World, request: Request) {
   match request {
-    :add(kind, at) => world.add(kind, at)
+    :add(kind, at) => if world.add(kind, at) is none {
+      toasts.show("The map is full. Remove something first.")
+    }
     :move(id, to) => world.move(id, to)
     :remove(id) => world.remove(id)
     :follow(point, reach) => {

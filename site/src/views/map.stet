@@ -42,6 +42,7 @@ fn feature_at(point: Vec2) -> Feature? {
 
 fn put_down(point: Vec2) {
   kind = @tool.take() else return
+  controls.return_to_present()
   session.ask(:add(kind, Place.nearest_to(point)))
 }
 
