@@ -314,6 +314,20 @@ test "whatever lies under a bird, a press follows the bird and only a drag moves
   }
 }
 
+test "the keyboard can pick a bird from the part of the map in view" {
+  set_time_limit(10m)
+  tab = open_world()
+  wait(1500ms)
+  tab.click("Pause")
+  for _ in 0..3 { tab.click("Zoom in") }
+  for (key, flock) in [("right", "Dunmere"), ("left", "Ashby")] {
+    for _ in 0..(if key == "right" { 30 } else { 60 }) { tab.press_in(css("canvas"), key) }
+    tab.press_in(css("canvas"), "enter")
+    wait(200ms)
+    expect tab.texts(css(".bird h3")).any(name => name.ends_with(" of {flock}"))
+  }
+}
+
 test "a storm topples a tower, and its bend becomes a tradition" {
   set_time_limit(10m)
   tab = open_world()
