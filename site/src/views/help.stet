@@ -50,7 +50,7 @@ pub view Help() {
       <h3>"Keys"</h3>
       <Sheet commands={commands}/>
       <p>
-        "With the focus on the map, Enter puts a thing down. On a thing’s name, the arrows move it."
+        "With the focus on the map, the arrows slide it, and Enter puts a thing down or else follows the bird that’s nearest the middle. On a thing’s name, the arrows move it."
       </p>
       <footer><button on.click={@is_open = false}>"Close"</button></footer>
     </Dialog>

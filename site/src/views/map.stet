@@ -85,7 +85,14 @@ fn cancel(event: PointerEvent) {
 
 fn press_key(event: KeyEvent) {
   camera = session.camera
-  if event.key == "Enter" { put_down(camera.center + vec2(0, -1500) / camera.zoom) }
+  if event.key == "Enter" {
+    if @tool is none {
+      session.ask(:follow(camera.center, 20_000))
+    } else {
+      put_down(camera.center + vec2(0, -1500) / camera.zoom)
+    }
+  }
+
   motion = gestures.key(event, F64(camera.pixels.x), F64(camera.pixels.y)) else return
   event.prevent_default()
   session.move_camera(motion)
