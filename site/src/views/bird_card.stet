@@ -3,6 +3,7 @@ import icons { Icon }
 import ../bird { lifespan }
 import ../profile { Profile }
 import ../session
+import ../world
 
 fn schooling_of(bird: Profile) -> Text {
   teacher = bird.teacher else return "It has had no teacher."
@@ -60,4 +61,9 @@ view Route(bird: Profile) {
   } else {
     <p>"It has no way home yet, and is learning the landmarks that it passes, in green."</p>
   }
+}
+
+test "a bird that waits in its basket isn't said to be flying" {
+  waiting = Profile.of(world.World(1, birds_per_flock: 2), 0)
+  expect company_of(waiting) == "It has no partner."
 }
