@@ -11,7 +11,7 @@ fn schooling_of(bird: Profile) -> Text {
 }
 
 fn company_of(bird: Profile) -> Text {
-  partner = bird.partner else return "It’s flying alone."
+  partner = bird.partner else return "It has no partner."
   "It flies with {partner}."
 }
 
