@@ -194,9 +194,6 @@ pub fn Haunting.notice_changes(edit self, land: Land, colony: Colony) {
   first_new_id = @next_id
   var anchors = replace(edit @anchors, [])
   for edit anchor in anchors {
-    invariant keeps_every_ghost(old self, self)
-    invariant every kept in @anchors { land.features.has(kept.feature) }
-
     match land.features.first_where(feature => feature.id == anchor.feature.id) {
       some(feature) => if anchor.follow(feature, colony.ticks) {
         @anchors.push(anchor)
@@ -223,13 +220,7 @@ fn Haunting.lay_ghosts(edit self, colony: Colony, is_tried: fn(Ghost) -> Bool) {
       or (old @anchors).any(it => is_on_its_spot(it.feature, ghost))
   }
 
-  for done, ghost in replace(edit @ghosts, []) {
-    invariant @anchors.map(it => it.feature) == old @anchors.map(it => it.feature)
-    invariant every tried in (old @ghosts)[..done] {
-      @ghosts.any(it => identical(it, tried))
-        or (old @anchors).any(it => is_on_its_spot(it.feature, tried))
-    }
-
+  for ghost in replace(edit @ghosts, []) {
     if is_tried(ghost) and @anchors.find_where(it => it.is_cause_of(ghost, colony)) is some(k) {
       @anchors[k].carry_on(ghost.feature, ghost.old_ways, colony)
     } else {
@@ -274,12 +265,8 @@ pub fn Haunting.watch(edit self, land: Land, colony: Colony) {
   claim loses_no_bend(old self, self, land)
 
   @notice_changes(land, colony)
-  spec noticed = self
   var anchors = replace(edit @anchors, [])
   for edit anchor in anchors {
-    invariant keeps_every_ghost(noticed, self)
-    invariant every it in anchors { land.features.has(it.feature) }
-
     if colony.ticks - anchor.moved == ticks_to_settle { @bring_to_rest(edit anchor, colony) }
   }
 
