@@ -232,6 +232,26 @@ test "the sliders change the birds' character" {
   expect (tab.texts(css(".tally"))[0].cut(' ').0.replace(",", "").to_int() else 0) > 60
 }
 
+// The opening world is the same on each visit, so only the slider can make two differ.
+test "the daring slider reaches the birds" {
+  set_time_limit(10m)
+  tallies = ["0", "0", "50"].map(daring => {
+    tab = open_world()
+    tab.type("Daring", daring)
+    tab.type("Tolerance", "100")
+    var tally = List<Text>()
+    for _ in 0..4 {
+      wait(1s)
+      tally.append(tab.texts(css(".tally")))
+    }
+
+    tab.close()
+    tally
+  })
+
+  expect tallies[0] == tallies[1] and tallies[0] != tallies[2]
+}
+
 test "the map zooms in, can be dragged, and zooms out again" {
   set_time_limit(10m)
   tab = open_world()
