@@ -3,7 +3,7 @@ import random { Rng }
 import shading { Vec2 }
 import ./bird { Bird, Flock, lifespan }
 import ./fairness {
-  flight_to_come, has_ended, is_due, is_fair_tick, is_newcomer, is_same_bird, route_to_come,
+  flight_to_come, has_ended, is_due, is_fair_tick, is_newcomer, is_not_stranded, is_same_bird, route_to_come,
 }
 import ./flight { Flight, is_one_stroke }
 import ./land { Land, is_in_sight }

@@ -1,5 +1,5 @@
 // What one tick may do to the colony's birds. These are words for claims, and none of them runs.
-import ./bird { Bird }
+import ./bird { Bird, Flock }
 import ./colony { Colony }
 import ./flight { Flight, is_one_stroke }
 import ./land { Land }
@@ -27,7 +27,7 @@ pub spec fn is_fair_tick(before: Colony, after: Colony, land: Land) -> Bool {
         is_at_the_loft and bird.memory.flight == start
       }
 
-      has_fair_route and has_fair_flight
+      has_fair_route and has_fair_flight and is_not_stranded(start, bird.memory.flight, land)
     }
 }
 
@@ -42,6 +42,24 @@ pub spec fn is_newcomer(was: Bird, bird: Bird, season: Int) -> Bool {
 }
 
 pub spec fn has_ended(flight: Flight) -> Bool { flight.is_home() or flight.track.size > 140 }
+
+// A bird has enough of its 140 strokes left to fly straight to the loft, at 90 m each.
+pub spec fn can_get_home(flight: Flight) -> Bool {
+  strokes_left = 141 - flight.track.size
+  (at, reach) = (flight.place(), 120 + 90 * strokes_left)
+  strokes_left >= 0 and at.x * at.x + at.y * at.y <= reach * reach
+}
+
+// Only fog can take a bird out of reach of home.
+pub spec fn is_not_stranded(before: Flight, after: Flight, land: Land) -> Bool {
+  if can_get_home(before) and not land.is_under(:fog, before.place()) { can_get_home(after) }
+}
+
+// Each flight begins within reach of home, so one that meets no fog ends there.
+pub proof fn ends_at_the_loft(flock: Flock, flight: Flight) {
+  claim can_get_home(Flight(flock.site))
+  claim if can_get_home(flight) and has_ended(flight) { flight.is_home() }
+}
 
 // What a bird has in mind once a flight that has ended is behind it.
 pub spec fn flight_to_come(memory: Memory) -> Flight {

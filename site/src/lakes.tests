@@ -1,9 +1,10 @@
 // What whole flocks make of several lakes. These judge by the tracks that the birds remember.
+import shading { Vec2, direction, vec2 }
 import ./bird { Flock }
-import ./colony { ticks_per_season }
+import ./colony { Temperament, ticks_per_season }
 import ./flight { Flight }
 import ./place { Place }
-import ./world { World, flock_size }
+import ./world { World }
 
 fn run_seasons(edit world: World, seasons: Int) {
   for _ in 0..seasons * ticks_per_season { world.tick() }
@@ -50,4 +51,56 @@ test "birds get home past a row of lakes right across the map" {
   set_time_limit(5m)
   world = after_twelve_seasons(List.filled_by(7, k => (3000, k * 1800 - 5400)))
   expect wet_routes(:dunmere, world) == routes_of(:dunmere, world).size
+}
+
+// ## Anywhere, in any countryside
+
+type Length = Int where 2 <= it <= 8
+type Spacing = Int where 1400 <= it <= 2200
+
+// A line of lakes, which makes a wall, a cup or a ring according to how much it curls.
+data Chain { length: Length, spacing: Spacing, bearing: i8, curl: i8 }
+
+fn Chain.lakes(self, middle: Vec2) -> List<Place> {
+  var points: List<Vec2> = [Vec2.zero()]
+  for k in 1..@length {
+    angle = F32(@bearing) / 40 + F32(@curl) / 90 * F32(k)
+    points.push(points[k - 1] + direction(angle) * F32(@spacing))
+  }
+
+  var sum = Vec2.zero()
+  for point in points { sum += point }
+  points.map(point => Place.nearest_to(point - sum / F32(@length) + middle))
+}
+
+data Flood { chain: Chain, east: i8, south: i8 }
+
+// `keeps_towers` leaves the opening towers standing, and so has room for two lakes fewer.
+data Trial { seed: u8, floods: [Flood; 2], keeps_towers: Bool, is_touchy: Bool }
+
+test "no arrangement of lakes strands a bird, or leaves a flock short of routes" (trial: Trial) {
+  set_time_limit(10m)
+  var world = World(trial.seed)
+  for id in 0..5 {
+    if not (trial.keeps_towers and id is 0 | 2) { world.remove(id) }
+  }
+
+  if trial.is_touchy {
+    world.set_temperament(Temperament { daring: 0.5, tolerance: 100 })
+  }
+
+  run_seasons(edit world, 1)
+  for flood in trial.floods {
+    middle = vec2(F32(flood.east) * 60, F32(flood.south) * 40)
+    for lake in flood.chain.lakes(middle) { world.add(:lake, lake) }
+  }
+
+  for _ in 0..6 * ticks_per_season {
+    world.tick()
+    expect world.colony.birds.all(
+      it => it.memory.flight.track.size <= 140 or it.memory.flight.is_home()
+    )
+  }
+
+  for flock in Flock.all { expect routes_of(flock, world).size >= 300 }
 }

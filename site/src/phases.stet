@@ -53,6 +53,7 @@ spec fn has_flown(before: Colony, after: Colony, outings: [Outing], land: Land) 
             land,
             before.partner(perch) is none,
           )
+          and is_not_stranded(was.memory.flight, bird.memory.flight, land)
       } else {
         identical(bird, was)
       }
