@@ -3,9 +3,10 @@ import random { Rng }
 import shading { Vec2 }
 import ./bird { Bird, Flock, lifespan }
 import ./fairness {
-  flight_to_come, has_ended, is_due, is_fair_tick, is_newcomer, is_not_stranded, is_same_bird, route_to_come,
+  flight_to_come, has_ended, is_due, is_fair_tick, is_newcomer, is_not_stranded, is_same_bird,
+  route_to_come,
 }
-import ./flight { Flight, is_one_stroke }
+import ./flight { Flight, endurance, is_one_stroke, stroke }
 import ./land { Land, is_in_sight }
 import ./memory { Memory }
 import ./pairs { Pairs }
@@ -15,11 +16,6 @@ import ./steering { Whim }
 part phases
 
 pub const ticks_per_season = 144
-pub const stroke: F32 = 90
-
-// A bird that isn't home after this many strokes is picked up by its keeper. It's less than a
-// season, so every bird is in the loft at least once a season.
-const endurance = 140
 
 // `daring` is the share of outings that try a short cut. Partners whose routes are more than
 // `tolerance` meters apart separate.
@@ -333,7 +329,13 @@ fn Colony.fly(edit self, index: Size, land: Land) {
   turned = steering.turn(heading, wished, place.point())
   @outings[index].heading = turned
 
-  to = Place.nearest_to(place.point() + turned * stroke)
+  // A bird that has no strokes to spare makes straight for the loft, if it can see the way.
+  var to = Place.nearest_to(place.point() + turned * stroke)
+  if not @birds[lead].memory.flight.can_afford(to) and not land.is_under(:fog, place) {
+    to = @birds[lead].memory.flight.homeward()
+    @outings[index].heading = (to.point() - place.point()) / stroke
+  }
+
   partner = @partner(lead)
   @birds[lead].memory.fly(to, land, partner is none)
   if partner is some(other) { @birds[other].memory.fly(to, land, false) }

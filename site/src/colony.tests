@@ -138,6 +138,35 @@ test "no bird is lost or cheated in a lifetime among towers, lakes and fog" {
   expect colony.separations > 0 and colony.birds.all(bird => bird.first_season > 1)
 }
 
+// The longer flights take, the more newcomers are still on their first as a season ends.
+test "three quarters of a flock have a route even if every flight takes 138 strokes or more" {
+  set_time_limit(5m)
+  var colony = Colony(1, 400)
+  colony.temperament.tolerance = each(100, 700)
+  land = bare_land()
+  for season in 1..=12 {
+    for _ in 0..ticks_per_season {
+      // No wish can turn a heading this long, so the birds fly away from home while they can.
+      for edit outing in colony.outings {
+        outing.heading = colony.birds[outing.lead].place().point()
+      }
+
+      colony.tick(land)
+    }
+
+    if season < 6 { continue }
+    for flock in Flock.all {
+      lengths = colony.birds.filter_map(it => if it.flock == flock {
+        it.memory.route?.track.size
+      } else {
+        none
+      })
+
+      expect lengths.size >= 300 and lengths.all(places => places > 138)
+    }
+  }
+}
+
 test "birds go round a lake that's put down on the route that they know" {
   var colony = Colony(1, 40), land = bare_land()
   run_seasons(edit colony, land, 3)

@@ -2,10 +2,15 @@
 // the landmarks that were learned from it.
 import ./land { Land, is_in_sight }
 import ./landmarks { Landmark }
-import ./place { Place, loft }
+import ./place { Meters, Place, loft }
 
-// A bird moves no farther than this in one tick.
+// A bird moves about this far in one tick, and never farther than the longest.
+pub const stroke = 90
 pub const longest_stroke = 100
+
+// A bird that isn't home after this many strokes is picked up by its keeper. It's less than a
+// season, so every bird is in the loft at least once a season.
+pub const endurance = 140
 
 // A bird that comes this near to the loft is home.
 pub const doorstep = 120
@@ -70,3 +75,65 @@ pub fn Flight.advance(edit self, to: Place, land: Land, is_alone: Bool) {
   landmark = land.landmark_seen(to) else return
   if not @landmarks.has(landmark) { @landmarks.push(landmark) }
 }
+
+// ## Getting home in time
+
+// How long a way to the loft the bird can still finish, in meters.
+pub fn Flight.range(self) -> Int { doorstep + stroke * (endurance + 1 - @track.size) }
+
+// Whether the bird could still get home, if its next stroke took it here.
+pub fn Flight.can_afford(self, to: Place) -> Bool {
+  range_left = @range() - stroke
+  to.squared_distance(loft) <= range_left * range_left
+}
+
+// Where a stroke straight toward the loft would take the bird.
+pub fn Flight.homeward(self) -> Place {
+  claim @place().is_within(100, result)
+  claim if @range() >= 90 and @place().squared_distance(loft) <= @range() * @range() {
+    @can_afford(result)
+  }
+
+  at = @place()
+  if at.is_within(stroke, loft) { return loft }
+  distance = (at.squared_distance(loft) - 1).isqrt() + 1
+  prove at.squared_distance(loft) <= distance * distance
+  to = Place { x: drawn_in(at.x, distance), y: drawn_in(at.y, distance) }
+  prove at.squared_distance(to) * (distance * distance)
+    <= 8100 * at.squared_distance(loft) + 362 * (distance * distance)
+  proof cancel_square(at.squared_distance(to), 10_000, distance)
+  proof cancel_square(to.squared_distance(loft), (distance - 90) * (distance - 90), distance)
+  prove if @range() >= 90 and at.squared_distance(loft) <= @range() * @range() {
+    distance <= @range()
+  }
+
+  to
+}
+
+// One coordinate of a place that's `distance` from the loft, once it's a stroke nearer.
+fn drawn_in(meters: Meters, distance: Int) -> Meters {
+  proved require distance >= 90 and meters * meters <= distance * distance
+  spec square = distance * distance
+  claim result * result * square <= meters * meters * (distance - 90) * (distance - 90)
+  claim (meters - result) * (meters - result) * square <= 8100 * meters * meters + 181 * square
+
+  nearer = meters * (distance - stroke) / distance
+  prove meters.abs() <= distance
+  prove nearer.abs() * distance <= meters.abs() * (distance - 90)
+  prove (meters - nearer).abs() * distance <= 90 * meters.abs() + distance
+  proof square_both(nearer.abs() * distance, meters.abs() * (distance - 90))
+  proof square_both((meters - nearer).abs() * distance, 90 * meters.abs() + distance)
+  nearer
+}
+
+proof fn square_both(a: Int, b: Int) {
+  require 0 <= a <= b
+  claim a * a <= b * b
+}
+
+proof fn cancel_square(a: Int, b: Int, n: Int) {
+  require n > 0 and a * (n * n) <= b * (n * n)
+  claim a <= b
+}
+
+expect Flight(Place { x: -300, y: 400 }).homeward() == Place { x: -246, y: 328 }

@@ -53,7 +53,8 @@ spec fn has_flown(before: Colony, after: Colony, outings: [Outing], land: Land) 
             land,
             before.partner(perch) is none,
           )
-          and is_not_stranded(was.memory.flight, bird.memory.flight, land)
+          and (has_ended(was.memory.flight)
+            or is_not_stranded(was.memory.flight, bird.memory.flight, land))
       } else {
         identical(bird, was)
       }
