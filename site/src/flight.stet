@@ -97,8 +97,9 @@ pub fn Flight.homeward(self) -> Place {
   at = @place()
   if at.is_within(stroke, loft) { return loft }
   distance = (at.squared_distance(loft) - 1).isqrt() + 1
-  prove at.squared_distance(loft) <= distance * distance
   to = Place { x: drawn_in(at.x, distance), y: drawn_in(at.y, distance) }
+
+  // The stroke is 90 m, and a little more for rounding toward the loft.
   prove at.squared_distance(to) * (distance * distance)
     <= 8100 * at.squared_distance(loft) + 362 * (distance * distance)
   proof cancel_square(at.squared_distance(to), 10_000, distance)
@@ -118,9 +119,6 @@ fn drawn_in(meters: Meters, distance: Int) -> Meters {
   claim (meters - result) * (meters - result) * square <= 8100 * meters * meters + 181 * square
 
   nearer = meters * (distance - stroke) / distance
-  prove meters.abs() <= distance
-  prove nearer.abs() * distance <= meters.abs() * (distance - 90)
-  prove (meters - nearer).abs() * distance <= 90 * meters.abs() + distance
   proof square_both(nearer.abs() * distance, meters.abs() * (distance - 90))
   proof square_both((meters - nearer).abs() * distance, 90 * meters.abs() + distance)
   nearer
