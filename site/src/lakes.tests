@@ -22,6 +22,10 @@ fn wet_routes(flock: Flock, world: World) -> Int {
   })
 }
 
+fn is_mostly_dry(flock: Flock, world: World) -> Bool {
+  wet_routes(flock, world) * 10 <= routes_of(flock, world).size
+}
+
 // ## At full size, in the first countryside
 
 // The land is bare until these lakes come, as season 6 begins. They then stand for twelve seasons.
@@ -37,6 +41,42 @@ fn after_twelve_seasons(lakes: [(Int, Int)]) -> World {
   }
 
   world
+}
+
+test "birds go round two lakes that overlap, and hand the bend down once they've gone" {
+  set_time_limit(5m)
+  var world = after_twelve_seasons([(4000, -700), (4000, 1100)])
+  expect is_mostly_dry(:dunmere, world)
+
+  for id in [5, 6] { world.remove(id) }
+  expect world.haunting.ghosts.any(it => it.title() == "Dunmere’s lake" and it.followers >= 150)
+  run_seasons(edit world, 7)
+  expect world.haunting.ghosts.any(it => it.fate == :tradition and it.followers >= 150)
+}
+
+test "birds go round two lakes that overlap by more, or only just touch" {
+  set_time_limit(5m)
+  (north, south) = each((-500, 900), (-800, 1200))
+  expect is_mostly_dry(:dunmere, after_twelve_seasons([(4000, north), (4000, south)]))
+}
+
+test "birds go round three lakes in a row" {
+  set_time_limit(5m)
+  expect is_mostly_dry(:dunmere, after_twelve_seasons([(4000, -1600), (4000, 200), (4000, 2000)]))
+}
+
+test "birds go round a cup that opens toward them" {
+  set_time_limit(5m)
+  expect is_mostly_dry(:dunmere, after_twelve_seasons([(3500, 200), (4700, 1500), (4700, -1100)]))
+}
+
+test "birds pass between two lakes whose shores are 600 m apart" {
+  set_time_limit(5m)
+  world = after_twelve_seasons([(4000, -1100), (4000, 1500)])
+  expect is_mostly_dry(:dunmere, world)
+
+  (routes, gap) = (routes_of(:dunmere, world), Place { x: 4000, y: 200 })
+  expect routes.count(route => route.track.any(it => it.is_within(300, gap))) * 2 > routes.size
 }
 
 test "birds cross a moat round the loft, and get home" {
