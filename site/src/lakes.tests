@@ -1,5 +1,5 @@
 // What whole flocks make of several lakes. These judge by the tracks that the birds remember.
-import shading { Vec2, direction, vec2 }
+import shading { Vec2, direction, saturate, vec2 }
 import ./bird { Flock }
 import ./colony { Temperament, ticks_per_season }
 import ./flight { Flight }
@@ -143,4 +143,49 @@ test "no arrangement of lakes strands a bird, or leaves a flock short of routes"
   }
 
   for flock in Flock.all { expect routes_of(flock, world).size >= 300 }
+}
+
+fn is_well_clear(from: Vec2, to: Vec2, lakes: [Place]) -> Bool {
+  lakes.all(lake => {
+    along = saturate((lake.point() - from).dot(to - from) / max((to - from).length_squared(), 1))
+    (from.mix(to, along) - lake.point()).length() > 1200
+  })
+}
+
+// There's a way home of under 11 km that has just one turn, and keeps 200 m off the water.
+fn has_a_plain_dry_way(flock: Flock, lakes: [Place]) -> Bool {
+  site = flock.site.point()
+  for x in -10_000..=10_000 by 200 {
+    for y in -8000..=8000 by 200 {
+      turn = Place { x, y }.point()
+      if (turn - site).length() + turn.length() >= 11_000 { continue }
+      if is_well_clear(site, turn, lakes) and is_well_clear(turn, Vec2.zero(), lakes) {
+        return true
+      }
+    }
+  }
+
+  false
+}
+
+type Percent = Int where 35 <= it <= 70
+
+// A chain of lakes lies partway `along` a flock's straight way home.
+data Barrier { chain: Chain, flock: Flock, along: Percent }
+
+test "a flock keeps off the water if it has a plain dry way home" (seed: u8, barrier: Barrier) {
+  set_time_limit(10m)
+  var world = World(seed, birds_per_flock: 60)
+  for id in 0..5 { world.remove(id) }
+  run_seasons(edit world, 3)
+  for lake in barrier.chain.lakes(barrier.flock.site.point() * (F32(barrier.along) / 100)) {
+    world.add(:lake, lake)
+  }
+
+  run_seasons(edit world, 8)
+  lakes = world.land.features.map(lake => lake.at)
+  for flock in Flock.all {
+    expect routes_of(flock, world).size > 30
+    if has_a_plain_dry_way(flock, lakes) { expect is_mostly_dry(flock, world) }
+  }
 }
