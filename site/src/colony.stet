@@ -12,6 +12,7 @@ import ./memory { Memory }
 import ./pairs { Pairs }
 import ./place { Place }
 import ./steering { Whim }
+import ./waters { Water, waters_of }
 
 part phases
 
@@ -311,28 +312,30 @@ fn Colony.separate_quarrelers(edit self) {
 fn Colony.fly_all(edit self, land: Land) {
   claim has_flown(old self, self, @outings, land)
 
+  waters = waters_of(land)
   for k in 0..@outings.size {
     invariant has_flown(old self, self, (old @outings)[..k], land)
 
-    @fly(k, land)
+    @fly(k, land, waters)
   }
 }
 
 // Partners fly wing to wing, so they pay the same and see the same.
-fn Colony.fly(edit self, index: Size, land: Land) {
+fn Colony.fly(edit self, index: Size, land: Land, waters: [Water]) {
   require index < @outings.size
   claim has_flown(old self, self, [(old @outings)[index]], land)
 
   Outing { lead, heading, whim } = @outings[index]
-  place = @birds[lead].place()
-  wished = steering.wish(land, place, heading, @goal(lead, whim), whim)
+  flight = @birds[lead].memory.flight
+  place = flight.place()
+  wished = steering.wish(land, waters, flight, heading, @goal(lead, whim), whim)
   turned = steering.turn(heading, wished, place.point())
   @outings[index].heading = turned
 
   // A bird that has no strokes to spare makes straight for the loft, if it can see the way.
   var to = Place.nearest_to(place.point() + turned * stroke)
-  if not @birds[lead].memory.flight.can_afford(to) and not land.is_under(:fog, place) {
-    to = @birds[lead].memory.flight.homeward()
+  if not flight.can_afford(to) and not land.is_under(:fog, place) {
+    to = flight.homeward()
     @outings[index].heading = (to.point() - place.point()) / stroke
   }
 

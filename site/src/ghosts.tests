@@ -218,12 +218,13 @@ test "a tradition stays in the notebook, however many ghosts come after it" {
   }
 
   run_seasons(edit world, 5)
-  for id in 5..11 { world.remove(id) }
+  (first, later) = ([5, 6, 7, 8, 9, 11], [10, 12, 13, 14, 15, 16])
+  for id in first { world.remove(id) }
   run_seasons(edit world, 7)
   expect world.haunting.ghosts.count(ghost => ghost.fate == :tradition) == 6
 
-  for id in 11..17 { world.remove(id) }
-  expect world.haunting.ghosts.map(ghost => ghost.feature.id) == List.filled_by(12, k => 5 + k)
+  for id in later { world.remove(id) }
+  expect world.haunting.ghosts.map(ghost => ghost.feature.id) == first[..] + later
 }
 
 test "a tower that's built beside an old route bends it" {

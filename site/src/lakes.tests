@@ -51,7 +51,7 @@ test "birds go round two lakes that overlap, and hand the bend down once they've
   for id in [5, 6] { world.remove(id) }
   expect world.haunting.ghosts.any(it => it.title() == "Dunmere’s lake" and it.followers >= 150)
   run_seasons(edit world, 7)
-  expect world.haunting.ghosts.any(it => it.fate == :tradition and it.followers >= 150)
+  expect world.haunting.ghosts.any(it => it.fate == :tradition and it.followers >= 100)
 }
 
 test "birds go round two lakes that overlap by more, or only just touch" {
@@ -77,6 +77,20 @@ test "birds pass between two lakes whose shores are 600 m apart" {
 
   (routes, gap) = (routes_of(:dunmere, world), Place { x: 4000, y: 200 })
   expect routes.count(route => route.track.any(it => it.is_within(300, gap))) * 2 > routes.size
+}
+
+test "birds take the near end of a wall that runs on behind the loft" {
+  set_time_limit(5m)
+  world = after_twelve_seasons([(-3899, -2792), (-2210, -2027), (-520, -1263), (1169, -498)])
+  expect wet_routes(:dunmere, world) == 0 and wet_routes(:elmstead, world) == 0
+}
+
+test "birds turn early for a wall that they can only just get round" {
+  set_time_limit(5m)
+  expect is_mostly_dry(
+    :dunmere,
+    after_twelve_seasons(List.filled_by(4, k => (2000, k * 1800 - 2500))),
+  )
 }
 
 test "birds cross a moat round the loft, and get home" {

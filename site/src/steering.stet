@@ -3,13 +3,12 @@
 import random { Rng }
 import shading { Vec2, direction, noise, saturate }
 import ./flight { Flight }
-import ./land { Feature, Land }
-import ./place { Place, loft }
+import ./land { Land }
+import ./place { loft }
+import ./waters { Water, skirt }
 
 // A tower catches the eye from much farther away than it can be learned from.
 const tower_lure: F32 = 3200
-const shore_margin: F32 = 160
-const lake_warning: F32 = 2600
 
 // The mood of one outing. `foresight` is how far along its route a bird looks, so more of it cuts
 // more corners. `phase` picks the gusts that it meets.
@@ -48,20 +47,23 @@ pub fn disagreement(a: Flight, b: Flight, at: Vec2) -> F32 {
 
 // The direction to fly in, for a bird that's now on `heading`. One with no goal, or in fog, has
 // only its rough compass to go by.
-pub fn wish(land: Land, place: Place, heading: Vec2, goal: Vec2?, whim: Whim) -> Vec2 {
-  at = place.point()
+pub fn wish(
+  land: Land,
+  waters: [Water],
+  flight: Flight,
+  heading: Vec2,
+  goal: Vec2?,
+  whim: Whim,
+) -> Vec2 {
+  at = flight.place().point()
   gust = (noise(Vec2 { x: whim.phase, y: at.length() / 1300 }) - 0.5) * saturate(at.length() / 900)
   homeward = toward(at, Vec2.zero())
-  if land.is_under(:fog, place) { return homeward.rotate(direction(gust * 1.7)) }
+  if land.is_under(:fog, flight.place()) { return homeward.rotate(direction(gust * 1.7)) }
 
   tower = if whim.is_lured or goal is none { tower_ahead(land, at) } else { none }
   var wished = homeward.rotate(direction(gust * 0.95))
   if (tower else goal) is some(point) { wished = toward(at, point).rotate(direction(gust * 0.45)) }
-  for feature in land.features {
-    if feature.kind == :lake { wished = skirt(feature, at, heading, wished) }
-  }
-
-  wished
+  skirt(waters, at, heading, wished, F32(flight.range()))
 }
 
 fn toward(from: Vec2, to: Vec2) -> Vec2 { (to - from).normalize_or_zero() }
@@ -80,24 +82,6 @@ fn tower_ahead(land: Land, at: Vec2) -> Vec2? {
   }
 
   nearest
-}
-
-// Turns a wish that would cross a lake to graze its shore. The bird keeps to the side that it's
-// already heading for, since dithering would land it in the middle. One that's already over the
-// water carries on, and so does one whose loft is in the lake.
-fn skirt(lake: Feature, at: Vec2, heading: Vec2, wished: Vec2) -> Vec2 {
-  offset = lake.at.point() - at
-  (distance, radius) = (offset.length(), F32(lake.kind.radius))
-  if distance < radius or distance > min(lake_warning, at.length()) or lake.covers(loft) {
-    return wished
-  }
-
-  to_center = offset / distance
-  sine = min((radius + shore_margin) / distance, 1)
-  cosine = (1 - sine * sine).sqrt()
-  if wished.dot(to_center) <= cosine { return wished }
-  side: F32 = if to_center.cross(heading) < 0 { -1 } else { 1 }
-  to_center.rotate(Vec2 { x: cosine, y: sine * side })
 }
 
 // A bird banks gently in the open, and turns tightly near the loft so as not to circle it.

@@ -1,6 +1,8 @@
 import shading { vec2 }
-import ./land { FeatureKind }
+import ./land { Feature, FeatureKind }
 import ./landmarks { Countryside }
+import ./place { Place }
+import ./waters { waters_of }
 
 const steady = Whim { foresight: 350, is_lured: false, phase: 0 }
 const start = Place { x: 6000, y: 0 }
@@ -14,7 +16,7 @@ fn fly_home(land: Land, whim: Whim) -> Flight {
   var flight = Flight(start), heading = vec2(-1, 0)
   while not flight.is_home() and flight.track.size < 200 {
     at = flight.place().point()
-    heading = turn(heading, wish(land, flight.place(), heading, Vec2.zero(), whim), at)
+    heading = turn(heading, wish(land, waters_of(land), flight, heading, Vec2.zero(), whim), at)
     flight.advance(Place.nearest_to(at + heading * 90), land, false)
   }
 
