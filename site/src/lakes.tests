@@ -93,6 +93,11 @@ test "birds turn early for a wall that they can only just get round" {
   )
 }
 
+test "birds go round a wall whose shore is just ahead of their release site" {
+  set_time_limit(5m)
+  expect is_mostly_dry(:dunmere, after_twelve_seasons([(6850, 350), (6850, 2000)]))
+}
+
 test "birds cross a moat round the loft, and get home" {
   set_time_limit(5m)
   world = after_twelve_seasons([(1300, 0), (0, 1300), (-1300, 0), (0, -1300)])
