@@ -1,4 +1,4 @@
-import shading { vec2 }
+import shading { direction, vec2 }
 import ./land { Feature, FeatureKind }
 import ./landmarks { Countryside }
 import ./place { Place }
@@ -25,6 +25,15 @@ fn fly_home(land: Land, whim: Whim) -> Flight {
 
 test "a bird flies round a lake that's in its way" {
   land = land_with(:lake, 3000, each(-600, 0, 300))
+  flight = fly_home(land, steady)
+  expect flight.is_home() and not flight.track.any(place => land.is_under(:lake, place))
+}
+
+type Distance = Int where 1000 <= it <= 2600
+
+test "a bird stays dry however near to a shore it starts" (distance: Distance, bearing: i8) {
+  lake = Place.nearest_to(start.point() - direction(F32(bearing) / 40) * (F32(distance) + 1))
+  land = land_with(:lake, lake.x, lake.y)
   flight = fly_home(land, steady)
   expect flight.is_home() and not flight.track.any(place => land.is_under(:lake, place))
 }
