@@ -329,7 +329,7 @@ fn Colony.fly(edit self, index: Size, land: Land, waters: [Water]) {
   flight = @birds[lead].memory.flight
   place = flight.place()
   wished = steering.wish(land, waters, flight, heading, @goal(lead, whim), whim)
-  turned = steering.turn(heading, wished, place.point())
+  turned = steering.turn(land, place, heading, wished)
   @outings[index].heading = turned
 
   // A bird that has no strokes to spare makes straight for the loft, if it can see the way.

@@ -2,9 +2,9 @@
 // from home.
 import random { Rng }
 import shading { Vec2, direction, noise, saturate }
-import ./flight { Flight }
+import ./flight { Flight, stroke }
 import ./land { Land }
-import ./place { loft }
+import ./place { Place, loft }
 import ./waters { Water, skirt }
 
 // A tower catches the eye from much farther away than it can be learned from.
@@ -84,8 +84,12 @@ fn tower_ahead(land: Land, at: Vec2) -> Vec2? {
   nearest
 }
 
-// A bird banks gently in the open, and turns tightly near the loft so as not to circle it.
-pub fn turn(heading: Vec2, wished: Vec2, at: Vec2) -> Vec2 {
-  agility: F32 = if at.length() < 500 { 0.8 } else { 0.35 }
-  heading.mix(wished, agility).normalize() else wished
+// A bird banks gently in the open, and turns tightly near the loft so as not to circle it. It turns
+// on the spot if it sees that banking would carry it over a shore.
+pub fn turn(land: Land, place: Place, heading: Vec2, wished: Vec2) -> Vec2 {
+  agility: F32 = if place.point().length() < 500 { 0.8 } else { 0.35 }
+  banked = heading.mix(wished, agility).normalize() else wished
+  is_at_the_shore = land.is_under(:lake, Place.nearest_to(place.point() + banked * stroke))
+    and not land.is_under(:lake, place)
+  if is_at_the_shore and not land.is_under(:fog, place) { wished } else { banked }
 }

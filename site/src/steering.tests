@@ -1,7 +1,6 @@
 import shading { direction, vec2 }
 import ./land { Feature, FeatureKind }
 import ./landmarks { Countryside }
-import ./place { Place }
 import ./waters { waters_of }
 
 const steady = Whim { foresight: 350, is_lured: false, phase: 0 }
@@ -16,7 +15,8 @@ fn fly_home(land: Land, whim: Whim) -> Flight {
   var flight = Flight(start), heading = vec2(-1, 0)
   while not flight.is_home() and flight.track.size < 200 {
     at = flight.place().point()
-    heading = turn(heading, wish(land, waters_of(land), flight, heading, Vec2.zero(), whim), at)
+    wished = wish(land, waters_of(land), flight, heading, Vec2.zero(), whim)
+    heading = turn(land, flight.place(), heading, wished)
     flight.advance(Place.nearest_to(at + heading * 90), land, false)
   }
 
