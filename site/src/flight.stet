@@ -73,7 +73,9 @@ pub fn Flight.advance(edit self, to: Place, land: Land, is_alone: Bool) {
   @track.push(to)
   @energy += land.effort(to, is_alone)
   landmark = land.landmark_seen(to) else return
-  if not @landmarks.has(landmark) { @landmarks.push(landmark) }
+
+  // A landmark stays in sight for several strokes, so it's usually the last on the list.
+  if @landmarks.last() != landmark and not @landmarks.has(landmark) { @landmarks.push(landmark) }
 }
 
 // ## Getting home in time

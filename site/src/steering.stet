@@ -89,6 +89,9 @@ fn tower_ahead(land: Land, at: Vec2) -> Vec2? {
 pub fn turn(land: Land, place: Place, heading: Vec2, wished: Vec2) -> Vec2 {
   agility: F32 = if place.point().length() < 500 { 0.8 } else { 0.35 }
   banked = heading.mix(wished, agility).normalize() else wished
+
+  // Most strokes are within a few degrees of the wish, and looking for a shore takes time.
+  if banked.dot(wished) > 0.999 { return banked }
   is_at_the_shore = land.is_under(:lake, Place.nearest_to(place.point() + banked * stroke))
     and not land.is_under(:lake, place)
   if is_at_the_shore and not land.is_under(:fog, place) { wished } else { banked }
