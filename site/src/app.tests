@@ -1,5 +1,5 @@
-import shading { vec2 }
-import test_tabs { becomes_true, css, open_tab, wait }
+import shading { Vec2, vec2 }
+import test_tabs { TestColor, becomes_true, css, open_tab, wait }
 import ./bird { Flock }
 import ./landmarks { Countryside }
 import ./looking {
@@ -74,6 +74,25 @@ test "a lake can be dragged, removed and put down again" {
   expect not is_near(tab, second, 0, is_water)
   expect colors_near(tab, third, 0).all(is_water)
   expect tab.texts(css(".pin .name")) == ["Tower", "Tower", "Fog", "Lake", "Lake"]
+}
+
+// Returns the colors on the way from the middle of one new lake to that of another.
+fn colors_between_lakes(first: Vec2, second: Vec2) -> List<TestColor> {
+  tab = open_world()
+  tab.click("Pause")
+  for spot in [first, second] {
+    tab.click("Add a lake")
+    drag(tab, spot, spot)
+  }
+
+  look(tab)
+  steps = ((second - first).length() / 25).to_int_clamped(1, 200)
+  List.filled_by(steps, k => colors_near(tab, first.mix(second, F32(k) / F32(steps)), 0)[0])
+}
+
+test "no shore runs between two lakes that overlap" {
+  set_time_limit(10m)
+  expect colors_between_lakes(vec2(5500, 2600), vec2(6900, 2600)).all(is_water)
 }
 
 test "the keyboard can add a tower and move it" {
