@@ -95,6 +95,15 @@ test "no shore runs between two lakes that overlap" {
   expect colors_between_lakes(vec2(5500, 2600), vec2(6900, 2600)).all(is_water)
 }
 
+test "the map is drawn when it has no lakes at all" {
+  set_time_limit(10m)
+  tab = open_world()
+  for lake in ["Remove lake 2", "Remove lake 5"] { tab.click(lake) }
+  look(tab)
+  expect not is_near(tab, vec2(2700, -2700), 0, is_water)
+  expect colors_near(tab, vec2(0, -360), 1).all(is_red_roof)
+}
+
 test "the keyboard can add a tower and move it" {
   set_time_limit(10m)
   tab = open_world()

@@ -77,11 +77,12 @@ fn draw_ground(edit pass: RenderPass, countryside: Countryside, features: [Featu
 }
 
 fn draw_lakes(edit pass: RenderPass, features: [Feature], opacity: F32, look: Look) {
+  lakes = weather.patches(features, :lake)
   pass.draw_quads(
-    gpu.Buffer.of(weather.patches(features, :lake)),
+    gpu.Buffer.of(lakes),
     :premultiplied,
     lake => lake.quad(),
-    (pixel, lake) => lake.lake_at(pixel.position_2d(), look) * opacity,
+    (pixel, lake) => lake.lake_at(lakes, pixel.position_2d(), look) * opacity,
   )
 }
 

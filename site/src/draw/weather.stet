@@ -1,9 +1,15 @@
 // The round things that lie on the land or over it: lakes, fog, the warm air round a tower, and the
 // ring that marks where one of them used to be.
-import shading { Quad, Rgba, Vec2, abs, fract, noise, rgb, saturate, sin, smoothstep, vec2 }
+import shading {
+  Quad, Rgb, Rgba, Vec2, abs, black, fract, mix, noise, rgb, saturate, sin, smoothstep, transparent,
+  vec2,
+}
 import ../ghosts { Ghost }
 import ../land { Feature, FeatureKind }
 import ./paint { Look, Sketch, lamplight }
+
+// A patch is drawn out to this many times its radius.
+const quad_reach: F32 = 1.4
 
 // `seed` gives each its own outline, which it keeps when it's moved.
 pub data Patch { at: Vec2, radius: F32, seed: F32, strength: F32 = 1 }
@@ -25,25 +31,48 @@ pub fn rings(ghosts: [Ghost]) -> List<Patch> {
   })
 }
 
-pub fn Patch.quad(self) -> Quad { Quad.square(@at, @radius * 1.4) }
+pub fn Patch.quad(self) -> Quad { Quad.square(@at, @radius * quad_reach) }
 
-// The birds treat a lake as a circle, so its shore only wanders a little from one.
-pub fn Patch.lake_at(self, point: Vec2, look: Look) -> Rgba {
-  at = (point - @at) / @radius
-  wander = noise(at * 1.7 + @seed) * 0.2 + noise(at * 5 + @seed) * 0.05
-  shore = at.length() - 0.84 - wander
-  drift = look.seconds * 0.25
-  ripples = noise(at * vec2(4, 34) + vec2(drift, @seed)) * noise(at * vec2(9, 21) - vec2(drift, 0))
-  sunset = smoothstep(-0.7, 1.1, at.dot(paint.sunward))
-  water = rgb(0.008, 0.045, 0.11).mix(rgb(0.035, 0.13, 0.22), sunset)
-    + rgb(0.5, 0.33, 0.3) * (smoothstep(0.35, 0.8, ripples) * (0.04 + sunset * sunset * 0.4))
+// Lakes that overlap share one shore, so each point is drawn by just the nearest, for them all.
+pub fn Patch.lake_at(self, lakes: [Patch], point: Vec2, look: Look) -> Rgba {
+  var nearest = self, to_nearest = quad_reach, to_next = quad_reach
+  for lake in lakes {
+    distance = (point - lake.at).length() / @radius
+    to_next = min(to_next, max(distance, to_nearest))
+    if distance < to_nearest { (nearest, to_nearest) = (lake, distance) }
+  }
+
+  if nearest != self or to_nearest >= quad_reach { return transparent }
+
+  // The birds treat a lake as a circle, so its shore only wanders a little from one. Beside another
+  // lake it fills that circle, so that two are joined if their circles touch.
+  fullness = smoothstep(quad_reach, 1, to_next)
+  var shore = quad_reach, water = black, shares: F32 = 0
+  for lake in lakes {
+    at = (point - lake.at) / @radius
+    share = quad_reach - at.length()
+    if share <= 0 { continue }
+    wander = noise(at * 1.7 + lake.seed) * 0.2 + noise(at * 5 + lake.seed) * 0.05
+    shore = min(shore, at.length() - mix(0.84 + wander, 1.05, fullness))
+    water += lake.water_at(at, look) * share
+    shares += share
+  }
+
   lapping = smoothstep(-0.2, 0, shore) * (0.7 + sin(shore * 70 - look.seconds * 1.2) * 0.3)
-
   var sketch = Sketch { blur: look.pixel / @radius }
   sketch.wash(rgb(0.005, 0.02, 0.018), smoothstep(0.16, 0.02, shore) * 0.8)
   sketch.fill(shore - 0.022, rgb(0.11, 0.11, 0.085))
-  sketch.fill(shore, water + rgb(0.015, 0.07, 0.07) * lapping)
+  sketch.fill(shore, water / max(shares, 0.001) + rgb(0.015, 0.07, 0.07) * lapping)
   sketch.color
+}
+
+// `at` is measured from the lake's middle, in units of its radius.
+fn Patch.water_at(self, at: Vec2, look: Look) -> Rgb {
+  drift = look.seconds * 0.25
+  ripples = noise(at * vec2(4, 34) + vec2(drift, @seed)) * noise(at * vec2(9, 21) - vec2(drift, 0))
+  sunset = smoothstep(-0.7, 1.1, at.dot(paint.sunward))
+  rgb(0.008, 0.045, 0.11).mix(rgb(0.035, 0.13, 0.22), sunset)
+    + rgb(0.5, 0.33, 0.3) * (smoothstep(0.35, 0.8, ripples) * (0.04 + sunset * sunset * 0.4))
 }
 
 pub fn Patch.fog_at(self, point: Vec2, look: Look) -> Rgba {

@@ -1,4 +1,4 @@
-import shading { direction, transparent }
+import shading { direction }
 import ../place { Place }
 
 const still = Look { seconds: 0, pixel: 10, point: 10, zoom: 1 }
@@ -7,7 +7,7 @@ const still = Look { seconds: 0, pixel: 10, point: 10, zoom: 1 }
 fn color_of(lakes: [Patch], point: Vec2) -> Rgba {
   var color = transparent
   for lake in lakes {
-    over = lake.lake_at(point, still)
+    over = lake.lake_at(lakes, point, still)
     color = over + color * (1 - over.a)
   }
 
