@@ -1,4 +1,5 @@
 // The page: a map, and a notebook beside it.
+import widgets/dialog { ConfirmDialog }
 import widgets/toasts { ToastList }
 import widgets/tooltips { Tooltips }
 import ./controls
@@ -9,6 +10,25 @@ import ./views/help { Help }
 import ./views/map { MapView }
 import ./views/settings { Character, Layers, Restlessness }
 import ./views/toolbar { Toolbar }
+
+// A world takes many minutes to grow, so nothing on the page asks for a new one without a yes.
+claim before session.ask(request) {
+  request is not :start_again(_) or dialog.confirm returned true
+}
+
+action offer_new_countryside() {
+  skip if running
+
+  is_agreed = await dialog.confirm(
+    "Start again in a new countryside?",
+    detail: "The birds, the things that you’ve placed and the bends will all be lost.",
+    accept: "Start again",
+    decline: "Keep this one",
+    is_destructive: true,
+  )
+
+  if is_agreed { session.start_again() }
+}
 
 view Page() {
   <main class="dark" on.keydown={help.press_key(event)}>
@@ -31,10 +51,11 @@ view Page() {
       <Restlessness/>
       <footer>
         <button on.click={help.open()}>"How it works"</button>
-        <button on.click={session.start_again()}>"New countryside"</button>
+        <button on.click={offer_new_countryside()}>"New countryside"</button>
       </footer>
     </aside>
     <Help/>
+    <ConfirmDialog/>
     <ToastList/>
     <Tooltips/>
   </main>

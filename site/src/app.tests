@@ -415,10 +415,43 @@ test "a new countryside starts from the first season, with everything back in pl
   expect tab.count(css("article")) == 2 and tab.texts(css(".season")) != ["Season 1"]
 
   tab.click("New countryside")
+  tab.click("Start again")
   look(tab)
   expect tab.count(css("article")) == 0 and tab.texts(css(".season")) == ["Season 1"]
   expect is_near(tab, vec2(4300, 500), 0, is_water)
     and not is_near(tab, vec2(-1200, 200), 2, is_gold)
+}
+
+test "a new countryside asks first, and only a yes loses the world" {
+  set_time_limit(10m)
+  tab = open_world()
+  tab.click("Add a lake")
+  drag(tab, vec2(6500, 3000), vec2(6500, 3000))
+  wait(2s)
+  tab.click("Pause")
+  wait(200ms)
+  season = tab.texts(css(".season"))
+  expect season != ["Season 1"]
+
+  for by_key in [false, true] {
+    tab.click("New countryside")
+    expect tab.is_visible(
+      "The birds, the things that you’ve placed and the bends will all be lost."
+    )
+
+    // A second slip of the finger mustn't agree.
+    expect tab.is_focused("Keep this one")
+    if by_key { tab.press("escape") } else { tab.click("Keep this one") }
+    wait(200ms)
+    expect not tab.is_visible("Start again") and tab.attribute("Pause", "aria-pressed") == "true"
+    expect tab.is_visible("Remove lake 6") and tab.texts(css(".season")) == season
+  }
+
+  tab.click("New countryside")
+  tab.click("Start again")
+  wait(200ms)
+  expect tab.count(css(".pin")) == 5 and not tab.is_visible("Remove lake 6")
+  expect tab.texts(css(".season")) == ["Season 1"]
 }
 
 test "the world and its lines come back after the GPU is lost" {
