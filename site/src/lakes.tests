@@ -98,6 +98,15 @@ test "birds go round a wall whose shore is just ahead of their release site" {
   expect is_mostly_dry(:dunmere, after_twelve_seasons([(6850, 350), (6850, 2000)]))
 }
 
+test "birds come in by the mouth of a horseshoe round the loft" {
+  set_time_limit(5m)
+  world = after_twelve_seasons([
+    (-1466, 1641), (-2200, 51), (-1540, -1571), (90, -2198), (1664, -1439), (2186, 247),
+    (1324, 1757),
+  ])
+  expect is_mostly_dry(:elmstead, world) and is_mostly_dry(:foxley, world)
+}
+
 test "birds cross a moat round the loft, and get home" {
   set_time_limit(5m)
   world = after_twelve_seasons([(1300, 0), (0, 1300), (-1300, 0), (0, -1300)])
