@@ -196,6 +196,21 @@ fn has_a_plain_dry_way(flock: Flock, lakes: [Place]) -> Bool {
   false
 }
 
+fn expect_dry_where_plain(seed: Int, lakes: [Place]) {
+  var world = World(seed, birds_per_flock: 60)
+  for id in 0..5 { world.remove(id) }
+  run_seasons(edit world, 3)
+  for lake in lakes { world.add(:lake, lake) }
+  run_seasons(edit world, 8)
+
+  // A lake that was off the map has been moved onto it.
+  standing = world.land.features.map(lake => lake.at)
+  for flock in Flock.all {
+    expect routes_of(flock, world).size > 30
+    if has_a_plain_dry_way(flock, standing) { expect is_mostly_dry(flock, world) }
+  }
+}
+
 type Percent = Int where 35 <= it <= 70
 
 // A chain of lakes lies partway `along` a flock's straight way home.
@@ -203,17 +218,24 @@ data Barrier { chain: Chain, flock: Flock, along: Percent }
 
 test "a flock keeps off the water if it has a plain dry way home" (seed: u8, barrier: Barrier) {
   set_time_limit(10m)
-  var world = World(seed, birds_per_flock: 60)
-  for id in 0..5 { world.remove(id) }
-  run_seasons(edit world, 3)
-  for lake in barrier.chain.lakes(barrier.flock.site.point() * (F32(barrier.along) / 100)) {
-    world.add(:lake, lake)
-  }
+  middle = barrier.flock.site.point() * (F32(barrier.along) / 100)
+  expect_dry_where_plain(seed, barrier.chain.lakes(middle))
+}
 
-  run_seasons(edit world, 8)
-  lakes = world.land.features.map(lake => lake.at)
-  for flock in Flock.all {
-    expect routes_of(flock, world).size > 30
-    if has_a_plain_dry_way(flock, lakes) { expect is_mostly_dry(flock, world) }
-  }
+type Radius = Int where 2000 <= it <= 3200
+type Gap = Int where 450 <= it <= 1800
+
+// Twelve lakes stand round the loft, and leave a `gap` between two shores.
+data Moat { radius: Radius, gap: Gap, bearing: i8 }
+
+test "a flock finds a gap in a moat if there's a plain dry way through it" (seed: u8, moat: Moat) {
+  set_time_limit(10m)
+  span = 6.283 - 2 * (F32(1000 + moat.gap / 2) / F32(moat.radius)).asin()
+  lakes = List.filled_by(
+    12,
+    k => Place.nearest_to(
+      direction(F32(moat.bearing) / 40 + span * F32(k) / 11) * F32(moat.radius)
+    ),
+  )
+  expect_dry_where_plain(seed, lakes)
 }
