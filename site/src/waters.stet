@@ -31,7 +31,7 @@ pub fn waters_of(land: Land) -> List<Water> {
     lake = feature.at.point()
     var joined: List<Vec2> = [lake]
     for group in replace(edit groups, []) {
-      if distance_to(group, lake) < 2 * berth { joined.append(group) } else { groups.push(group) }
+      if group.any(it => are_joined(it, lake)) { joined.append(group) } else { groups.push(group) }
     }
 
     groups.push(joined)
@@ -46,10 +46,12 @@ fn Water.of(lakes: List<Vec2>) -> Water? {
 
   // What's on the right from the loft is on the left of a bird that's coming home.
   outward = lakes[0].normalize_or_zero()
-  left = try Leg.past(lakes, Vec2.zero(), outward, :right)
-  right = try Leg.past(lakes, Vec2.zero(), outward, :left)
+  left = try Leg.past(lakes, Vec2.zero(), outward, :right, tries_gaps: false)
+  right = try Leg.past(lakes, Vec2.zero(), outward, :left, tries_gaps: false)
   Water { lakes, left_end: left.way * left.length, right_end: right.way * right.length }
 }
+
+fn are_joined(a: Vec2, b: Vec2) -> Bool { (a - b).length() < 2 * berth }
 
 fn distance_to(lakes: [Vec2], at: Vec2) -> F32 {
   var least = F32.max_value()
@@ -57,23 +59,33 @@ fn distance_to(lakes: [Vec2], at: Vec2) -> F32 {
   least.sqrt()
 }
 
-// A lake that this way leads too close to. One that's beyond the loft doesn't count, and nor does
-// one that's only grazed, so there's a meter's slack for rounding.
+// The first lake that this way leads too close to. One that's beyond the loft doesn't count, and nor
+// does one that's only grazed, so there's a meter's slack for rounding.
 fn lake_ahead(lakes: [Vec2], at: Vec2, way: Vec2) -> Vec2? {
-  lakes.first_where(lake => {
+  var first: Vec2? = none, least = F32.max_value()
+  for lake in lakes {
     offset = lake - at
-    offset.cross(way).abs() < berth - 1 and offset.dot(way) > 1 and lake.dot(at) >= 0
-  })
+    if offset.cross(way).abs() < berth - 1 and 1 < offset.dot(way) < least and lake.dot(at) >= 0 {
+      (first, least) = (lake, offset.dot(way))
+    }
+  }
+
+  first
 }
 
 // A straight flight that turns to one side of a water, and ends where it grazes the shore.
 data Leg { side: Side, way: Vec2, length: F32 }
 
 // Swings a wish aside, from lake to lake, until it's clear of them. Returns none if it never is.
-fn Leg.past(lakes: [Vec2], at: Vec2, wished: Vec2, side: Side) -> Leg? {
-  var leg = Leg { side, way: wished, length: 0 }
+// If it `tries_gaps`, it stops at one, though the same water lies ahead on the far side.
+fn Leg.past(lakes: [Vec2], at: Vec2, wished: Vec2, side: Side, tries_gaps: Bool = true) -> Leg? {
+  var leg = Leg { side, way: wished, length: 0 }, grazed: Vec2? = none
   for _ in 0..=lakes.size {
     lake = lake_ahead(lakes, at, leg.way) else return leg
+    is_farther = (lake - at).dot(leg.way) > leg.length
+    if tries_gaps and is_farther and grazed is some(last) and not are_joined(last, lake) { return leg }
+
+    grazed = lake
     distance = (lake - at).length()
     sine = min(berth / distance, 1)
     cosine = (1 - sine * sine).sqrt()
