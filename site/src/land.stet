@@ -56,7 +56,7 @@ pub fn Land.landmark_seen(self, from: Place) -> Landmark? {
   claim if sees_a_tower {
     result?.kind == :tower
   } else {
-    (result == closest) == is_in_sight(self, from, closest)
+    result == (if is_in_sight(self, from, closest) { some(closest) } else { none })
   }
 
   if @is_under(:fog, from) { return none }

@@ -59,8 +59,8 @@ fn distance_to(lakes: [Vec2], at: Vec2) -> F32 {
   least.sqrt()
 }
 
-// The first lake that this way leads too close to. One that's beyond the loft doesn't count, and nor
-// does one that's only grazed, so there's a meter's slack for rounding.
+// The first lake that this way leads too close to. One that's beyond the loft doesn't count, and
+// nor does one that's only grazed, so there's a meter's slack for rounding.
 fn lake_ahead(lakes: [Vec2], at: Vec2, way: Vec2) -> Vec2? {
   var first: Vec2? = none, least = F32.max_value()
   for lake in lakes {
@@ -83,7 +83,9 @@ fn Leg.past(lakes: [Vec2], at: Vec2, wished: Vec2, side: Side, tries_gaps: Bool 
   for _ in 0..=lakes.size {
     lake = lake_ahead(lakes, at, leg.way) else return leg
     is_farther = (lake - at).dot(leg.way) > leg.length
-    if tries_gaps and is_farther and grazed is some(last) and not are_joined(last, lake) { return leg }
+    if tries_gaps and is_farther and grazed is some(last) and not are_joined(last, lake) {
+      return leg
+    }
 
     grazed = lake
     distance = (lake - at).length()
