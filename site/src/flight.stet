@@ -107,7 +107,10 @@ pub fn Flight.homeward(self) -> Place {
   proof cancel_square(at.squared_distance(to), 10_000, distance)
   proof cancel_square(to.squared_distance(loft), (distance - 90) * (distance - 90), distance)
   prove if @range() >= 90 and at.squared_distance(loft) <= @range() * @range() {
-    distance <= @range()
+    @can_afford(to)
+  } by {
+    square_both(@range(), max(distance - 1, @range()))
+    square_both(distance - 90, @range() - 90)
   }
 
   to
