@@ -218,7 +218,7 @@ test "a tradition stays in the notebook, however many ghosts come after it" {
   }
 
   run_seasons(edit world, 5)
-  (first, later) = ([5, 6, 7, 8, 9, 11], [10, 12, 13, 14, 15, 16])
+  (first, later) = ([5, 6, 11, 12, 15, 16], [7, 8, 9, 10, 13, 14])
   for id in first { world.remove(id) }
   run_seasons(edit world, 7)
   expect world.haunting.ghosts.count(ghost => ghost.fate == :tradition) == 6
