@@ -15,16 +15,8 @@ pub table Flock | label: Str  | site: Place {
   foxley        | "Foxley"    | Place { x: -5900, y: 4200 }
 }
 
-// `ring` is the number on its leg, which counts up from bird to bird. `teacher` is the ring of the
-// partner that it first flew with, and `generation` counts its teachers back to a founder.
-pub data Bird {
-  ring: Int,
-  flock: Flock,
-  first_season: Int,
-  memory: Memory,
-  teacher: Int? = none,
-  generation: Int = 1,
-}
+// `ring` is the number on its leg, which counts up from bird to bird.
+pub data Bird { ring: Int, flock: Flock, first_season: Int, memory: Memory }
 
 pub fn Bird.new(ring: Int, flock: Flock, first_season: Int) -> Bird {
   claim result.memory.route is none

@@ -96,10 +96,12 @@ pub fn Colony.new(seed: Int, flock_size: Size) -> Colony {
 }
 
 // Seasons count from 1.
+pub fn season_at(tick: Int) -> Int { 1 + tick / ticks_per_season }
+
 pub fn Colony.season(self) -> Int {
   claim if @ticks >= 0 { (result - 1) * 144 <= @ticks < result * 144 }
 
-  1 + @ticks / ticks_per_season
+  season_at(@ticks)
 }
 
 pub fn Colony.partner(self, perch: Size) -> Size? {
@@ -283,11 +285,6 @@ fn Colony.introduce(edit self, a: Size, b: Size) {
   claim is_regrouped(old self, self) and @baskets == old @baskets
 
   @pairs.join(a, b)
-  (teacher, pupil) = if @birds[a].knows_the_way() { (a, b) } else { (b, a) }
-  if @birds[teacher].knows_the_way() and not @birds[pupil].knows_the_way() {
-    @birds[pupil].teacher = @birds[teacher].ring
-    @birds[pupil].generation = @birds[teacher].generation + 1
-  }
 }
 
 // ## In the air

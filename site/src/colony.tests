@@ -29,13 +29,6 @@ test "each season, newcomers replace the oldest fifth and nobody else" {
   }
 }
 
-test "every newcomer has a teacher, so the generations mount up" {
-  var colony = Colony(1, 20)
-  run_seasons(edit colony, bare_land(), 10)
-  expect colony.birds.all(bird => bird.teacher is not none or not bird.knows_the_way())
-  expect colony.birds.all(bird => bird.generation >= 3 or not bird.knows_the_way())
-}
-
 // Gives a bird a route by flying it out to one side of the straight way, and then home.
 fn train(edit bird: Bird, land: Land, aside: F32) {
   site = bird.flock.site.point()
@@ -64,7 +57,7 @@ test "a newcomer follows its partner's detour" {
   var colony = Colony(1, 2)
   (teacher, pupil) = fly_pair(edit colony, 1500, none)
   expect teacher == pupil and pupil > 1000
-  expect colony.birds[1].teacher == 0 and colony.birds[1].generation == 2
+  expect colony.partner(1) == 0
 }
 
 test "partners that can bear their difference fly between their routes" {

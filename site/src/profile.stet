@@ -30,6 +30,7 @@ pub data Profile {
 pub fn Profile.of(world: World, perch: Size) -> Profile {
   colony = world.colony
   bird = colony.birds[perch]
+  line = world.line_of(perch)
   var stops = List<Stop>()
   if bird.memory.route is some(route) {
     stops =
@@ -40,8 +41,8 @@ pub fn Profile.of(world: World, perch: Size) -> Profile {
     name: name_of(bird.ring),
     flock: bird.flock,
     age: min(colony.season() - bird.first_season + 1, lifespan),
-    generation: bird.generation,
-    teacher: bird.teacher.map(ring => name_of(ring)),
+    generation: line?.generation() else 1,
+    teacher: line?.lessons.first().map(lesson => name_of(lesson.teacher)),
     partner: colony.partner(perch).map(other => name_of(colony.birds[other].ring)),
     stops,
     energy: bird.memory.route?.energy,

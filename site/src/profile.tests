@@ -25,3 +25,13 @@ test "a profile lists the route's landmarks in order, and marks those that are u
   expect profile.energy == route.energy and profile.stops[0].is_gone
   expect profile.stops.all(stop => stop.is_gone == stop.landmark.at.is_within(1000, flooded.at))
 }
+
+test "a profile names a teacher once the flight with it is over, and not before" {
+  var world = World(1, birds_per_flock: 5)
+  while world.colony.birds[4].ring == 4 or world.colony.partner(4) is none { world.tick() }
+  pupil = Profile.of(world, 4)
+  expect pupil.teacher is none and pupil.partner is not none
+
+  while not world.colony.birds[4].knows_the_way() { world.tick() }
+  expect Profile.of(world, 4).teacher == pupil.partner and Profile.of(world, 4).generation == 2
+}

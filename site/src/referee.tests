@@ -13,8 +13,6 @@ pub data Life {
   ring: Int,
   flock: Flock,
   first_season: Int,
-  teacher: Int?,
-  generation: Int,
   site: Place,
   route: Flight?,
   flight: Flight,
@@ -25,8 +23,6 @@ pub fn lives_in(colony: Colony) -> List<Life> {
     ring: bird.ring,
     flock: bird.flock,
     first_season: bird.first_season,
-    teacher: bird.teacher,
-    generation: bird.generation,
     site: bird.memory.site,
     route: bird.memory.route,
     flight: bird.memory.flight,
@@ -98,9 +94,6 @@ fn expect_fair_company(before: Colony, after: Colony, perch: Size, start: Flight
     partner = after.birds[other]
     expect start.track.size == 1 or before.partner(perch) == other
     expect gap_between(bird, partner, start.place()) <= after.temperament.tolerance
-    if partner.knows_the_way() and not bird.knows_the_way() {
-      expect bird.teacher == partner.ring and bird.generation == partner.generation + 1
-    }
   } else if start.track.size > 1 and before.partner(perch) is some(other) {
     expect gap_between(bird, after.birds[other], start.place()) > after.temperament.tolerance
   }

@@ -7,6 +7,7 @@ import ./ghosts { Haunting }
 import ./history { History }
 import ./land { Feature, FeatureKind, Land, on_the_map }
 import ./landmarks { Countryside }
+import ./lineage { Line, Lineage }
 import ./nature { Nature }
 import ./place { Place }
 
@@ -25,6 +26,7 @@ pub type World {
   pub readonly haunting: Haunting = Haunting(),
   pub readonly between_ticks: F32 = 0,
   pub is_restless: Bool = false,
+  lineage: Lineage,
   nature: Nature,
   news: List<Text> = [],
   next_feature_id: Int = first_features.size,
@@ -55,9 +57,11 @@ const first_features: List<Feature> = [
 ]
 
 pub fn World.new(seed: Int, birds_per_flock: Size = flock_size) -> World {
+  colony = Colony(seed, birds_per_flock)
   World {
     land: Land { countryside: Countryside(seed), features: first_features },
-    colony: Colony(seed, birds_per_flock),
+    lineage: Lineage(colony),
+    colony,
     nature: Nature(seed, first_features),
   }
 }
@@ -94,6 +98,7 @@ pub fn World.tick(edit self) {
 
   claim every Colony.tick(colony, _) returned _ { identical(colony, @colony) }
 
+  @lineage.note_arrivals(@colony)
   @colony.tick(@land)
   @history.record(@colony, @land)
   @haunting.watch(@land, @colony)
@@ -133,6 +138,8 @@ pub fn World.features_in(self, season: Int) -> List<Feature> {
 
   @land.features
 }
+
+pub fn World.line_of(self, perch: Size) -> read Line? { @lineage.line_of(perch, @colony) }
 
 pub fn World.set_temperament(edit self, temperament: Temperament) {
   @colony.temperament = temperament
