@@ -19,7 +19,8 @@ const seasons_to_fade = 8
 pub type Fate = remembered | tradition | straightened(season: Int)
 
 // Birds whose rings are below `first_late_ring` were alive when it went. `trend` has the latest
-// counts of its followers, and `old_ways` are the ways that birds flew before it came.
+// counts of its followers, and `old_ways` are the ways that birds flew before it came. `number`
+// tells it from others of its name.
 pub data Ghost {
   key id: Int,
   feature: Feature,
@@ -31,9 +32,20 @@ pub data Ghost {
   trend: List<Int>,
   old_ways: Ways,
   fate: Fate = :remembered,
+  number: Int = 1,
 }
 
-pub fn Ghost.title(self) -> Text { "{@flock.label}’s {@feature.kind.name}" }
+pub fn Ghost.title(self) -> Text {
+  name = "{@flock.label}’s {@feature.kind.name}"
+  if @number == 1 { name } else { "{name} ({@number})" }
+}
+
+fn Ghost.free_number(self, others: [Ghost]) -> Int {
+  namesakes = others.filter(it => it.flock == @flock and it.feature.kind == @feature.kind)
+  var number = 1
+  while namesakes.any(it => it.number == number) { number += 1 }
+  number
+}
 
 fn is_worth_watching(followers: Int, colony: Colony) -> Bool { followers * 50 >= colony.birds.size }
 
@@ -241,7 +253,8 @@ fn Haunting.let_go(edit self, anchor: Anchor, spots: [Feature], colony: Colony) 
 
 // Returns whether enough birds bend for the feature to leave a ghost.
 fn Haunting.raise(edit self, feature: Feature, old_ways: Ways, colony: Colony) -> ignorable Bool {
-  ghost = Ghost.of(@next_id, feature, old_ways, colony) else return false
+  var ghost = Ghost.of(@next_id, feature, old_ways, colony) else return false
+  ghost.number = ghost.free_number(@ghosts)
   @next_id += 1
   @ghosts.push(ghost)
   true

@@ -331,6 +331,38 @@ test "a tower that drew a flock aside leaves a ghost" {
   expect ghost.title() == "Birchover’s tower" and ghost.followers >= 250
 }
 
+fn titles_in(world: World) -> Text { world.haunting.ghosts.map(ghost => ghost.title()).join(", ") }
+
+test "a ghost whose name is taken gets a number, and keeps it when the other has faded" {
+  set_time_limit(5m)
+  var world = World(1)
+  for id in 0..5 { world.remove(id) }
+  run_seasons(edit world, 5)
+  for y in [-700, 1100] { world.add(:lake, Place { x: 4000, y }) }
+  run_seasons(edit world, 12)
+  for id in [6, 5] { world.remove(id) }
+  expect titles_in(world) == "Dunmere’s lake, Dunmere’s lake (2)"
+  expect world.haunting.ghosts.map(ghost => ghost.feature.at.y) == [1100, -700]
+
+  for _ in 1..18 * ticks_per_season { world.tick() }
+  expect titles_in(world) == "Dunmere’s lake (2)" and world.colony.season() == 35
+}
+
+test "a ghost's number is the lowest that no ghost of its flock and kind has" {
+  var world = settled_world(:lake, lake_spot)
+  world.remove(5)
+  ghost = only_ghost(world)
+  for (taken, free) in [("", 1), ("2", 1), ("1", 2), ("3 1", 2), ("2 1 3", 4)] {
+    namesakes = taken.words().list().map(word => Ghost { ..ghost, number: word.to_int() else 0 })
+    others = [
+      Ghost { ..ghost, number: free, flock: :ashby },
+      Ghost { ..ghost, number: free, feature: Feature { ..ghost.feature, kind: :tower } },
+    ]
+
+    expect ghost.free_number(namesakes + others) == free
+  }
+}
+
 // ## Anywhere, in any countryside
 // These judge by the tracks that the birds remember, and share nothing with the notebook's rule.
 
