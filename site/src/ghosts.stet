@@ -87,6 +87,18 @@ fn Ghost.followers_of(self, feature: Feature, colony: Colony) -> Int {
   Flock.all.sum(flock => @old_ways.followers(feature, flock, colony))
 }
 
+pub fn Ghost.is_followed_by(self, perch: Size, colony: Colony) -> Bool {
+  @old_ways.who_bends(@feature, colony.birds[perch].flock, colony).has(perch)
+}
+
+// The perch of the follower with the highest ring, of those that have routes of their own.
+pub fn Ghost.newest_follower(self, colony: Colony) -> Size? {
+  Flock.all
+    .flat_map(flock => @old_ways.who_bends(@feature, flock, colony))
+    .filter(perch => colony.birds[perch].knows_the_way())
+    .max_by(perch => colony.birds[perch].ring)
+}
+
 // The ghosts take turns to be counted, so that no one tick is slow.
 fn Ghost.has_its_turn(self, tick: Int) -> Bool { (tick + @id * 3) % ticks_per_survey == 0 }
 

@@ -58,21 +58,21 @@ pub type Ways { flocks: List<Frozen<List<Track>>> }
 pub fn Ways.of(colony: Colony) -> Ways {
   Ways {
     flocks: Flock.all.map(flock => {
-      tracks = tracks_of(flock, colony)
+      tracks = tracks_of(flock, colony).map(((_, track)) => track)
       Frozen.of(if tracks.is_empty() { [straight_way(flock)] } else { tracks })
     }),
   }
 }
 
-// A newcomer goes wherever its partner does.
-fn tracks_of(flock: Flock, colony: Colony) -> List<Track> {
-  var tracks = List<Track>()
+// Each bird's perch, and its track. A newcomer goes wherever its partner does.
+fn tracks_of(flock: Flock, colony: Colony) -> List<(Size, Track)> {
+  var tracks = List<(Size, Track)>()
   for perch, bird in colony.birds {
     if bird.flock != flock { continue }
     guide = if bird.knows_the_way() { perch } else { colony.partner(perch) else perch }
     route = colony.birds[guide].memory.route else continue
     stops = route.track.size.ceil_div(strokes_per_stop)
-    tracks.push(List.filled_by(stops, k => route.track[k * strokes_per_stop]))
+    tracks.push((perch, List.filled_by(stops, k => route.track[k * strokes_per_stop])))
   }
 
   tracks
@@ -91,8 +91,9 @@ fn offset_of(track: Track, flock: Flock, spot: Place) -> Int {
   (offset.length() * side).to_int_clamped()
 }
 
-// How a bird passes a spot `now`, and how the `old_track` with that index did `before`.
-data Passing { now: Int, before: Int, old_track: Int }
+// How the bird on a `perch` passes a spot `now`, and how the `old_track` with that index did
+// `before`.
+data Passing { perch: Size, now: Int, before: Int, old_track: Int }
 
 // Birds retire and swap routes, so a flock's old and new tracks are each lined up from one side to
 // the other, and those that have the same place in line are compared.
@@ -102,16 +103,24 @@ fn Ways.passings(self, spot: Place, flock: Flock, colony: Colony) -> List<Passin
 
   tracks = @flocks[Int(flock)].value
   old_line = List.filled_by(tracks.size, k => (offset_of(tracks[k], flock, spot), k)).sorted()
-  line = tracks_of(flock, colony).map(track => offset_of(track, flock, spot)).sorted()
+  line = tracks_of(flock, colony).map(((perch, track)) => (offset_of(track, flock, spot), perch)).sorted()
   List.filled_by(line.size, k => {
     (before, old_track) = old_line[k * old_line.size / line.size]
-    Passing { now: line[k], before, old_track }
+    (now, perch) = line[k]
+    Passing { perch, now, before, old_track }
   })
 }
 
-// How many of a flock bend for a feature, if these are the ways from before it came.
+// The perches of those in a flock that bend for a feature, if these are the ways from before it
+// came.
+pub fn Ways.who_bends(self, feature: Feature, flock: Flock, colony: Colony) -> List<Size> {
+  @passings(feature.at, flock, colony)
+    .filter(it => bends_for(feature.kind, it.before, it.now))
+    .map(it => it.perch)
+}
+
 pub fn Ways.followers(self, feature: Feature, flock: Flock, colony: Colony) -> Int {
-  @passings(feature.at, flock, colony).count(it => bends_for(feature.kind, it.before, it.now))
+  @who_bends(feature, flock, colony).size
 }
 
 // How many of these ways lead through a feature. Only a lake blocks any.
