@@ -63,6 +63,14 @@ aside section p { font-size: 0.88rem; }
 .stops li:not(:last-child)::after { content: " ›"; color: var(--faint); }
 .stops del { color: #9fe0ff; }
 
+aside article > button { justify-self: start; margin-top: 0.2rem; }
+.bird article, .line { grid-template-columns: minmax(0, 1fr); outline: none; }
+.line { display: grid; gap: 0.4rem; margin-top: 0.5rem; scroll-margin-top: 0.5rem; }
+.line h4 { margin: 0; font: 1.05rem var(--font-heading); }
+.line :is(th, td) { padding: 0.3rem 0.35rem; font-size: 0.85rem; vertical-align: baseline; }
+.line small { display: block; font-size: 0.8rem; white-space: normal; color: var(--faint); }
+.line .witness { color: #9fe0ff; }
+
 aside label { row-gap: 0.1rem; font-weight: normal; }
 aside label span, .ends { display: flex; justify-content: space-between; }
 aside output, .ends { font-size: 0.85rem; color: var(--faint); }

@@ -8,10 +8,15 @@ pub var is_paused = false
 pub var is_restless = true
 pub var shows_birds = true
 pub var past_season: Int? = none
+pub var is_line_open = false
+pub var chosen_row: Int? = none
 pub var temperament = Temperament {}
 
+// An open line is a way of looking back, even over today's land.
+pub live is_looking_back = @past_season is not none or @is_line_open
+
 // Time stands still while the viewer looks back.
-pub live pace: F32 = if @is_paused or @past_season is not none { 0 } else { F32(@speed) }
+pub live pace: F32 = if @is_paused or @is_looking_back { 0 } else { F32(@speed) }
 
 pub fn play_at(speed: Int) {
   (@speed, @is_paused) = (speed, false)
@@ -24,9 +29,18 @@ pub fn toggle_restless() { @is_restless = not @is_restless }
 
 pub fn toggle_birds() { @shows_birds = not @shows_birds }
 
-pub fn look_back_to(season: Int) { @past_season = season }
+pub fn look_back_to(season: Int) { (@past_season, @chosen_row) = (season, none) }
 
-pub fn return_to_present() { @past_season = none }
+pub fn return_to_present() { (@past_season, @is_line_open, @chosen_row) = (none, false, none) }
+
+pub fn open_line() { (@past_season, @is_line_open, @chosen_row) = (none, true, none) }
+
+pub fn close_line() {
+  if @is_line_open { return_to_present() }
+}
+
+// `season` is none if the row's is no longer kept.
+pub fn choose_row(row: Int, season: Int?) { (@past_season, @chosen_row) = (season, row) }
 
 pub fn set_daring(percent: Int) { @temperament.daring = F64(percent) / 100.0 }
 

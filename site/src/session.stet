@@ -16,6 +16,7 @@ import ./ghosts { Ghost }
 import ./land { Feature, FeatureKind }
 import ./place { Place }
 import ./profile { Profile }
+import ./tracing { Trace }
 import ./world { World }
 
 pub var has_gpu: Bool? = none
@@ -23,6 +24,7 @@ pub var camera = Camera {}
 pub var features: List<Feature> = []
 pub var ghosts: List<Ghost> = []
 pub var followed: Profile? = none
+pub var traced: Trace? = none
 pub var separations = 0
 pub var season = 1
 pub var first_kept_season = 1
@@ -33,6 +35,8 @@ pub type Request =
   | remove(id: Int)
   | follow(near: Vec2, reach: F32)
   | let_go
+  | trace_line
+  | trace_follower(ghost_id: Int)
   | start_again(seed: Int)
 
 // When the bird that's followed retires, the newcomer on its perch is followed in turn.
@@ -127,13 +131,34 @@ fn grant(edit world: World, request: Request) {
     }
     :move(id, to) => world.move(id, to)
     :remove(id) => world.remove(id)
-    :follow(point, reach) => {
+    // A stray press on the map mustn't take an open line away from its bird.
+    :follow(point, reach) => if not controls.is_line_open {
       flying = pigeons.in_the_air(world, @followed_perch)
       @followed_perch = pigeons.bird_near(flying, @camera.zoom, point, reach)
     }
-    :let_go => @followed_perch = none
+    :let_go => {
+      @followed_perch = none
+      controls.close_line()
+    }
+    :trace_line => open_line(world, @followed_perch else return)
+    :trace_follower(id) => {
+      ghost = world.haunting.ghosts.first_where(it => it.id == id) else return
+      match ghost.newest_follower(world.colony) {
+        some(perch) => open_line(world, perch)
+        none => toasts.show("No bird with a route of its own bends for {ghost.title()}.")
+      }
+    }
     :start_again(seed) => (world, @followed_perch, @are_lines_stale) = (World(seed), none, true)
   }
+}
+
+// The world stands still while a line is open, so it's only traced once.
+fn open_line(world: World, perch: Size) {
+  line = Trace.of(world, perch) else return
+  (@followed_perch, @traced) = (perch, line)
+  controls.open_line()
+  Window.focus("line")
+  Window.scroll_to("line")
 }
 
 fn publish(world: World) {

@@ -1,10 +1,13 @@
 // What the viewer is told about a bird's line of teachers.
+import fields { Fields }
 import ./profile { name_of }
 import ./world { World }
 
 // One lesson. `shared` counts the traced bird's landmarks that are on its route, and `last_to_know`
 // has the titles of the ghosts that this teacher was the last of the line to know.
 pub data Row { teacher: Text, season: Int, energy: Int, shared: Int, last_to_know: List<Text> = [] }
+
+pub Row is Fields
 
 // There were `more` teachers before the rows. Each ghost that the bird bends for is named just
 // once: in the bird's own `last_to_know`, in a row's, or else as `unknown`.

@@ -1,9 +1,11 @@
 // The notebook's page on the bird that's being followed.
 import icons { Icon }
 import ../bird { lifespan }
+import ../controls
 import ../profile { Profile }
 import ../session
 import ../world
+import ./line { LineOfTeachers }
 
 fn schooling_of(bird: Profile) -> Text {
   teacher = bird.teacher else return "It has had no teacher."
@@ -19,7 +21,7 @@ pub view BirdCard() {
   <section class="bird">
     <h2>"One bird"</h2>
     if session.followed is some(bird) {
-      <article>
+      <article tabindex="-1">
         <header>
           <h3>"{bird.name} of {bird.flock.label}"</h3>
           <button
@@ -32,6 +34,11 @@ pub view BirdCard() {
         </header>
         <p>"Season {bird.age} of its {lifespan}. {schooling_of(bird)} {company_of(bird)}"</p>
         <Route bird={bird}/>
+        if controls.is_line_open and session.traced is some(traced) {
+          <LineOfTeachers name={bird.name} traced={traced}/>
+        } else if bird.energy is not none {
+          <button class="small" on.click={session.ask(:trace_line)}>"Trace its line"</button>
+        }
       </article>
     } else {
       <p>

@@ -87,6 +87,15 @@ view Detour(ghost: Ghost) {
       <polygon points={chart_of(ghost.trend)}/>
     </svg>
     <p>{story_of(ghost, session.season)}</p>
+    if ghost.fate is not :straightened(_) {
+      <button
+        class="small"
+        aria-label="Trace a follower of {ghost.title()}"
+        on.click={session.ask(:trace_follower(ghost.id))}
+      >
+        "Trace a follower"
+      </button>
+    }
   </article>
 }
 

@@ -5,7 +5,7 @@ import ../controls
 import ../land { FeatureKind }
 import ./map
 
-type Action = pause | hide_birds | choose(FeatureKind) | explain
+type Action = pause | hide_birds | choose(FeatureKind) | close_line | explain
 
 const commands: List<Command<Action>> = [
   Command { id: :choose(:tower), label: "Add a tower", keys: "t" },
@@ -13,6 +13,7 @@ const commands: List<Command<Action>> = [
   Command { id: :choose(:fog), label: "Add fog", keys: "f" },
   Command { id: :pause, label: "Pause", keys: "p" },
   Command { id: :hide_birds, label: "Hide the birds", keys: "b" },
+  Command { id: :close_line, label: "Close a bird’s line", keys: "escape" },
   Command { id: :explain, label: "How it works", keys: "?" },
 ]
 
@@ -26,6 +27,7 @@ pub fn press_key(event: KeyEvent) {
     :pause => controls.toggle_pause()
     :hide_birds => controls.toggle_birds()
     :choose(kind) => map.choose_tool(kind)
+    :close_line => controls.close_line()
     :explain => open()
   }
 }
@@ -40,9 +42,13 @@ pub view Help() {
       <p>
         "Each season, the oldest fifth retire. A newcomer follows its partner, and learns the oaks and barns along the way. So when a tower falls, the old birds still fly to where it stood, and the young ones learn the bend without ever seeing its cause."
       </p>
+      <p>
+        "A bird’s teacher is the partner that knew the way on the flight that gave it its first route. Its line is that teacher, then that one’s teacher, and so on to a founder, which found its own way. Trace a line to see the route that each one taught, and which was the last to know a tower or a lake that has gone. A bird may also have picked up a bend from a later partner, which its line doesn’t show."
+      </p>
       <h3>"Things to try"</h3>
       <ul>
         <li>"Put a tower beside a route, wait a few seasons, and take it away."</li>
+        <li>"Trace a follower of a tradition, and choose its oldest lesson."</li>
         <li>"Drag a lake bit by bit, to push a flock out of its way."</li>
         <li>"Lay fog over a tradition, so that it can’t be passed on."</li>
         <li>"Turn daring down to nothing, and see what lasts."</li>

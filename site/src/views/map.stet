@@ -33,7 +33,7 @@ fn point_under(event: PointerEvent) -> Vec2 {
 
 // Where features overlap, the one whose middle is nearest wins. Even a small one suits a finger.
 fn feature_at(point: Vec2) -> Feature? {
-  if controls.past_season is not none { return none }
+  if controls.is_looking_back { return none }
   finger = session.camera.meters_per_pixel() * 30
   session.features
     .filter(it => (it.at.point() - point).length() < max(F32(it.kind.radius), finger))
@@ -132,6 +132,8 @@ pub view MapView() {
           <span class="epitaph {detours.class_of(ghost.fate)}">"{ghost.followers} still bend"</span>
         </Marker>
       }
+    }
+    if session.has_gpu == true and not controls.is_looking_back {
       for feature in session.features key feature.id {
         <Marker at={feature.at.point()}><Pin feature={feature}/></Marker>
       }

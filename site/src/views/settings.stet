@@ -27,7 +27,7 @@ pub view Layers() {
       <div class="ends">
         <span>"Season {session.first_kept_season}"</span>
         <span>
-          if controls.past_season is none { "Slide to look back" } else { "Time is stopped" }
+          if controls.is_looking_back { "Time is stopped" } else { "Slide to look back" }
         </span>
         <span>"Now"</span>
       </div>

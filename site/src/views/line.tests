@@ -1,0 +1,160 @@
+import shading { vec2 }
+import test_tabs { BrowserTab, becomes_true, css, wait }
+import ../looking { colors_near, drag, is_near, is_water, look, open_world }
+
+with test_tabs
+
+const lake = vec2(4300, 500)
+const trace_a_follower = "Trace a follower of Dunmere’s lake"
+
+fn season_in(tab: BrowserTab) -> Int {
+  tab.texts(css(".season"))[0].strip_prefix("Season ")?.to_int() else panic("there's no season")
+}
+
+fn run_until(tab: BrowserTab, season: Int) {
+  while season_in(tab) < season { wait(500ms) }
+}
+
+// Dunmere's lake has gone as this season began, and the world is running at 8×.
+fn without_the_lake(season: Int) -> BrowserTab {
+  tab = open_world()
+  tab.click("Let the land change by itself")
+  tab.click("8×")
+  run_until(tab, season)
+  tab.click("Remove lake 5")
+  wait(100ms)
+  tab
+}
+
+fn teachers_in(tab: BrowserTab) -> List<Text> { tab.texts(css(".line .row-link")) }
+
+fn numbers_in(tab: BrowserTab, column: Int) -> List<Int> {
+  tab.texts(css(".line td:nth-child({column})")).map(text => text.to_int() else panic("no number"))
+}
+
+test "a tradition's follower is traced back to the lake, and Escape returns to the present" {
+  set_time_limit(10m)
+  tab = without_the_lake(6)
+  while tab.texts(css(".detours .fate")) != ["Tradition"] { wait(500ms) }
+  tab.click(trace_a_follower)
+  wait(100ms)
+  (now, bird) = (season_in(tab), tab.texts(css(".bird h3")))
+  expect bird[0].ends_with(" of Dunmere") and tab.is_focused(css(".line"))
+  expect tab.texts(css(".witness")) == ["The last of this line to know Dunmere’s lake"]
+  wait(4s)
+  expect season_in(tab) == now and tab.is_visible("Time is stopped")
+
+  founder = teachers_in(tab).last() else panic("there should be rows")
+  expect tab.is_visible("{founder} was a founder, which found its first route untaught.")
+  tab.click(founder)
+  look(tab)
+  expect season_in(tab) == numbers_in(tab, 2).last() and colors_near(tab, lake, 0).all(is_water)
+  expect tab.texts(css(".line [aria-current=true]")) == [founder]
+
+  tab.press("escape")
+  look(tab)
+  expect tab.count(css(".line")) == 0 and not is_near(tab, lake, 0, is_water)
+  expect tab.texts(css(".bird h3")) == bird
+
+  // A season takes a second and a half at 8×.
+  before = season_in(tab)
+  wait(3s)
+  expect season_in(tab) == before + 2
+}
+
+test "a line that's opened and closed while paused leaves the world paused" {
+  set_time_limit(10m)
+  tab = without_the_lake(3)
+  tab.click("Pause")
+  tab.click(trace_a_follower)
+  wait(100ms)
+  [title] = tab.texts(css(".line h4")) else panic("there should be a line")
+  name = title.strip_suffix("’s line") else panic("it has no name")
+  expect tab.is_visible("The last of this line to know Dunmere’s lake is {name} itself.")
+
+  for by_key in [false, true] {
+    if by_key { tab.press("escape") } else { tab.click("Close the line") }
+    wait(2s)
+    expect tab.count(css(".line")) == 0 and tab.attribute("Pause", "aria-pressed") == "true"
+    expect season_in(tab) == 3
+    tab.click("Trace its line")
+    wait(100ms)
+    expect tab.texts(css(".line h4")) == [title]
+  }
+}
+
+test "whatever ends looking back closes the line, and a press on the map doesn't" {
+  set_time_limit(10m)
+  tab = without_the_lake(3)
+  for way in ["speed", "slider", "tool", "let go", "start again"] {
+    tab.click(trace_a_follower)
+    wait(100ms)
+    bird = tab.texts(css(".bird h3"))
+    drag(tab, vec2(-3100, -3800), vec2(-3100, -3800))
+    tab.type("Look back", "1")
+    expect tab.count(css(".line")) == 1 and tab.texts(css(".bird h3")) == bird
+    match way {
+      "speed" => tab.click("1×")
+      "slider" => tab.press_in("Look back", "end")
+      "tool" => for _ in 0..2 { tab.click("Add fog") }
+      "let go" => tab.click("Stop following")
+      else => for button in ["New countryside", "Start again"] { tab.click(button) }
+    }
+
+    wait(100ms)
+    expect tab.count(css(".line")) == 0 and tab.is_visible("Slide to look back")
+  }
+}
+
+test "a bird that has no route has no line to trace" {
+  set_time_limit(10m)
+  tab = open_world()
+  tab.click("Pause")
+  tab.click("pick one for me")
+  wait(100ms)
+  expect tab.has_text(css(".bird"), "It has no way home yet")
+    and not tab.is_visible("Trace its line")
+}
+
+test "every row of a long line can be read and chosen, whether or not its season is kept" {
+  set_time_limit(20m)
+  tab = without_the_lake(6)
+  run_until(tab, 66)
+  tab.click("Pause")
+  while not tab.is_visible("Trace its line") {
+    if tab.is_visible("Stop following") { tab.click("Stop following") }
+    wait(100ms)
+    tab.click("pick one for me")
+    wait(100ms)
+  }
+
+  tab.click("Trace its line")
+  wait(100ms)
+  (now, teachers, seasons) = (season_in(tab), teachers_in(tab), numbers_in(tab, 2))
+  expect teachers.size == 20 and tab.has_text(css(".ending"), " more, which are no longer kept.")
+  expect seasons[0] > now - 24 and seasons[19] <= now - 24
+  expect numbers_in(tab, 3).all(cost => 400 < cost < 1200)
+  expect numbers_in(tab, 4).all(shared => shared <= tab.count(css(".stops li")) - 1)
+
+  for width in [1280, 1000, 390] {
+    tab.resize(width, 700)
+
+    // The table's own box is a stop on the way to its first row.
+    tab.press_in("Close the line", "tab")
+    for k, teacher in teachers {
+      tab.press("tab")
+      tab.press("enter")
+      expect tab.texts(css(".line [aria-current=true]")) == [teacher]
+      is_kept = seasons[k] > now - 24
+      expect season_in(tab) == (if is_kept { seasons[k] } else { now })
+      expect tab.is_visible("Season {seasons[k]} is no longer kept, so this is today’s land.")
+        != is_kept
+
+      (name, notebook) = (tab.bounding_box(teacher), tab.bounding_box(css("aside")))
+      expect name.y >= notebook.y and name.y + name.height <= 700.0
+    }
+
+    table = tab.bounding_box(css(".line table"))
+    expect table.x >= tab.bounding_box(css("aside")).x and table.x + table.width <= F64(width)
+  }
+}
