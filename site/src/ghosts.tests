@@ -306,7 +306,7 @@ test "a lake that's dragged bit by bit leaves a ghost where it last stood" {
   world.remove(5)
   ghost = world.haunting.ghosts.last() else panic("there should be a ghost")
   expect ghost.feature.at == Place { x: -3220, y: -1620 }
-  expect ghost.title() == "Birchover’s lake" and ghost.followers >= 100
+  expect ghost.title() == "Birchover’s lake (2)" and ghost.followers >= 100
 
   // The flock soon drifts back across that spot, and then passes just short of it.
   run_seasons(edit world, 7)
