@@ -67,8 +67,12 @@ aside article > button { justify-self: start; margin-top: 0.2rem; }
 .bird article, .line { grid-template-columns: minmax(0, 1fr); outline: none; }
 .line { display: grid; gap: 0.4rem; margin-top: 0.5rem; scroll-margin-top: 0.5rem; }
 .line h4 { margin: 0; font: 1.05rem var(--font-heading); }
-.line :is(th, td) { padding: 0.3rem 0.35rem; font-size: 0.85rem; vertical-align: baseline; }
-.line small { display: block; font-size: 0.8rem; white-space: normal; color: var(--faint); }
+.line :is(th, td) { height: auto; padding: 0.35rem; font-size: 0.85rem; vertical-align: baseline; }
+.line tr { --row-background: var(--dusk); }
+.line tbody tr:hover { --row-background: #182136; }
+.line tbody tr:has([aria-current="true"]) { --row-background: #27334f; }
+.swatch { display: inline-block; width: 0.6rem; height: 0.6rem; margin-right: 0.4rem; border-radius: 50%; }
+.line small { display: block; font-size: 0.8rem; white-space: normal; color: var(--faint); scroll-margin-bottom: 0.5rem; }
 .line .witness { color: #9fe0ff; }
 
 aside label { row-gap: 0.1rem; font-weight: normal; }

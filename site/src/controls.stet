@@ -31,9 +31,13 @@ pub fn toggle_birds() { @shows_birds = not @shows_birds }
 
 pub fn look_back_to(season: Int) { (@past_season, @chosen_row) = (season, none) }
 
-pub fn return_to_present() { (@past_season, @is_line_open, @chosen_row) = (none, false, none) }
+pub fn return_to_present() {
+  (@past_season, @is_line_open, @chosen_row) = (none, false, none)
+}
 
-pub fn open_line() { (@past_season, @is_line_open, @chosen_row) = (none, true, none) }
+pub fn open_line() {
+  (@past_season, @is_line_open, @chosen_row) = (none, true, none)
+}
 
 pub fn close_line() {
   if @is_line_open { return_to_present() }

@@ -52,6 +52,14 @@ pub fn is_near(tab: BrowserTab, point: Vec2, reach: Int, matches: fn(TestColor) 
   })
 }
 
+// The colors of each pixel on the way south from a point.
+pub fn colors_south_of(tab: BrowserTab, point: Vec2, meters: F32) -> List<TestColor> {
+  (top, bottom) = (pixel_of(tab, point), pixel_of(tab, point + vec2(0, meters)))
+  List.filled_by((bottom.y - top.y).to_int_clamped(0, 1000), k => {
+    tab.color_at(css("canvas"), F64(top.x), F64(top.y) + F64(k))
+  })
+}
+
 pub fn point_at(tab: BrowserTab, point: Vec2) {
   pixel = pixel_of(tab, point)
   tab.point_at(css("canvas"), F64(pixel.x), F64(pixel.y))

@@ -23,6 +23,7 @@ pub data Profile {
   generation: Int,
   teacher: Text?,
   partner: Text?,
+  has_partners_route: Bool,
   stops: List<Stop>,
   energy: Int?,
 }
@@ -44,6 +45,7 @@ pub fn Profile.of(world: World, perch: Size) -> Profile {
     generation: line?.generation() else 1,
     teacher: line?.lessons.first().map(lesson => name_of(lesson.teacher)),
     partner: colony.partner(perch).map(other => name_of(colony.birds[other].ring)),
+    has_partners_route: colony.partner(perch) is some(other) and colony.birds[other].knows_the_way(),
     stops,
     energy: bird.memory.route?.energy,
   }

@@ -116,6 +116,8 @@ fn draw(canvas: HTMLCanvasElement, world: World, lines: Lines, seconds: F32) {
     shows_birds: controls.shows_birds,
     past_season: controls.past_season,
     followed: @followed_perch,
+    is_line_open: controls.is_line_open,
+    chosen_row: controls.chosen_row,
   })
 }
 

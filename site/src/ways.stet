@@ -103,7 +103,9 @@ fn Ways.passings(self, spot: Place, flock: Flock, colony: Colony) -> List<Passin
 
   tracks = @flocks[Int(flock)].value
   old_line = List.filled_by(tracks.size, k => (offset_of(tracks[k], flock, spot), k)).sorted()
-  line = tracks_of(flock, colony).map(((perch, track)) => (offset_of(track, flock, spot), perch)).sorted()
+  line = tracks_of(flock, colony)
+    .map(((perch, track)) => (offset_of(track, flock, spot), perch))
+    .sorted()
   List.filled_by(line.size, k => {
     (before, old_track) = old_line[k * old_line.size / line.size]
     (now, perch) = line[k]

@@ -13,7 +13,7 @@ const spectrum: List<u32> = [0xffd166, 0xff8a4c, 0xff4f81, 0xc44dff, 0x6a6cff, 0
 
 // `age` runs from 0.0 for this season to 1.0 for the first that's kept. The newest layers get the
 // most of the spectrum.
-fn color_of(age: F32) -> Rgb {
+pub fn color_of(age: F32) -> Rgb {
   along = saturate(age).pow(0.75) * F32(spectrum.size - 1)
   stop = along.to_int_clamped(0, spectrum.size - 2)
   srgb(spectrum[stop]).mix(srgb(spectrum[stop + 1]), along - F32(stop))
@@ -33,7 +33,7 @@ pub fn Lines.update(edit self, history: History) {
   }
 }
 
-// If a season is `chosen`, its layer is drawn over a shadow of the rest.
+// If a season is `chosen`, only its layer has the `brightness`, over a shadow of the rest.
 pub fn Lines.draw(
   self,
   edit pass: RenderPass,
@@ -54,7 +54,13 @@ pub fn Lines.draw(
   }
 
   layer = world.history.layer_of(chosen else return) else return
-  @draw_layer(edit pass, layer, color_of((now - F32(layer.season) - 1) / span), 0.5, look)
+  @draw_layer(
+    edit pass,
+    layer,
+    color_of((now - F32(layer.season) - 1) / span) * brightness,
+    0.5,
+    look,
+  )
 }
 
 fn Lines.draw_layer(

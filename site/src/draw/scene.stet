@@ -16,13 +16,21 @@ import ./spotlight { Mark }
 import ./weather
 
 // What the viewer has chosen to see. `past_season` is none while they're watching the present, and
-// `followed` is a bird's perch.
+// `followed` is a bird's perch. That bird's line may be open, and one of its rows chosen.
 pub data Viewing {
   camera: Camera,
   seconds: F32,
   shows_birds: Bool,
   past_season: Int?,
   followed: Size?,
+  is_line_open: Bool,
+  chosen_row: Int?,
+}
+
+fn Viewing.brightness_of_lines(self) -> F32 {
+  if @is_line_open { return 0.1 }
+  if @past_season is not none { return 1 }
+  if @followed is none { 0.8 } else { 0.5 }
 }
 
 pub fn draw(canvas: HTMLCanvasElement, world: World, lines: Lines, viewing: Viewing) {
@@ -35,20 +43,15 @@ pub fn draw(canvas: HTMLCanvasElement, world: World, lines: Lines, viewing: View
     zoom: viewing.camera.zoom,
   }
 
-  is_present = viewing.past_season is none
+  is_todays_land = viewing.past_season is none
+  is_present = is_todays_land and not viewing.is_line_open
   features = world.features_in(viewing.past_season else world.colony.season())
-  ghosts = world.haunting.ghosts.filter(_ => is_present)
+  ghosts = world.haunting.ghosts.filter(_ => is_todays_land)
   followed = if is_present { viewing.followed } else { none }
   frame.render_to_screen(paint.dusk, (edit pass) => {
     pass.camera = rectangle
     draw_ground(edit pass, world.land.countryside, features, look)
-    lines.draw(
-      edit pass,
-      world,
-      viewing.past_season,
-      if followed is none { 0.8 } else { 0.5 },
-      look,
-    )
+    lines.draw(edit pass, world, viewing.past_season, viewing.brightness_of_lines(), look)
 
     // A new lake would be lost under the old lines that cross it, so they're sunk beneath the
     // water.
@@ -61,6 +64,9 @@ pub fn draw(canvas: HTMLCanvasElement, world: World, lines: Lines, viewing: View
     draw_buildings(edit pass, buildings.tall(features, ghosts), look)
     draw_fog(edit pass, features, look)
     if followed is some(perch) { draw_marks(edit pass, spotlight.marks(world, perch), look) }
+    if viewing.is_line_open and viewing.followed is some(perch) {
+      draw_marks(edit pass, spotlight.line_marks(world, perch, viewing.chosen_row), look)
+    }
   })
 }
 

@@ -12,8 +12,12 @@ fn schooling_of(bird: Profile) -> Text {
   "Taught by {teacher}, it’s generation {bird.generation}."
 }
 
-fn company_of(bird: Profile) -> Text {
+fn company_of(bird: Profile, is_in_the_present: Bool) -> Text {
   partner = bird.partner else return "It has no partner."
+  if is_in_the_present and bird.has_partners_route {
+    return "It flies with {partner}, whose way home is in pink."
+  }
+
   "It flies with {partner}."
 }
 
@@ -32,7 +36,7 @@ pub view BirdCard() {
             <Icon name={icons.x}/>
           </button>
         </header>
-        <p>"Season {bird.age} of its {lifespan}. {schooling_of(bird)} {company_of(bird)}"</p>
+        <p>"Season {bird.age} of its {lifespan}. {schooling_of(bird)} {company_of(bird, not controls.is_looking_back)}"</p>
         <Route bird={bird}/>
         if controls.is_line_open and session.traced is some(traced) {
           <LineOfTeachers name={bird.name} traced={traced}/>
@@ -52,7 +56,8 @@ pub view BirdCard() {
 
 view Route(bird: Profile) {
   if bird.energy is some(energy) {
-    <p>"Its way home, in white, cost {energy.with_commas()} energy:"</p>
+    is_drawn = controls.is_line_open or not controls.is_looking_back
+    <p>"Its way home{if is_drawn { ", in white," } else { "" }} cost {energy.with_commas()} energy:"</p>
     <ol class="stops">
       for k, stop in bird.stops key k {
         <li>
@@ -65,6 +70,8 @@ view Route(bird: Profile) {
       }
       <li>"Home"</li>
     </ol>
+  } else if controls.is_looking_back {
+    <p>"It has no way home yet."</p>
   } else {
     <p>"It has no way home yet, and is learning the landmarks that it passes, in green."</p>
   }
@@ -72,5 +79,5 @@ view Route(bird: Profile) {
 
 test "a bird that waits in its basket isn't said to be flying" {
   waiting = Profile.of(world.World(1, birds_per_flock: 2), 0)
-  expect company_of(waiting) == "It has no partner."
+  expect company_of(waiting, true) == "It has no partner."
 }

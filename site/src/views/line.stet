@@ -1,7 +1,9 @@
 // The open line of the bird that's being followed: its teachers, from the nearest back.
 import icons { Icon }
+import shading { Rgb }
 import extra/data_table { Query, column }
 import ../controls
+import ../draw/spotlight
 import ../session
 import ../tracing { Row, Trace }
 
@@ -30,7 +32,7 @@ pub view LineOfTeachers(name: Str, traced: Trace) {
     for title in traced.unknown { <p class="witness">"None of the rows kept knew {title}."</p> }
     if not traced.rows.is_empty() {
       <p>
-        "Choose a teacher to look back at its lesson. “Shared” counts this bird’s landmarks on that route."
+        "Choose a teacher to look back at its lesson. Older ones are drawn wider and bluer. “Shared” counts this bird’s landmarks on each."
       </p>
       <Lessons rows={traced.rows}/>
     }
@@ -53,7 +55,7 @@ view Lessons(rows: List<Row>) {
     view cell(row, field) {
       if field == "teacher" {
         index = rows.find(row) else return
-        <Teacher row={row} index={index}/>
+        <Teacher row={row} index={index} color={spotlight.color_of_row(index, rows.size)}/>
       } else {
         "{@table.cell_text(row, field)}"
       }
@@ -61,20 +63,26 @@ view Lessons(rows: List<Row>) {
   </data_table.Table>
 }
 
-view Teacher(row: Row, index: Int) {
+view Teacher(row: Row, index: Int, color: Rgb) {
   live is_chosen = controls.chosen_row == index
 
-  <button
-    class="plain row-link"
-    aria-current={@is_chosen}
-    on.click={controls.choose_row(index, if is_kept(row.season) { row.season } else { none })}
-  >
+  // The row may be at the notebook's edge, with what's said about it out of sight.
+  fn choose() {
+    controls.choose_row(index, if is_kept(row.season) { row.season } else { none })
+    Window.scroll_into_view("row-note-{index}")
+  }
+
+  <button class="plain row-link" aria-current={@is_chosen} on.click={choose()}>
+    <span
+      class="swatch"
+      style.background-color="color(srgb-linear {color.r} {color.g} {color.b})"
+    ></span>
     {row.teacher}
   </button>
   for title in row.last_to_know {
     <small class="witness">"The last of this line to know {title}"</small>
   }
-  <small role="status">
+  <small id="row-note-{index}" role="status">
     if @is_chosen and not is_kept(row.season) {
       "Season {row.season} is no longer kept, so this is today’s land."
     }

@@ -1,6 +1,8 @@
 import shading { vec2 }
-import test_tabs { BrowserTab, becomes_true, css, wait }
-import ../looking { colors_near, drag, is_near, is_water, look, open_world }
+import test_tabs { BrowserTab, TestColor, css, wait }
+import ../looking {
+  colors_near, colors_south_of, drag, is_near, is_water, is_white, look, open_world,
+}
 
 with test_tabs
 
@@ -32,17 +34,38 @@ fn numbers_in(tab: BrowserTab, column: Int) -> List<Int> {
   tab.texts(css(".line td:nth-child({column})")).map(text => text.to_int() else panic("no number"))
 }
 
+// Dunmere's routes all cross this strip, soon after they set out. It misses the landmarks' rings.
+fn across_the_routes(tab: BrowserTab) -> List<TestColor> {
+  colors_south_of(tab, vec2(7080, -200), 1200)
+}
+
+// Where the lessons agree, the oldest is only a blue rim, which blends with the next.
+fn is_oldest_lesson(color: TestColor) -> Bool { color.b > 230 and color.b > color.g > color.r + 40 }
+
+fn is_bright(color: TestColor) -> Bool { color.r + color.g + color.b > 300 }
+
 test "a tradition's follower is traced back to the lake, and Escape returns to the present" {
   set_time_limit(10m)
   tab = without_the_lake(6)
   while tab.texts(css(".detours .fate")) != ["Tradition"] { wait(500ms) }
+  tab.click("Hide the birds")
+  look(tab)
+  stream = vec2(-3400, -4100)
+  expect is_near(tab, stream, 2, is_bright)
+
   tab.click(trace_a_follower)
-  wait(100ms)
+  look(tab)
+  expect not is_near(tab, stream, 2, is_bright)
+  expect across_the_routes(tab).any(is_white) and across_the_routes(tab).any(is_oldest_lesson)
   (now, bird) = (season_in(tab), tab.texts(css(".bird h3")))
   expect bird[0].ends_with(" of Dunmere") and tab.is_focused(css(".line"))
   expect tab.texts(css(".witness")) == ["The last of this line to know Dunmere’s lake"]
   wait(4s)
   expect season_in(tab) == now and tab.is_visible("Time is stopped")
+
+  tab.click(teachers_in(tab)[0])
+  look(tab)
+  expect not across_the_routes(tab).any(is_oldest_lesson)
 
   founder = teachers_in(tab).last() else panic("there should be rows")
   expect tab.is_visible("{founder} was a founder, which found its first route untaught.")
@@ -50,6 +73,7 @@ test "a tradition's follower is traced back to the lake, and Escape returns to t
   look(tab)
   expect season_in(tab) == numbers_in(tab, 2).last() and colors_near(tab, lake, 0).all(is_water)
   expect tab.texts(css(".line [aria-current=true]")) == [founder]
+  expect across_the_routes(tab).any(is_oldest_lesson)
 
   tab.press("escape")
   look(tab)
@@ -114,6 +138,7 @@ test "a bird that has no route has no line to trace" {
   wait(100ms)
   expect tab.has_text(css(".bird"), "It has no way home yet")
     and not tab.is_visible("Trace its line")
+  expect tab.has_text(css(".bird"), "in green")
 }
 
 test "every row of a long line can be read and chosen, whether or not its season is kept" {
@@ -152,9 +177,36 @@ test "every row of a long line can be read and chosen, whether or not its season
 
       (name, notebook) = (tab.bounding_box(teacher), tab.bounding_box(css("aside")))
       expect name.y >= notebook.y and name.y + name.height <= 700.0
+      if not is_kept {
+        note = tab.bounding_box(css("#row-note-{k}"))
+        expect note.y + note.height <= 700.0
+      }
     }
 
     table = tab.bounding_box(css(".line table"))
     expect table.x >= tab.bounding_box(css("aside")).x and table.x + table.width <= F64(width)
   }
+}
+
+fn is_pink(color: TestColor) -> Bool { color.r > 235 and color.b > 170 and color.g < 130 }
+
+test "a card names the colors of the routes that are drawn, and no others" {
+  set_time_limit(10m)
+  tab = without_the_lake(3)
+  tab.click("Pause")
+  tab.click("Hide the birds")
+  tab.click(trace_a_follower)
+  wait(100ms)
+  expect tab.has_text(css(".bird"), "in white") and not tab.has_text(css(".bird"), "in pink")
+
+  tab.press("escape")
+  look(tab)
+  expect tab.has_text(css(".bird"), "in white") and tab.has_text(css(".bird"), "in pink")
+  expect across_the_routes(tab).any(is_pink)
+
+  tab.type("Look back", "1")
+  look(tab)
+  expect tab.has_text(css(".bird"), "Its way home cost ")
+  expect not tab.has_text(css(".bird"), "in white") and not tab.has_text(css(".bird"), "in pink")
+  expect not across_the_routes(tab).any(color => is_pink(color) or is_white(color))
 }
