@@ -21,7 +21,7 @@ main { position: fixed; inset: 0; display: grid; grid-template-columns: 1fr 22re
 canvas { position: absolute; width: 100%; height: 100%; touch-action: none; outline-offset: -2px; }
 canvas.grabbable { cursor: grab; }
 canvas.placing { cursor: crosshair; }
-.zoom { position: absolute; right: 0.5rem; bottom: 0.7rem; }
+.zoom { position: absolute; top: 3.5rem; right: 0.5rem; }
 .no-gpu { position: absolute; inset: 45% 0 auto; text-align: center; }
 .season { position: absolute; top: 1rem; left: 1.4rem; margin: 0; font: 1.7rem var(--font-heading); pointer-events: none; }
 
@@ -39,12 +39,24 @@ canvas.placing { cursor: crosshair; }
 .tray .speed { padding-inline: 0.6rem; }
 .hint { flex-basis: 100%; margin: 0; text-align: center; text-shadow: 0 0 4px var(--dusk), 0 0 8px var(--dusk); }
 
+/* Toasts hang between Birchover's name and Coldwell's. --km is a kilometer of the whole map, as in camera.stet. */
+.toasts {
+  --map-width: calc(100vw - 22rem);
+  --map-height: 100vh;
+  --km: min(var(--map-width) / 17.6, var(--map-height) / 12.4);
+  --width: min(8.7 * var(--km) - 5rem, 24rem);
+  --toasts-inset: 0.5rem auto auto calc((var(--map-width) - var(--width)) / 2 + 0.6 * var(--km));
+  width: var(--width);
+  padding: 0;
+  gap: 0.3rem;
+}
+.toast { min-height: 0; padding: 0.3rem 0.2rem 0.3rem 0.7rem; gap: 0.3rem; font-size: 0.8rem; line-height: 1.25; }
+
 /* The notebook */
 
 aside { display: flex; flex-direction: column; gap: 1.2rem; padding: 1.3rem; overflow-y: auto; border-left: 1px solid var(--rule); }
 aside h1 { margin: 0 0 0.5rem; font-size: 1.6rem; font-weight: normal; line-height: 1.15; }
 aside p { margin: 0; color: var(--faint); }
-.toasts { --toasts-inset: 1rem 23rem auto auto; }
 aside h2 { margin: 0; font: 600 0.8rem var(--font-sans); letter-spacing: 0.09em; text-transform: uppercase; color: var(--faint); }
 aside h3 { margin: 0; font: 1.15rem var(--font-heading); }
 aside section { display: grid; gap: 0.7rem; padding-top: 1rem; border-top: 1px solid var(--rule); }
@@ -97,5 +109,14 @@ aside footer { display: flex; gap: 0.5rem; margin-top: auto; }
   .site, .epitaph { font-size: 0.75rem; }
   .site.northern { translate: 0 -2.2rem; }
   .pin .name:not(:focus) { width: 0; padding: 0; overflow: hidden; }
-  .toasts { --toasts-inset: auto 1rem 1rem auto; }
+  .toasts { --map-width: 100vw; --map-height: 58vh; }
+}
+
+/* A smaller map only has room for the newest toast. On an upright phone, that goes beside the season. */
+@media (max-width: 1200px), (max-height: 500px) {
+  .toast:has(~ .toast) { display: none; }
+}
+
+@media (max-width: 600px) and (max-aspect-ratio: 1) {
+  .toasts { --width: calc(100vw - 8rem); --toasts-inset: 0.3rem 0.3rem auto auto; }
 }

@@ -1,5 +1,5 @@
 import shading { Vec2, vec2 }
-import test_tabs { TestColor, becomes_true, css, open_tab, wait }
+import test_tabs { BoundingBox, TestColor, becomes_true, css, open_tab, wait }
 import ./bird { Flock }
 import ./landmarks { Countryside }
 import ./looking {
@@ -483,4 +483,48 @@ test "on a phone, everything fits and a finger can drag a lake" {
   tab.finger_up()
   look(tab)
   expect is_near(tab, vec2(6500, 3000), 0, is_water)
+}
+
+fn overlaps(a: BoundingBox, b: BoundingBox) -> Bool {
+  a.x < b.x + b.width and b.x < a.x + a.width and a.y < b.y + b.height and b.y < a.y + a.height
+}
+
+const screens: List<(Int, Int)> = [
+  (1280, 800), (1280, 600), (1000, 640), (1000, 1100), (844, 390), (390, 844), (390, 660),
+]
+
+test "the toolbar covers no zoom button" {
+  set_time_limit(10m)
+  tab = open_world()
+  for (width, height) in screens {
+    tab.resize(width, height)
+    expect tab.is_visible("Zoom in") == (width > 390)
+    if width == 390 { continue }
+    for button in tab.bounding_boxes(css(".zoom button")) {
+      expect button.y >= 0.0
+      expect not tab.bounding_boxes(css(".tray")).any(tray => overlaps(tray, button))
+    }
+  }
+}
+
+test "the news of four traditions covers no flock's name, no control and none of the notebook" {
+  set_time_limit(10m)
+  tab = open_world()
+  tab.click("Let the land change by itself")
+  tab.click("8×")
+  wait(5s)
+  tab.click("Pause")
+  for thing in ["tower 1", "lake 2", "tower 3", "lake 5"] { tab.click("Remove {thing}") }
+  tab.click("8×")
+  while tab.texts(css(".fate")).count(fate => fate == "Tradition") < 4 { wait(300ms) }
+  tab.click("Pause")
+  for (width, height) in screens {
+    tab.resize(width, height)
+    wait(200ms)
+    toasts = tab.bounding_boxes(css(".toast"))
+    expect toasts.size == (if width == 1280 { 3 } else { 1 })
+    for other in tab.bounding_boxes(css(".site, .season, .tray, .zoom button, aside")) {
+      expect not toasts.any(toast => overlaps(toast, other))
+    }
+  }
 }
