@@ -68,6 +68,7 @@ aside article header { display: flex; align-items: baseline; justify-content: sp
 .straightened { --fate: #8d97ad; }
 .fate { font-size: 0.85rem; color: var(--fate); }
 .epitaph { padding: 2px 8px; border-radius: 1rem; font-size: 0.8rem; color: var(--fate); background: var(--glass); }
+.epitaph.brief { display: block; padding: 0 2px; translate: 0 calc(-50% - 0.5rem); font-size: 0.7rem; line-height: 1.2; }
 .detours svg { width: 100%; height: 1.4rem; border-radius: 3px; fill: var(--fate); fill-opacity: 0.6; background: rgb(255 255 255 / 0.04); }
 aside section p { font-size: 0.88rem; }
 .stops { display: flex; flex-wrap: wrap; gap: 0 0.3rem; margin: 0; padding: 0; list-style: none; font-size: 0.88rem; }

@@ -7,6 +7,7 @@ import extra/zoomable/buttons { Buttons }
 import ../bird { Flock }
 import ../camera { closest_zoom }
 import ../controls
+import ../ghosts { Ghost }
 import ../land { Feature, FeatureKind }
 import ../place { Place }
 import ../session
@@ -127,11 +128,7 @@ pub view MapView() {
       }
     }
     if session.has_gpu == true and controls.past_season is none {
-      for ghost in session.ghosts if ghost.fate is not :straightened(_) {
-        <Marker at={ghost.feature.at.point()}>
-          <span class="epitaph {detours.class_of(ghost.fate)}">"{ghost.followers} still bend"</span>
-        </Marker>
-      }
+      for ghost in session.ghosts if ghost.fate is not :straightened(_) { <Epitaph ghost={ghost}/> }
     }
     if session.has_gpu == true and not controls.is_looking_back {
       for feature in session.features key feature.id {
@@ -156,6 +153,24 @@ view Marker(at: Vec2, children: view()) {
   <div class="marker" style.left="{@pixel.x.round()}px" style.top="{@pixel.y.round()}px">
     children()
   </div>
+}
+
+// Birds go round a lake, so its middle is clear. They turn for home at a tower, so its far side is.
+fn clear_spot_by(feature: Feature) -> Vec2 {
+  at = feature.at.point()
+  if feature.kind == :tower { at + at.normalize_or_zero() * 1400 } else { at }
+}
+
+// On a map as small as a phone's, the words would be wider than the bend, so there's just a number.
+view Epitaph(ghost: Ghost) {
+  live is_brief = session.camera.meters_per_pixel() > 30
+
+  <Marker at={if @is_brief { clear_spot_by(ghost.feature) } else { ghost.feature.at.point() }}>
+    <span class="epitaph {detours.class_of(ghost.fate)}" class.brief={@is_brief}>
+      "{ghost.followers}"
+      <span class.sr-only={@is_brief}>" still bend"</span>
+    </span>
+  </Marker>
 }
 
 // The pointer goes through a pin's name to the canvas, so the name is a button only for the keys.
