@@ -40,7 +40,16 @@ pub fn Ghost.title(self) -> Text {
   if @number == 1 { name } else { "{name} ({@number})" }
 }
 
+spec fn is_called(ghost: Ghost, namesake: Ghost, number: Int) -> Bool {
+  ghost.flock == namesake.flock
+    and ghost.feature.kind == namesake.feature.kind
+    and ghost.number == number
+}
+
 fn Ghost.free_number(self, others: [Ghost]) -> Int {
+  claim result >= 1 and not others.any(it => is_called(it, self, result))
+  claim every lower in 1..result { others.any(it => is_called(it, self, lower)) }
+
   namesakes = others.filter(it => it.flock == @flock and it.feature.kind == @feature.kind)
   var number = 1
   while namesakes.any(it => it.number == number) { number += 1 }
@@ -105,6 +114,7 @@ fn Ghost.has_its_turn(self, tick: Int) -> Bool { (tick + @id * 3) % ticks_per_su
 fn Ghost.survey(edit self, colony: Colony) {
   spec is_remembered = any bird in colony.birds { bird.ring < old @first_late_ring }
   claim @id == old @id and @feature == old @feature
+  claim @flock == old @flock and @number == old @number
   claim @first_followers == old @first_followers and @first_late_ring == old @first_late_ring
   claim if old @fate is :straightened(_) {
     identical(self, old self)
@@ -187,6 +197,12 @@ pub type Haunting {
   anchors: List<Anchor> = [],
   next_id: Int = 0,
 }
+  // No two ghosts have the same flock, kind and number.
+  claim every later in 0..@ghosts.size {
+    every earlier in 0..later {
+      not is_called(@ghosts[earlier], @ghosts[later], @ghosts[later].number)
+    }
+  }
 
 pub fn Haunting.new() -> Haunting { Haunting {} }
 

@@ -45,7 +45,8 @@ pub fn Profile.of(world: World, perch: Size) -> Profile {
     generation: line?.generation() else 1,
     teacher: line?.lessons.first().map(lesson => name_of(lesson.teacher)),
     partner: colony.partner(perch).map(other => name_of(colony.birds[other].ring)),
-    has_partners_route: colony.partner(perch) is some(other) and colony.birds[other].knows_the_way(),
+    has_partners_route: colony.partner(perch) is some(other)
+      and colony.birds[other].knows_the_way(),
     stops,
     energy: bird.memory.route?.energy,
   }

@@ -7,7 +7,7 @@ import ./ghosts { Haunting }
 import ./history { History }
 import ./land { Feature, FeatureKind, Land, on_the_map }
 import ./landmarks { Countryside }
-import ./lineage { Line, Lineage }
+import ./lineage { Line, Lineage, is_true_record }
 import ./nature { Nature }
 import ./place { Place }
 
@@ -47,6 +47,9 @@ pub type World {
   claim every method except [pass_time, tick] {
     identical(@colony.birds, old @colony.birds) and identical(@colony.pairs, old @colony.pairs)
   }
+  // Nor does anything else write a line.
+  claim every method except [pass_time, tick] { identical(@lineage, old @lineage) }
+  claim @lineage.lines.size == @colony.birds.size
 
 const first_features: List<Feature> = [
   Feature { id: 0, kind: :tower, at: Place { x: -4500, y: 700 } },
@@ -78,6 +81,7 @@ spec fn spares_the_viewer(before: World, after: World) -> Bool {
 pub fn World.pass_time(edit self, seconds: F32) {
   claim spares_the_viewer(old self, self)
   claim never uses Colony.tick except [World.tick]
+  claim never uses Lineage.note_arrivals except [World.tick]
 
   @between_ticks += seconds * ticks_per_second
   while @between_ticks >= 1 {
@@ -97,6 +101,7 @@ pub fn World.tick(edit self) {
   }
 
   claim every Colony.tick(colony, _) returned _ { identical(colony, @colony) }
+  claim is_true_record(old @lineage, @lineage, old @colony, @colony)
 
   @lineage.note_arrivals(@colony)
   @colony.tick(@land)

@@ -36,7 +36,9 @@ pub view BirdCard() {
             <Icon name={icons.x}/>
           </button>
         </header>
-        <p>"Season {bird.age} of its {lifespan}. {schooling_of(bird)} {company_of(bird, not controls.is_looking_back)}"</p>
+        <p>
+          "Season {bird.age} of its {lifespan}. {schooling_of(bird)} {company_of(bird, not controls.is_looking_back)}"
+        </p>
         <Route bird={bird}/>
         if controls.is_line_open and session.traced is some(traced) {
           <LineOfTeachers name={bird.name} traced={traced}/>
@@ -57,7 +59,9 @@ pub view BirdCard() {
 view Route(bird: Profile) {
   if bird.energy is some(energy) {
     is_drawn = controls.is_line_open or not controls.is_looking_back
-    <p>"Its way home{if is_drawn { ", in white," } else { "" }} cost {energy.with_commas()} energy:"</p>
+    <p>
+      "Its way home{if is_drawn { ", in white," } else { "" }} cost {energy.with_commas()} energy:"
+    </p>
     <ol class="stops">
       for k, stop in bird.stops key k {
         <li>

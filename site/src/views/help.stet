@@ -5,7 +5,7 @@ import ../controls
 import ../land { FeatureKind }
 import ./map
 
-type Action = pause | hide_birds | choose(FeatureKind) | close_line | explain
+type Action = pause | hide_birds | choose(FeatureKind) | explain
 
 const commands: List<Command<Action>> = [
   Command { id: :choose(:tower), label: "Add a tower", keys: "t" },
@@ -13,7 +13,6 @@ const commands: List<Command<Action>> = [
   Command { id: :choose(:fog), label: "Add fog", keys: "f" },
   Command { id: :pause, label: "Pause", keys: "p" },
   Command { id: :hide_birds, label: "Hide the birds", keys: "b" },
-  Command { id: :close_line, label: "Close a bird’s line", keys: "escape" },
   Command { id: :explain, label: "How it works", keys: "?" },
 ]
 
@@ -23,11 +22,11 @@ var is_open = false
 pub fn open() { @is_open = true }
 
 pub fn press_key(event: KeyEvent) {
+  if event.key == "Escape" { controls.close_line() }
   match @listener.press(event, commands) else return {
     :pause => controls.toggle_pause()
     :hide_birds => controls.toggle_birds()
     :choose(kind) => map.choose_tool(kind)
-    :close_line => controls.close_line()
     :explain => open()
   }
 }
@@ -56,7 +55,7 @@ pub view Help() {
       <h3>"Keys"</h3>
       <Sheet commands={commands}/>
       <p>
-        "With the focus on the map, the arrows slide it, and Enter puts a thing down or else follows the bird that’s nearest the middle. On a thing’s name, the arrows move it."
+        "With the focus on the map, the arrows slide it, and Enter puts a thing down or else follows the bird that’s nearest the middle. On a thing’s name, the arrows move it. Escape closes a bird’s line."
       </p>
       <footer><button on.click={@is_open = false}>"Close"</button></footer>
     </Dialog>
