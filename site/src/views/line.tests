@@ -103,7 +103,7 @@ test "a line that's opened and closed while paused leaves the world paused" {
     expect season_in(tab) == 3
     tab.click("Trace its line")
     wait(100ms)
-    expect tab.texts(css(".line h4")) == [title]
+    expect tab.texts(css(".line h4")) == [title] and tab.is_focused(css(".line"))
   }
 }
 
