@@ -80,7 +80,7 @@ pub fn line_marks(world: World, perch: Size, chosen_row: Int?) -> List<Mark> {
 
   if chosen_row is some(row) {
     color = color_of_row(row, lessons.size)
-    marks.append(way_home(bird.memory.site, lessons[row].landmarks, color, 3.5))
+    marks.append(way_home(bird.memory.site, lessons[row].landmarks, color, 5))
   }
 
   marks + own_route(bird)

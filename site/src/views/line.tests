@@ -93,6 +93,7 @@ test "a line that's opened and closed while paused leaves the world paused" {
   tab.click(trace_a_follower)
   wait(100ms)
   [title] = tab.texts(css(".line h4")) else panic("there should be a line")
+  expect tab.count(css(".epitaph.brief")) == 1
   name = title.strip_suffix("’s line") else panic("it has no name")
   expect tab.is_visible("The last of this line to know Dunmere’s lake is {name} itself.")
 

@@ -162,8 +162,9 @@ fn clear_spot_by(feature: Feature) -> Vec2 {
 }
 
 // On a map as small as a phone's, the words would be wider than the bend, so there's just a number.
+// They'd hide an open line's lessons too.
 view Epitaph(ghost: Ghost) {
-  live is_brief = session.camera.meters_per_pixel() > 30
+  live is_brief = session.camera.meters_per_pixel() > 30 or controls.is_line_open
 
   <Marker at={if @is_brief { clear_spot_by(ghost.feature) } else { ghost.feature.at.point() }}>
     <span class="epitaph {detours.class_of(ghost.fate)}" class.brief={@is_brief}>
