@@ -67,7 +67,7 @@ pub spec fn flight_to_come(memory: Memory) -> Flight {
 }
 
 pub spec fn route_to_come(memory: Memory) -> Flight? {
-  if memory.flight.is_home() and is_cheaper(memory.flight, memory.route) {
+  if memory.has_flown_the_whole_way() and is_cheaper(memory.flight, memory.route) {
     some(memory.flight)
   } else {
     memory.route

@@ -75,7 +75,7 @@ pub fn Lineage.line_of(self, perch: Size, colony: Colony) -> read Line? {
   @lines[perch]
 }
 
-// This is called before each tick. A newcomer that has reached the loft is about to take its flight
+// This is called before each tick. A newcomer that has flown the whole way is about to take that
 // as its first route, and its partner still remembers the route that it set out with.
 pub fn Lineage.note_arrivals(edit self, colony: Colony) {
   proved require @lines.size == colony.birds.size
@@ -93,7 +93,9 @@ pub fn Lineage.note_arrivals(edit self, colony: Colony) {
   }
 }
 
-fn is_home_at_last(bird: Bird) -> Bool { not bird.knows_the_way() and bird.memory.flight.is_home() }
+fn is_home_at_last(bird: Bird) -> Bool {
+  not bird.knows_the_way() and bird.memory.has_flown_the_whole_way()
+}
 
 fn Lineage.line_for(self, pupil: Size, colony: Colony) -> Line {
   partner = colony.partner(pupil) else return Line {}

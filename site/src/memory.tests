@@ -49,6 +49,27 @@ test "a flight that stops short of home is forgotten, however cheap it was" {
   expect memory.route is none
 }
 
+test "a bird that's carried keeps its route, however cheap the way from there was" {
+  var memory = Memory(site)
+  expect travel(edit memory, bare_land(), [bend, loft])
+  first = copy memory.route
+  memory.carry_to(each(loft, Place { x: 500, y: 0 }, Place { x: 2999, y: 0 }))
+  expect not travel(edit memory, bare_land(), [loft])
+  expect memory.route == first and memory.flight.track == [site]
+}
+
+test "a newcomer that's carried gets no route, unless it's put back on its release site" {
+  var memory = Memory(site)
+  memory.carry_to(bend)
+  expect not travel(edit memory, bare_land(), [loft]) and memory.route is none
+
+  memory.carry_to(bend)
+  memory.fly(Place { x: 1500, y: 1410 }, land_with_tower(), false)
+  memory.carry_to(site)
+  expect travel(edit memory, bare_land(), [loft])
+  expect memory.route?.energy == 330 and not knows_tower(memory)
+}
+
 test "a bird remembers a tower that has gone, but can't learn one" {
   var elder = Memory(site), newcomer = Memory(site)
   expect travel(edit elder, land_with_tower(), [bend, loft])
