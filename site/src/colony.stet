@@ -3,8 +3,8 @@ import random { Rng }
 import shading { Vec2 }
 import ./bird { Bird, Flock, lifespan }
 import ./fairness {
-  flight_to_come, has_ended, is_due, is_fair_tick, is_newcomer, is_not_stranded, is_same_bird,
-  route_to_come,
+  flight_to_come, has_ended, is_due, is_fair_carry, is_fair_tick, is_newcomer, is_not_stranded,
+  is_same_bird, route_to_come,
 }
 import ./flight { Flight, endurance, is_one_stroke, stroke }
 import ./land { Land, is_in_sight }
@@ -51,7 +51,7 @@ pub type Colony {
   claim every i, ours in @outings {
     every j, theirs in @outings { i == j or not is_on(ours, theirs.lead, @pairs) }
   }
-  // Each flight begins at the flock's release site, and one in a basket hasn't begun.
+  // Each bird is released from its flock's site, and the flight of one in a basket hasn't begun.
   claim every perch, bird in @birds {
     bird.memory.site == bird.flock.site
       and if @baskets[Int(bird.flock)].has(perch) { bird.memory.flight == Flight(bird.flock.site) }
@@ -70,6 +70,12 @@ spec fn is_on(outing: Outing, perch: Int, pairs: Pairs) -> Bool {
 
 pub spec fn Colony.is_flying(self, perch: Int) -> Bool {
   @outings.any(outing => is_on(outing, perch, @pairs))
+}
+
+pub fn Colony.is_in_basket(self, perch: Size) -> Bool {
+  claim result == not @is_flying(perch)
+
+  @baskets[Int(@birds[perch].flock)].has(perch)
 }
 
 // The founders are of every age, and none of them knows the way.
@@ -241,9 +247,11 @@ fn Colony.launch(edit self, lead: Size, flock: Flock) {
 
   partner = @partner(lead)
   @baskets[Int(flock)].retain(perch => perch != lead and perch != partner)
-  heading = (flock.site.point() * -1).normalize_or_zero()
+  heading = facing_home(flock.site)
   @outings.push(Outing { lead, heading, whim: Whim(edit @rng, @temperament.daring) })
 }
+
+fn facing_home(from: Place) -> Vec2 { (from.point() * -1).normalize_or_zero() }
 
 // A newcomer only sets out untaught if nobody in its flock knows the way.
 fn Colony.waits_for_teacher(self, perch: Size) -> Bool {
@@ -288,6 +296,22 @@ fn Colony.introduce(edit self, a: Size, b: Size) {
 }
 
 // ## In the air
+
+// Puts a bird and its partner down on a spot, to fly home from there. They keep their whim, since
+// drawing a new one would change the luck of every bird that's released after them.
+pub fn Colony.carry(edit self, perch: Size, spot: Place) {
+  require perch < @birds.size
+  claim is_fair_carry(old self, self, perch, spot)
+  claim identical(@rng, old @rng) and identical(@baskets, old @baskets)
+
+  if @is_in_basket(perch) { return }
+  partner = @partner(perch)
+  index = @outings.find_where(it => it.lead == perch or it.lead == partner)
+    else panic("a bird that's out of its basket is on an outing")
+  @outings[index].heading = facing_home(spot)
+  @birds[perch].memory.carry_to(spot)
+  if partner is some(other) { @birds[other].memory.carry_to(spot) }
+}
 
 fn Colony.separate_quarrelers(edit self) {
   claim is_regrouped(old self, self)

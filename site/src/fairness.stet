@@ -1,9 +1,10 @@
-// What one tick may do to the colony's birds. These are words for claims, and none of them runs.
+// What a tick or a carry may do to the birds. These are words for claims, and none of them runs.
 import ./bird { Bird, Flock }
 import ./colony { Colony }
 import ./flight { Flight, is_one_stroke }
 import ./land { Land }
 import ./memory { Memory, is_cheaper }
+import ./place { Place }
 
 pub spec fn is_fair_tick(before: Colony, after: Colony, land: Land) -> Bool {
   after.ticks == before.ticks + 1
@@ -28,6 +29,25 @@ pub spec fn is_fair_tick(before: Colony, after: Colony, land: Land) -> Bool {
       }
 
       has_fair_route and has_fair_flight and is_not_stranded(start, bird.memory.flight, land)
+    }
+}
+
+// A bird that's in the air begins a new flight at the spot, and so does its partner. They keep their
+// routes, and every other bird is as it was.
+pub spec fn is_fair_carry(before: Colony, after: Colony, chosen: Size, spot: Place) -> Bool {
+  after.ticks == before.ticks
+    and identical(after.pairs, before.pairs)
+    and after.birds.size == before.birds.size
+    and every perch, was in before.birds {
+      bird = after.birds[perch]
+      is_carried = before.is_flying(chosen) and (perch == chosen or before.partner(chosen) == perch)
+      after.is_flying(perch) == before.is_flying(perch) and if is_carried {
+        is_same_bird(was, bird)
+          and identical(bird.memory.route, was.memory.route)
+          and bird.memory.flight == Flight(spot)
+      } else {
+        identical(bird, was)
+      }
     }
 }
 

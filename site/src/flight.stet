@@ -9,7 +9,7 @@ pub const stroke = 90
 pub const longest_stroke = 100
 
 // A bird that isn't home after this many strokes is picked up by its keeper. It's less than a
-// season, so every bird is in the loft at least once a season.
+// season, so a bird that isn't carried is in the loft at least once a season.
 pub const endurance = 140
 
 // A bird that comes this near to the loft is home.

@@ -21,6 +21,17 @@ test "a logged bird leaves an unbroken line from its basket" {
   for k in 1..line.size { expect line[k].from == line[k - 1].to }
 }
 
+test "a logged bird that's carried leaves no line across the gap" {
+  var world = World(1, birds_per_flock: 2)
+  spot = Place { x: 8000, y: 5000 }
+  for _ in 0..each(20, 21) { world.tick() }
+  world.carry(0, spot)
+  for _ in 0..20 { world.tick() }
+  segments = world.history.layers[0].segments
+  expect segments.any(it => it.from == spot.point())
+  expect segments.all(it => (it.to - it.from).length() <= 200)
+}
+
 test "the latest 24 seasons are kept, in order" {
   history = history_after(30 * ticks_per_season - 1)
   expect history.layers.map(layer => layer.season) == List.filled_by(24, k => 7 + k)

@@ -99,6 +99,24 @@ test "each line is what the model saw, however the land changes" (trial: Trial) 
   }
 }
 
+data Errand { x: i8, y: i8, ticks: u8 }
+
+test "each line is what the model saw, wherever newcomers are carried" (
+  seed: u8,
+  errands: [Errand; 8],
+) {
+  set_time_limit(5m)
+  var world = World(seed, birds_per_flock: 5), annals = Annals {}
+  for errand in errands {
+    spot = Place { x: Int(errand.x) * 60, y: Int(errand.y) * 40 }
+    for perch in 0..world.colony.birds.size {
+      if not world.colony.birds[perch].knows_the_way() { world.carry(perch, spot) }
+    }
+
+    annals.follow(edit world, Int(errand.ticks))
+  }
+}
+
 // Dunmere's way round this wall leaves no strokes to spare, and then runs into fog.
 test "a flight that doesn't get home teaches nothing" {
   set_time_limit(5m)

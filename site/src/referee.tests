@@ -33,30 +33,34 @@ pub fn lives_in(colony: Colony) -> List<Life> {
 pub fn expect_fair_tick(before: Colony, after: Colony, land: Land) {
   expect after.birds.size == before.birds.size
   expect_all_accounted_for(after)
+  waiting = before.baskets.flat_map(basket => basket)
   grounded = after.baskets.flat_map(basket => basket)
   for perch, bird in after.birds {
     was = before.birds[perch]
     has_landed = is_home(was.memory.flight) or was.memory.flight.track.size > 140
+    is_at_the_loft = has_landed or waiting.has(perch)
     expect bird.flock == was.flock
     if bird.ring == was.ring {
       expect bird.first_season == was.first_season
       expect_fair_route(was, bird, has_landed)
     } else {
-      expect has_landed or was.memory.flight.track.size == 1
+      expect is_at_the_loft
       expect after.season() - was.first_season >= 5 and bird.first_season == after.season()
       expect bird.ring >= before.next_ring and bird.memory.route is none
     }
 
-    // One that's still out when its five seasons are up retires as it lands.
+    // One that's still out when its five seasons are up retires as it lands. Only carrying can keep
+    // it out for another whole season.
     expect after.season() - bird.first_season <= 5
+      or (not is_at_the_loft and was.memory.flight.track[0] != was.flock.site)
 
     if grounded.has(perch) {
-      expect has_landed or was.memory.flight.track.size == 1
+      expect is_at_the_loft
       expect bird.memory.flight == Flight(bird.flock.site)
     } else {
       start = if has_landed { Flight(bird.flock.site) } else { was.memory.flight }
       expect_fair_stroke(start, bird.memory.flight, land, after.partner(perch) is none)
-      expect_fair_company(before, after, perch, start)
+      expect_fair_company(before, after, perch, start, is_at_the_loft)
     }
   }
 }
@@ -76,11 +80,12 @@ fn expect_all_accounted_for(colony: Colony) {
   }
 }
 
-// A bird's route, even its first, is only ever the flight that it has just completed.
+// A bird's route, even its first, is only ever the flight that it has just completed, all the way
+// from its release site.
 fn expect_fair_route(before: Bird, after: Bird, has_landed: Bool) {
   flight = before.memory.flight
   is_cheaper = if before.memory.route is some(known) { flight.energy < known.energy } else { true }
-  if has_landed and is_home(flight) and is_cheaper {
+  if has_landed and flight.track[0] == before.flock.site and is_home(flight) and is_cheaper {
     expect after.memory.route == flight
   } else {
     expect after.memory.route == before.memory.route
@@ -88,13 +93,13 @@ fn expect_fair_route(before: Bird, after: Bird, has_landed: Bool) {
 }
 
 // In the air, partners stay together just as long as their routes agree, and no new pair forms.
-fn expect_fair_company(before: Colony, after: Colony, perch: Size, start: Flight) {
+fn expect_fair_company(before: Colony, after: Colony, perch: Size, start: Flight, is_released: Bool) {
   bird = after.birds[perch]
   if after.partner(perch) is some(other) {
     partner = after.birds[other]
-    expect start.track.size == 1 or before.partner(perch) == other
+    expect is_released or before.partner(perch) == other
     expect gap_between(bird, partner, start.place()) <= after.temperament.tolerance
-  } else if start.track.size > 1 and before.partner(perch) is some(other) {
+  } else if not is_released and before.partner(perch) is some(other) {
     expect gap_between(bird, after.birds[other], start.place()) > after.temperament.tolerance
   }
 }

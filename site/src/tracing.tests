@@ -2,12 +2,12 @@ import ./colony { ticks_per_season }
 import ./ghosts { Ghost }
 import ./profile { Profile }
 
-fn run_to_end_of(edit world: World, season: Int) {
+pub fn run_to_end_of(edit world: World, season: Int) {
   while world.colony.ticks < season * ticks_per_season - 1 { world.tick() }
 }
 
 // Both towers and both lakes have gone as season 6 begins.
-fn cleared_world(take world: World) -> World {
+pub fn cleared_world(take world: World) -> World {
   run_to_end_of(edit world, 5)
   world.tick()
   for id in [0, 1, 2, 4] { world.remove(id) }
@@ -18,7 +18,7 @@ fn ghost_called(title: Str, world: World) -> Ghost {
   world.haunting.ghosts.first_where(it => it.title() == title) else panic("there's no such ghost")
 }
 
-fn perch_of(ring: Int, world: World) -> Size {
+pub fn perch_of(ring: Int, world: World) -> Size {
   world.colony.birds.find_where(bird => bird.ring == ring) else panic("it isn't alive")
 }
 

@@ -2,7 +2,7 @@
 import shading { Vec2 }
 import ./bird { Bird }
 import ./colony { Colony, Temperament, ticks_per_season }
-import ./fairness { is_fair_tick }
+import ./fairness { can_get_home, is_fair_carry, is_fair_tick }
 import ./ghosts { Haunting }
 import ./history { History }
 import ./land { Feature, FeatureKind, Land, on_the_map }
@@ -43,11 +43,11 @@ pub type World {
     @next_feature_id >= old @next_feature_id
       and every id in @nature.wild { (old @nature.wild).has(id) or id >= old @next_feature_id }
   }
-  // Nothing but time changes a bird or its partner.
-  claim every method except [pass_time, tick] {
+  // Nothing but time and carrying changes a bird or its partner.
+  claim every method except [pass_time, tick, carry] {
     identical(@colony.birds, old @colony.birds) and identical(@colony.pairs, old @colony.pairs)
   }
-  // Nor does anything else write a line.
+  // Only time writes a line.
   claim every method except [pass_time, tick] { identical(@lineage, old @lineage) }
   claim @lineage.lines.size == @colony.birds.size
 
@@ -148,6 +148,21 @@ pub fn World.line_of(self, perch: Size) -> read Line? { @lineage.line_of(perch, 
 
 pub fn World.set_temperament(edit self, temperament: Temperament) {
   @colony.temperament = temperament
+}
+
+// Carries a bird and its partner, unless it's in its basket.
+pub fn World.carry(edit self, perch: Size, to: Place) {
+  require perch < @colony.birds.size
+  spec spot = Place { x: to.x.clamp(-8400, 8400), y: to.y.clamp(-5400, 5400) }
+  claim is_fair_carry(old @colony, @colony, perch, spot)
+  claim identical(self, World { ..old self, colony: @colony })
+
+  // Wherever it's put down, it can reach the loft, and only fog can change that (is_fair_tick).
+  claim every other, bird in @colony.birds {
+    identical(bird, (old @colony.birds)[other]) or can_get_home(bird.memory.flight)
+  }
+
+  @colony.carry(perch, on_the_map(to))
 }
 
 // ## Changing the land

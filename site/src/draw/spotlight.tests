@@ -42,6 +42,20 @@ test "a chosen lesson is the only one that keeps its color" {
   }
 }
 
+test "a carried bird's green track and its ring of sight begin again where it's put down" {
+  var world = grown_world()
+  (perch, spot) = (world.colony.outings[0].lead, Place { x: -8400, y: -5400 })
+  world.pass_time(0.05)
+  world.carry(perch, spot)
+  expect marks(world, perch).filter(mark => mark.color == learning)
+    == [ring(spot.point(), 400, learning)]
+
+  for _ in 0..10 { world.tick() }
+  track = marks(world, perch).filter(mark => mark.color == learning and mark.radius == 0)
+  expect track.size == 9 and track[0].from == spot.point()
+  expect track.all(mark => (mark.to - mark.from).length() <= 100)
+}
+
 test "a partner's route is drawn just when the card names it, and never with a line" {
   world = grown_world()
   var drawn = 0
