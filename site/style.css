@@ -35,7 +35,7 @@ canvas.placing { cursor: crosshair; }
 
 .toolbar { position: absolute; inset: auto 0.5rem 1rem; display: flex; flex-wrap: wrap; justify-content: center; gap: 0.5rem; pointer-events: none; }
 .tray { display: flex; gap: 2px; padding: 4px; border: 1px solid var(--rule); border-radius: 0.8rem; background: var(--glass); pointer-events: auto; }
-.tray [aria-pressed="true"] { color: var(--dusk); background: var(--gold); }
+:is(.tray, .carry) [aria-pressed="true"] { color: var(--dusk); background: var(--gold); }
 .tray .speed { padding-inline: 0.6rem; }
 .hint { flex-basis: 100%; margin: 0; text-align: center; text-shadow: 0 0 4px var(--dusk), 0 0 8px var(--dusk); }
 
@@ -77,6 +77,8 @@ aside section p { font-size: 0.88rem; }
 .stops del { color: #9fe0ff; }
 
 aside article > button { justify-self: start; margin-top: 0.2rem; }
+.carry { display: flex; align-items: center; gap: 0.5rem; margin-top: 0.2rem; }
+.carry button { flex: none; }
 .bird article, .line { grid-template-columns: minmax(0, 1fr); outline: none; }
 .line { display: grid; gap: 0.4rem; margin-top: 0.5rem; scroll-margin-top: 0.5rem; }
 .line h4 { margin: 0; font: 1.05rem var(--font-heading); }
@@ -93,7 +95,7 @@ aside label span, .ends { display: flex; justify-content: space-between; }
 aside output, .ends { font-size: 0.85rem; color: var(--faint); }
 aside input[type="range"] { width: 100%; min-height: 1.5rem; margin: 0; }
 aside footer { display: flex; gap: 0.5rem; margin-top: auto; }
-.help { width: 42rem; background: #151d30; }
+.help { width: 48rem; background: #151d30; }
 .help :is(p, ul) { margin: 0.6rem 0 0; color: inherit; }
 .help dl { display: grid; grid-template-columns: 1fr 1fr; column-gap: 2rem; }
 .help h2 { outline: none; }

@@ -10,13 +10,14 @@ pub var shows_birds = true
 pub var past_season: Int? = none
 pub var is_line_open = false
 pub var chosen_row: Int? = none
+pub var is_carrying = false
 pub var temperament = Temperament {}
 
 // An open line is a way of looking back, even over today's land.
 pub live is_looking_back = @past_season is not none or @is_line_open
 
-// Time stands still while the viewer looks back.
-pub live pace: F32 = if @is_paused or @is_looking_back { 0 } else { F32(@speed) }
+// Time stands still while the viewer looks back, or chooses where to put a bird down.
+pub live pace: F32 = if @is_paused or @is_looking_back or @is_carrying { 0 } else { F32(@speed) }
 
 pub fn play_at(speed: Int) {
   (@speed, @is_paused) = (speed, false)
@@ -29,7 +30,14 @@ pub fn toggle_restless() { @is_restless = not @is_restless }
 
 pub fn toggle_birds() { @shows_birds = not @shows_birds }
 
-pub fn look_back_to(season: Int) { (@past_season, @chosen_row) = (season, none) }
+pub fn toggle_carrying() { @is_carrying = not @is_carrying }
+
+pub fn stop_carrying() { @is_carrying = false }
+
+pub fn look_back_to(season: Int) {
+  (@past_season, @chosen_row) = (season, none)
+  stop_carrying()
+}
 
 pub fn return_to_present() {
   (@past_season, @is_line_open, @chosen_row) = (none, false, none)
@@ -37,6 +45,7 @@ pub fn return_to_present() {
 
 pub fn open_line() {
   (@past_season, @is_line_open, @chosen_row) = (none, true, none)
+  stop_carrying()
 }
 
 pub fn close_line() {

@@ -32,8 +32,8 @@ pub spec fn is_fair_tick(before: Colony, after: Colony, land: Land) -> Bool {
     }
 }
 
-// A bird that's in the air begins a new flight at the spot, and so does its partner. They keep their
-// routes, and every other bird is as it was.
+// A bird that's in the air begins a new flight at the spot, and so does its partner. They keep
+// their routes, and every other bird is as it was.
 pub spec fn is_fair_carry(before: Colony, after: Colony, chosen: Size, spot: Place) -> Bool {
   after.ticks == before.ticks
     and identical(after.pairs, before.pairs)
@@ -41,13 +41,14 @@ pub spec fn is_fair_carry(before: Colony, after: Colony, chosen: Size, spot: Pla
     and every perch, was in before.birds {
       bird = after.birds[perch]
       is_carried = before.is_flying(chosen) and (perch == chosen or before.partner(chosen) == perch)
-      after.is_flying(perch) == before.is_flying(perch) and if is_carried {
-        is_same_bird(was, bird)
-          and identical(bird.memory.route, was.memory.route)
-          and bird.memory.flight == Flight(spot)
-      } else {
-        identical(bird, was)
-      }
+      after.is_flying(perch) == before.is_flying(perch)
+        and if is_carried {
+          is_same_bird(was, bird)
+            and identical(bird.memory.route, was.memory.route)
+            and bird.memory.flight == Flight(spot)
+        } else {
+          identical(bird, was)
+        }
     }
 }
 

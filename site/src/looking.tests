@@ -4,10 +4,16 @@ import test_tabs { BrowserTab, TestColor, css, open_blank_tab, wait }
 import ./camera { Camera }
 
 // Drawing is slow on a test's GPU, so it's only turned on to take a look.
-pub fn open_world() -> BrowserTab {
+pub fn open_world(is_phone: Bool = false) -> BrowserTab {
   tab = open_blank_tab()
   tab.add_gpu()
-  tab.resize(1000, 640)
+  if is_phone {
+    tab.add_touch_screen()
+    tab.resize(390, 800)
+  } else {
+    tab.resize(1000, 640)
+  }
+
   tab.set_frame_rate(10)
   tab.visit("/")
   tab.set_gpu_drawing(false)

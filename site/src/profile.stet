@@ -15,7 +15,8 @@ pub fn name_of(ring: Int) -> Text { "{names[ring.floor_mod(names.size)]} {ring}"
 // A landmark that a bird remembers. It `is_gone` if it has been moved, removed or flooded since.
 pub data Stop { landmark: Landmark, is_gone: Bool }
 
-// `age` counts seasons from 1. `energy` is what the remembered route cost, if there is one.
+// `age` counts seasons from 1. `energy` is what the remembered route cost, if there is one. It
+// `is_displaced` from when it's carried until that flight ends.
 pub data Profile {
   name: Text,
   flock: Flock,
@@ -26,6 +27,8 @@ pub data Profile {
   has_partners_route: Bool,
   stops: List<Stop>,
   energy: Int?,
+  is_in_basket: Bool,
+  is_displaced: Bool,
 }
 
 pub fn Profile.of(world: World, perch: Size) -> Profile {
@@ -49,6 +52,8 @@ pub fn Profile.of(world: World, perch: Size) -> Profile {
       and colony.birds[other].knows_the_way(),
     stops,
     energy: bird.memory.route?.energy,
+    is_in_basket: colony.is_in_basket(perch),
+    is_displaced: bird.memory.is_displaced(),
   }
 }
 

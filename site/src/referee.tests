@@ -93,7 +93,13 @@ fn expect_fair_route(before: Bird, after: Bird, has_landed: Bool) {
 }
 
 // In the air, partners stay together just as long as their routes agree, and no new pair forms.
-fn expect_fair_company(before: Colony, after: Colony, perch: Size, start: Flight, is_released: Bool) {
+fn expect_fair_company(
+  before: Colony,
+  after: Colony,
+  perch: Size,
+  start: Flight,
+  is_released: Bool,
+) {
   bird = after.birds[perch]
   if after.partner(perch) is some(other) {
     partner = after.birds[other]

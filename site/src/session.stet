@@ -35,6 +35,7 @@ pub type Request =
   | remove(id: Int)
   | follow(near: Vec2, reach: F32)
   | let_go
+  | carry(to: Place)
   | trace_line
   | trace_follower(ghost_id: Int)
   | start_again(seed: Int)
@@ -60,6 +61,7 @@ pub fn follow_any() {
 
 pub fn start_again() {
   controls.play_at(1)
+  controls.stop_carrying()
   ask(:start_again(Random.below(1_000_000)))
 }
 
@@ -133,15 +135,17 @@ fn grant(edit world: World, request: Request) {
     }
     :move(id, to) => world.move(id, to)
     :remove(id) => world.remove(id)
-    // A stray press on the map mustn't take an open line away from its bird.
-    :follow(point, reach) => if not controls.is_line_open {
+    // A stray press on the map mustn't change whose line is open, or who's being carried.
+    :follow(point, reach) => if not controls.is_line_open and not controls.is_carrying {
       flying = pigeons.in_the_air(world, @followed_perch)
       @followed_perch = pigeons.bird_near(flying, @camera.zoom, point, reach)
     }
     :let_go => {
       @followed_perch = none
       controls.close_line()
+      controls.stop_carrying()
     }
+    :carry(to) => world.carry(@followed_perch else return, to)
     :trace_line => open_line(world, @followed_perch else return)
     :trace_follower(id) => {
       ghost = world.haunting.ghosts.first_where(it => it.id == id) else return

@@ -6,6 +6,7 @@ import ../profile { Profile }
 import ../session
 import ../world
 import ./line { LineOfTeachers }
+import ./map
 
 fn schooling_of(bird: Profile) -> Text {
   teacher = bird.teacher else return "It has had no teacher."
@@ -40,6 +41,7 @@ pub view BirdCard() {
           "Season {bird.age} of its {lifespan}. {schooling_of(bird)} {company_of(bird, not controls.is_looking_back)}"
         </p>
         <Route bird={bird}/>
+        if not controls.is_looking_back { <Carry bird={bird}/> }
         if controls.is_line_open and session.traced is some(traced) {
           <LineOfTeachers name={bird.name} traced={traced}/>
         } else if bird.energy is not none {
@@ -74,11 +76,32 @@ view Route(bird: Profile) {
       }
       <li>"Home"</li>
     </ol>
-  } else if controls.is_looking_back {
+  } else if controls.is_looking_back or bird.is_displaced {
     <p>"It has no way home yet."</p>
   } else {
     <p>"It has no way home yet, and is learning the landmarks that it passes, in green."</p>
   }
+}
+
+view Carry(bird: Profile) {
+  <div class="carry">
+    <button
+      class="small"
+      aria-pressed={controls.is_carrying}
+      aria-describedby="carry-note"
+      disabled={bird.is_in_basket}
+      on.click={map.toggle_carrying()}
+    >
+      "Carry it"
+    </button>
+    <p id="carry-note">
+      if bird.is_in_basket {
+        "It’s in its basket, so it can’t be carried."
+      } else if bird.is_displaced {
+        "It was carried, so it won’t learn this way."
+      }
+    </p>
+  </div>
 }
 
 test "a bird that waits in its basket isn't said to be flying" {

@@ -22,7 +22,11 @@ var is_open = false
 pub fn open() { @is_open = true }
 
 pub fn press_key(event: KeyEvent) {
-  if event.key == "Escape" { controls.close_line() }
+  if event.key == "Escape" {
+    controls.close_line()
+    controls.stop_carrying()
+  }
+
   match @listener.press(event, commands) else return {
     :pause => controls.toggle_pause()
     :hide_birds => controls.toggle_birds()
@@ -44,10 +48,14 @@ pub view Help() {
       <p>
         "A bird’s teacher is the partner that knew the way on the flight that gave it its first route. Its line is that teacher, then that one’s teacher, and so on to a founder, which found its own way. Trace a line to see the route that each one taught, and which was the last to know a tower or a lake that has gone. A bird may also have picked up a bend from a later partner, which its line doesn’t show."
       </p>
+      <p>
+        "To test what a bird knows, press “Carry it” while it’s in the air, and then the map. It’s put down there with its partner, and flies home by what it remembers. It doesn’t learn that way, since a route has to run from its flock’s release site."
+      </p>
       <h3>"Things to try"</h3>
       <ul>
         <li>"Put a tower beside a route, wait a few seasons, and take it away."</li>
         <li>"Trace a follower of a tradition, and choose its oldest lesson."</li>
+        <li>"Carry a follower off its route, and see whether it still bends."</li>
         <li>"Drag a lake bit by bit, to push a flock out of its way."</li>
         <li>"Lay fog over a tradition, so that it can’t be passed on."</li>
         <li>"Turn daring down to nothing, and see what lasts."</li>
@@ -55,7 +63,7 @@ pub view Help() {
       <h3>"Keys"</h3>
       <Sheet commands={commands}/>
       <p>
-        "With the focus on the map, the arrows slide it, and Enter puts a thing down or else follows the bird that’s nearest the middle. On a thing’s name, the arrows move it. Escape closes a bird’s line."
+        "With the focus on the map, the arrows slide it, and Enter puts a thing or a carried bird down, or else follows the bird that’s nearest the middle. On a thing’s name, the arrows move it. Escape closes a bird’s line, or calls off carrying it."
       </p>
       <footer><button on.click={@is_open = false}>"Close"</button></footer>
     </Dialog>

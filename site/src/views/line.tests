@@ -9,7 +9,7 @@ with test_tabs
 const lake = vec2(4300, 500)
 const trace_a_follower = "Trace a follower of Dunmere’s lake"
 
-fn season_in(tab: BrowserTab) -> Int {
+pub fn season_in(tab: BrowserTab) -> Int {
   tab.texts(css(".season"))[0].strip_prefix("Season ")?.to_int() else panic("there's no season")
 }
 

@@ -23,9 +23,22 @@ var grip: Grip? = none
 var pointers = gestures.Pointers.new()
 var is_over_feature = false
 
+// A touch ends with a click on whatever is under the finger by then. If it has put something down,
+// that could be a "Remove" button that has only just appeared.
+var is_touch_spent = false
+
+// The next press puts down a thing or a bird, and it's never both.
+live is_placing = @tool is not none or controls.is_carrying
+
 pub fn choose_tool(kind: FeatureKind) {
   controls.return_to_present()
+  controls.stop_carrying()
   @tool = if @tool == kind { none } else { kind }
+}
+
+pub fn toggle_carrying() {
+  @tool = none
+  controls.toggle_carrying()
 }
 
 fn point_under(event: PointerEvent) -> Vec2 {
@@ -42,6 +55,12 @@ fn feature_at(point: Vec2) -> Feature? {
 }
 
 fn put_down(point: Vec2) {
+  if controls.is_carrying {
+    controls.stop_carrying()
+    session.ask(:carry(Place.nearest_to(point)))
+    return
+  }
+
   kind = @tool.take() else return
   controls.return_to_present()
   session.ask(:add(kind, Place.nearest_to(point)))
@@ -50,7 +69,8 @@ fn put_down(point: Vec2) {
 fn press(event: PointerEvent) {
   if event.button != 0 { return }
   point = point_under(event)
-  if @tool is not none {
+  @is_touch_spent = @is_placing
+  if @is_placing {
     put_down(point)
     return
   }
@@ -87,10 +107,10 @@ fn cancel(event: PointerEvent) {
 fn press_key(event: KeyEvent) {
   camera = session.camera
   if event.key == "Enter" {
-    if @tool is none {
-      session.ask(:follow(camera.center, 20_000))
-    } else {
+    if @is_placing {
       put_down(camera.center + vec2(0, -1500) / camera.zoom)
+    } else {
+      session.ask(:follow(camera.center, 20_000))
     }
   }
 
@@ -110,13 +130,14 @@ pub view MapView() {
       role="img"
       aria-label="A map of the countryside at dusk, where six flocks of pigeons fly home to one loft."
       tabindex="0"
-      class.placing={@tool is not none}
+      class.placing={@is_placing}
       class.grabbable={@is_over_feature}
       on.mount={await session.play(element)}
       on.pointerdown={press(event)}
       on.pointermove={move(event)}
       on.pointerup={lift(event)}
       on.pointercancel={cancel(event)}
+      on.touchend={if @is_touch_spent { event.prevent_default() }}
       on.wheel.prevent={session.move_camera(gestures.wheel(event, always_zooms: true))}
       on.keydown={press_key(event)}
     ></canvas>
@@ -130,7 +151,7 @@ pub view MapView() {
     if session.has_gpu == true and controls.past_season is none {
       for ghost in session.ghosts if ghost.fate is not :straightened(_) { <Epitaph ghost={ghost}/> }
     }
-    if session.has_gpu == true and not controls.is_looking_back {
+    if session.has_gpu == true and not controls.is_looking_back and not controls.is_carrying {
       for feature in session.features key feature.id {
         <Marker at={feature.at.point()}><Pin feature={feature}/></Marker>
       }

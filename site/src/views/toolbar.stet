@@ -16,6 +16,8 @@ pub view Toolbar() {
   <div class="toolbar">
     if map.tool is some(kind) {
       <p class="hint" role="status">"Press the map to put it down. {effect_of(kind)}"</p>
+    } else if controls.is_carrying and session.followed is some(bird) {
+      <p class="hint" role="status">"Press the map to put {bird.name} down."</p>
     }
     <div class="tray" role="group" aria-label="Change the land">
       <Tool kind={:tower} name="Add a tower"><Icon name={icons.tower_control}/></Tool>
