@@ -36,7 +36,11 @@ pub fn Memory.new(site: Place) -> Memory {
 }
 
 // Whether this flight began somewhere else than the release site.
-pub fn Memory.is_displaced(self) -> Bool { @flight.track[0] != @site }
+pub fn Memory.is_displaced(self) -> Bool {
+  claim result == (@flight.track.first() != @site)
+
+  @flight.track[0] != @site
+}
 
 // A route runs from the release site. If part of the way counted, no whole flight could beat it.
 pub fn Memory.has_flown_the_whole_way(self) -> Bool {

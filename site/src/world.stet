@@ -8,6 +8,7 @@ import ./history { History }
 import ./land { Feature, FeatureKind, Land, on_the_map }
 import ./landmarks { Countryside }
 import ./lineage { Line, Lineage, is_true_record }
+import ./memory { Memory }
 import ./nature { Nature }
 import ./place { Place }
 
@@ -47,6 +48,12 @@ pub type World {
   claim every method except [pass_time, tick, carry] {
     identical(@colony.birds, old @colony.birds) and identical(@colony.pairs, old @colony.pairs)
   }
+  // Until a bird is carried, each flight begins at its release site, and so can become a route.
+  claim every method except [carry] {
+    every perch, bird in @colony.birds {
+      if bird.memory.is_displaced() { (old @colony.birds)[perch].memory.is_displaced() }
+    }
+  }
   // Only time writes a line.
   claim every method except [pass_time, tick] { identical(@lineage, old @lineage) }
   claim @lineage.lines.size == @colony.birds.size
@@ -60,6 +67,8 @@ const first_features: List<Feature> = [
 ]
 
 pub fn World.new(seed: Int, birds_per_flock: Size = flock_size) -> World {
+  claim every bird in result.colony.birds { not bird.memory.is_displaced() }
+
   colony = Colony(seed, birds_per_flock)
   World {
     land: Land { countryside: Countryside(seed), features: first_features },
@@ -82,6 +91,7 @@ pub fn World.pass_time(edit self, seconds: F32) {
   claim spares_the_viewer(old self, self)
   claim never uses Colony.tick except [World.tick]
   claim never uses Lineage.note_arrivals except [World.tick]
+  claim never uses Memory.carry_to
 
   @between_ticks += seconds * ticks_per_second
   while @between_ticks >= 1 {
