@@ -39,3 +39,37 @@ Open the page with a touch screen at 375 × 553, don't zoom, and wait for season
 - **The page, on a software GPU.** I carried a bird twice, and to the loft, opened one line over another, chose rows that are no longer kept, declined and agreed to a new countryside with a line open, and took 150 random steps.
 
 I didn't try a real GPU or a real phone.
+
+## 2027-01-09, of 8d2012d
+The code is the same as for the review above, so its bugs still stand. This one looked elsewhere, and found two small ones.
+
+### Bugs, worst first
+**1. The news of a fallen tower names the wrong flock.**
+
+Open the page, press 8×, and touch nothing until season 33, when the tower at (-3971, -2281) falls. The toast should name Birchover, as the notebook does with "Birchover's tower". Of the 425 birds that bend for it, 372 are Birchover's, and the rest are Ashby's.
+
+The toast says "A storm has toppled the tower on the way from Ashby." But the tower that Ashby's stream flies by, at (-4443, 516), is still standing. So the news points at the wrong tower, and no card in the notebook matches it. The first countryside is always the same, so this comes on any visit that's left alone that long. The toast and the notebook also disagree in season 57 of `World(3)`.
+
+**2. A new countryside can begin frozen, if it's started while the GPU is away.**
+
+Remove lake 5 in season 6, and take the GPU away with `tab.lose_gpu(missing_for: 5s)`. Before it's back, press "Trace a follower", which seems to do nothing, and then "New countryside" and "Start again".
+
+The new world should run once the GPU returns. But 30 seconds later it's still in season 1, with 1× lit and Pause off. The things have no buttons, and the notebook says "Time is stopped", though no line is shown and there's nothing to close. Escape frees it, and nothing is lost.
+
+### For the owner to decide
+The first two start from the first countryside, with the land's own changes off. I moved tower 3 by four presses of an arrow as season 6 began, and ran to season 16. Both follow README.md's rules.
+
+- **Is a bend pointless while its birds fly to the same tower, 1 km on?** After Right, the tower stands at (2200, 3500), and the page lists its old spot as a tradition: "No living bird saw it, yet 191 bend for it." In a run without the page, all 166 followers that had routes had the standing tower on their lists. Removing that tower, which 385 birds remembered, left no ghost.
+- **Should a tower that's moved along a flock's bend lose that flock?** After Up, it stands at (1200, 2500). In a run without the page, 388 of Elmstead's birds and 20 of Dunmere's remembered it. On the page, removing it gave "Dunmere's tower", with 63 birds. Elmstead's old bend passed near that spot anyway, and has by then been called straightened. If the tower stands there from the start, it leaves "Elmstead's tower", with 434.
+- **Should a finger be able to drag a thing by its ×?** At 390 × 800, a lake is 44 px across, and its × covers much of its lower half. A drag from 12 px below its middle does nothing, and a tap there removes it, with no undo.
+- **Should a pinch put a carried bird down?** An upright phone has no zoom buttons. After "Carry it", I pinched to find the spot. The first finger put the bird down, and the map didn't zoom.
+
+### What I tried, and found sound
+- **A page that's left open.** It ran to season 122 without a panic. Its memory stayed between 53 and 61 MB from season 26 on.
+- **Narrow gaps.** I tried 18 walls of six lakes, each with a gap of 330 to 500 m, on or off the flock's straight way. After ten seasons, none of that flock's routes crossed the water.
+- **Carrying behind water.** I made 1,724 carries to a grid of dry spots, with the opening lakes, a wall of three, or three round the loft. Every bird got home dry.
+- **Ghosts and time.** I tried lakes that stood for half a season to two, against the same world without them, and things that were put back on their own traditions for a while. I also removed the opening things during season 1. One that goes before its flock first gets home leaves no ghost, even after half a season.
+- **Dialogs and keys.** Escape in a dialog leaves an open line or a waiting carry as it was. The shortcuts do nothing behind a dialog, and work from a slider or the switch.
+- **The pointer and the screen.** I let go of a drag over the notebook, pinched in and out, carried a bird on a map that was zoomed and slid at twice the pixel density, and lost the GPU with a line open.
+
+I didn't try a real GPU or a real phone either, and didn't go over what README.md calls proved.
