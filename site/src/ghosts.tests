@@ -103,6 +103,18 @@ test "a lake that's nudged off the old way and removed at once leaves a ghost wh
   expect only_ghost(world).feature.at == lake_spot
 }
 
+test "a new lake that's nudged before it has rested leaves its ghost where it was put" {
+  var world = World(1, birds_per_flock: 30)
+  for id in 0..5 { world.remove(id) }
+  put = Place { x: -1950, y: -2350 }
+  world.add(:lake, put)
+  for _ in 0..70 { world.tick() }
+  world.move(5, Place { x: -1750, y: -2500 })
+  for _ in 0..40 { world.tick() }
+  world.remove(5)
+  expect only_ghost(world).feature.at == put
+}
+
 test "a lake that's drawn out of a flock's way bit by bit leaves its ghost behind" {
   var world = settled_world(:lake, lake_spot)
   for step in 1..=10 {
@@ -361,6 +373,57 @@ test "a ghost's number is the lowest that no ghost of its flock and kind has" {
 
     expect ghost.free_number(namesakes + others) == free
   }
+}
+
+// Three steps of 250 m each, as the arrow keys make: tower 1 north, lake 2 east and tower 3 south.
+fn nudge_three(edit world: World) {
+  for step in 1..=3 {
+    world.move(0, Place { x: -4500, y: 700 - 250 * step })
+    world.move(1, Place { x: 2700 + 250 * step, y: -2700 })
+    world.move(2, Place { x: 1200, y: 3500 + 250 * step })
+  }
+}
+
+fn after_nudges(ticks: Int) -> World {
+  var world = World(1)
+  run_seasons(edit world, 5)
+  nudge_three(edit world)
+  for _ in 0..ticks { world.tick() }
+  for id in 0..3 { world.remove(id) }
+  world
+}
+
+fn spots_in(world: World) -> List<(Int, Int)> {
+  world.haunting.ghosts.map(ghost => (Int(ghost.feature.at.x), Int(ghost.feature.at.y)))
+}
+
+fn counts_in(world: World) -> List<Int> { world.haunting.ghosts.map(ghost => ghost.followers) }
+
+const old_spots: List<(Int, Int)> = [(-4500, 700), (2700, -2700), (1200, 3500)]
+
+test "things that are nudged and removed at once leave the traditions that they would have" {
+  set_time_limit(5m)
+  var world = after_nudges(0)
+  expect titles_in(world) == "Ashby’s tower, Coldwell’s lake, Elmstead’s tower"
+  expect spots_in(world) == old_spots and counts_in(world) == [582, 392, 390]
+
+  run_seasons(edit world, 7)
+  expect world.haunting.ghosts.all(ghost => ghost.fate == :tradition)
+  expect counts_in(world) == [417, 305, 286]
+}
+
+test "a ghost is on the old spot if birds haven't caught up with a nudge" {
+  set_time_limit(5m)
+  world = after_nudges(48)
+  expect titles_in(world) == "Ashby’s tower, Coldwell’s lake, Elmstead’s tower"
+  expect spots_in(world) == old_spots and counts_in(world) == [589, 395, 391]
+}
+
+test "a ghost is on the new spot once birds have caught up with a nudge" {
+  set_time_limit(5m)
+  world = after_nudges(288)
+  expect spots_in(world) == [(-4500, -50), (3450, -2700), (1200, 4250)]
+  expect counts_in(world) == [338, 315, 312]
 }
 
 // ## Anywhere, in any countryside
