@@ -508,6 +508,70 @@ test "a ghost is where its lake stood, however that came and went" (flock: Flock
     == [spot]
 }
 
+// Any two such spots are within a tower's radius of each other, so a step between them is a nudge.
+data Nearby { east: i8, south: i8 }
+
+fn Nearby.of(self, spot: Place) -> Place {
+  Place { x: spot.x + Int(@east) * 2, y: spot.y + Int(@south) * 2 }
+}
+
+table Cause | kind: FeatureKind | spot: Place {
+  tower     | :tower            | tower_spot
+  lake      | :lake             | lake_spot
+}
+
+// The thing stands for under a season, on either side of the half that birds need to catch up.
+type Ticks = Int where 0 <= it < ticks_per_season
+
+data Stay { at: Nearby, ticks: Ticks }
+
+test "a ghost is where its thing last stood for half a season" (cause: Cause, stays: [Stay; 3]) {
+  set_time_limit(10m)
+  var world = settled_world(cause.kind, cause.spot)
+  var spot = cause.spot, caught_up_with = cause.spot, stood = 5 * ticks_per_season
+  for stay in stays {
+    to = stay.at.of(cause.spot)
+    world.move(5, to)
+    for _ in 0..stay.ticks { world.tick() }
+    if stay.ticks > 0 {
+      (spot, stood) = (to, stay.ticks + (if to == spot { stood } else { 0 }))
+    }
+
+    if stood >= 72 { caught_up_with = spot }
+
+    var removed = copy world
+    removed.remove(5)
+    expect only_ghost(removed).feature.at == caught_up_with
+  }
+}
+
+// Two things of a kind are put down together, and one of them may have been nudged earlier.
+data Twins { cause: Cause, second: Nearby, earlier: Stay }
+
+test "nudging things just before removing them changes nothing in the notebook" (
+  twins: Twins,
+  nudges: [Nearby; 2],
+) {
+  set_time_limit(10m)
+  (kind, spot) = (twins.cause.kind, twins.cause.spot)
+  var plain = World(1, birds_per_flock: 30)
+  for id in 0..5 { plain.remove(id) }
+  for at in [spot, twins.second.of(spot)] { plain.add(kind, at) }
+  run_seasons(edit plain, 5)
+  plain.move(5, twins.earlier.at.of(spot))
+  for _ in 0..twins.earlier.ticks { plain.tick() }
+
+  var nudged = copy plain
+  for k, nudge in nudges { nudged.move(5 + k, nudge.of(spot)) }
+  for id in [5, 6] {
+    plain.remove(id)
+    nudged.remove(id)
+    expect nudged.haunting.ghosts == plain.haunting.ghosts
+  }
+
+  expect not plain.haunting.ghosts.is_empty()
+}
+
 type Hundreds = Int where -9 <= it <= 9
 
 type Visit = follows | overlaps | comes_and_goes
