@@ -140,31 +140,42 @@ fn Ghost.has_faded(self, season: Int) -> Bool {
   @fate is :straightened(since) and season - since >= seasons_to_fade
 }
 
-// Follows a tower or a lake until it's taken away. `feature` is how it stands now, since the tick
-// at which it `moved`. It's nudged from where it last `rested`, and the nudges began from `first`.
-// `old_ways` are the ways that birds flew before it came.
+// Follows a tower or a lake until it's taken away. `feature` is how the birds last met it, as they
+// have since it `moved`. It's nudged from where it last `rested`, and the nudges began from
+// `first`. Until it has rested anywhere, `put` is how it was put down. `old_ways` are the ways that
+// birds flew before it came.
 data Anchor {
   feature: Feature,
   moved: Int,
   rested: Feature,
   first: Feature,
+  put: Feature?,
   came: Int,
   old_ways: Ways,
 }
 
 fn Anchor.new(feature: Feature, colony: Colony) -> Anchor {
-  (moved, came) = (colony.ticks, colony.ticks)
-  Anchor { feature, moved, rested: feature, first: feature, came, old_ways: Ways.of(colony) }
+  (moved, came, old_ways) = (colony.ticks, colony.ticks, Ways.of(colony))
+  Anchor { feature, moved, rested: feature, first: feature, put: feature, came, old_ways }
 }
 
 fn Anchor.is_settled(self, tick: Int) -> Bool { tick - @came >= ticks_to_settle }
 
-// Returns false if the feature has been taken off its spot, and not just nudged.
-fn Anchor.follow(edit self, feature: Feature, tick: Int) -> Bool {
+// This is false if the feature has gone, or has been taken off its spot and not just nudged.
+fn Anchor.holds(self, land: Land, tick: Int) -> Bool {
+  land.features.any(it => it.id == @feature.id and (not @is_settled(tick) or @rested.covers(it.at)))
+}
+
+// Birds have now flown over the land as it was left at that tick.
+fn Anchor.follow(edit self, land: Land, tick: Int) {
+  feature = land.features.first_where(it => it.id == @feature.id) else return
   if not @is_settled(tick) { (@rested, @first) = (feature, feature) }
-  if not @rested.covers(feature.at) { return false }
   if feature != @feature { (@feature, @moved) = (feature, tick) }
-  true
+}
+
+// Where its ghost may go, best first. A nudge doesn't count until birds have caught up with it.
+fn Anchor.spots(self) -> List<Feature> {
+  if @put is some(put) and put.covers(@rested.at) { [put] } else { [@rested, @first] }
 }
 
 // It has come to rest on the ghost's spot, and accounts for most of its followers. A lake must also
@@ -197,6 +208,7 @@ pub type Haunting {
   anchors: List<Anchor> = [],
   next_id: Int = 0,
 }
+  claim every ghost in @ghosts { ghost.id < @next_id }
   // No two ghosts have the same flock, kind and number.
   claim every later in 0..@ghosts.size {
     every earlier in 0..later {
@@ -223,25 +235,19 @@ spec fn keeps_every_ghost(before: Haunting, after: Haunting) -> Bool {
   every ghost in before.ghosts { after.ghosts.any(it => identical(it, ghost)) }
 }
 
-// Leaves a ghost for each settled feature that has gone, or has been moved off its spot.
+// Leaves a ghost for each settled feature that has gone, or has been moved off its spot. A nudge
+// changes nothing here, since no bird meets it until the next tick.
 pub fn Haunting.notice_changes(edit self, land: Land, colony: Colony) {
-  claim every ghost in old @ghosts {
-    @ghosts.any(it => identical(it, ghost)) or land.features.any(it => is_on_its_spot(it, ghost))
+  claim keeps_every_ghost(old self, self)
+  claim every anchor in @anchors {
+    land.features.has(anchor.feature)
+      or ((old @anchors).any(it => it.feature == anchor.feature)
+        and land.features.any(it => it.id == anchor.feature.id))
   }
 
-  claim every anchor in @anchors { land.features.has(anchor.feature) }
-
   first_new_id = @next_id
-  var anchors = replace(edit @anchors, [])
-  for edit anchor in anchors {
-    match land.features.first_where(feature => feature.id == anchor.feature.id) {
-      some(feature) => if anchor.follow(feature, colony.ticks) {
-        @anchors.push(anchor)
-      } else {
-        @let_go(anchor, [anchor.rested, anchor.first], colony)
-      }
-      none => @let_go(anchor, [anchor.feature, anchor.rested, anchor.first], colony)
-    }
+  for anchor in replace(edit @anchors, []) {
+    if anchor.holds(land, colony.ticks) { @anchors.push(anchor) } else { @let_go(anchor, colony) }
   }
 
   for feature in land.features {
@@ -257,7 +263,7 @@ fn Haunting.lay_ghosts(edit self, colony: Colony, is_tried: fn(Ghost) -> Bool) {
   claim @anchors.map(it => it.feature) == old @anchors.map(it => it.feature)
   claim every ghost in old @ghosts {
     @ghosts.any(it => identical(it, ghost))
-      or (old @anchors).any(it => is_on_its_spot(it.feature, ghost))
+      or (is_tried(ghost) and (old @anchors).any(it => is_on_its_spot(it.feature, ghost)))
   }
 
   for ghost in replace(edit @ghosts, []) {
@@ -269,12 +275,11 @@ fn Haunting.lay_ghosts(edit self, colony: Colony, is_tried: fn(Ghost) -> Bool) {
   }
 }
 
-// Birds may not have caught up with a nudge, so the ghost takes the latest spot that they bend for.
-fn Haunting.let_go(edit self, anchor: Anchor, spots: [Feature], colony: Colony) {
+fn Haunting.let_go(edit self, anchor: Anchor, colony: Colony) {
   claim keeps_every_ghost(old self, self) and identical(@anchors, old @anchors)
 
   if not anchor.is_settled(colony.ticks) { return }
-  for spot in spots {
+  for spot in anchor.spots() {
     if @raise(spot, anchor.old_ways, colony) { return }
   }
 }
@@ -292,6 +297,7 @@ fn Haunting.bring_to_rest(edit self, edit anchor: Anchor, colony: Colony) {
   claim keeps_every_ghost(old self, self) and anchor.feature == old anchor.feature
 
   was = replace(edit anchor.rested, anchor.feature)
+  anchor.put = none
 
   // Nudges add up to a move.
   if not anchor.first.covers(anchor.feature.at) {
@@ -305,7 +311,13 @@ fn Haunting.bring_to_rest(edit self, edit anchor: Anchor, colony: Colony) {
 pub fn Haunting.watch(edit self, land: Land, colony: Colony) {
   claim loses_no_bend(old self, self, land)
 
+  for edit anchor in @anchors { anchor.follow(land, colony.ticks - 1) }
+  prove every anchor in @anchors {
+    if land.features.any(it => it.id == anchor.feature.id) { land.features.has(anchor.feature) }
+  }
+
   @notice_changes(land, colony)
+  prove every anchor in @anchors { land.features.has(anchor.feature) }
   var anchors = replace(edit @anchors, [])
   for edit anchor in anchors {
     if colony.ticks - anchor.moved == ticks_to_settle { @bring_to_rest(edit anchor, colony) }
