@@ -15,6 +15,41 @@ test "left alone, the land goes on making detours and taking their causes away" 
   expect world.haunting.ghosts.any(ghost => ghost.feature.id > 4)
 }
 
+// A full-size world that has been left alone, with the news of that last tick still to be taken.
+fn left_alone(seed: Int, ticks: Int) -> World {
+  var world = World(seed)
+  world.is_restless = true
+  for _ in 1..ticks { world.tick() }
+  _ = world.take_news()
+  world.tick()
+  world
+}
+
+fn new_ghosts(world: World) -> List<Ghost> {
+  world.haunting.ghosts.filter(ghost => ghost.season == world.colony.season())
+}
+
+test "the news of a tower that stood nearer to another flock's way names the flock that bent" {
+  set_time_limit(10m)
+  var world = left_alone(1, 4608)
+  expect world.take_news() == ["A storm has toppled the tower on the way from Birchover."]
+  expect new_ghosts(world).map(it => (it.title(), it.followers)) == [("Birchover’s tower", 425)]
+}
+
+test "in another countryside, the news names Ashby and not Foxley" {
+  set_time_limit(10m)
+  var world = left_alone(7, 9216)
+  expect world.take_news() == ["A storm has toppled the tower on the way from Ashby."]
+  expect new_ghosts(world).map(ghost => ghost.title()) == ["Ashby’s tower"]
+}
+
+test "the news of a tower that leaves no ghost names the flock on whose way it stood" {
+  set_time_limit(10m)
+  var world = left_alone(3, 5760)
+  expect world.take_news() == ["A storm has toppled the tower on the way from Birchover."]
+  expect new_ghosts(world).is_empty()
+}
+
 test "fog drifts, and stays on the map" {
   var world = World(1, birds_per_flock: 1)
   world.is_restless = true
