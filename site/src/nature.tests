@@ -50,6 +50,25 @@ test "the news of a tower that leaves no ghost names the flock on whose way it s
   expect new_ghosts(world).is_empty()
 }
 
+test "the news of a thing's going names the same flock as its ghost" (seed: u8) {
+  set_time_limit(10m)
+  var world = World(seed, birds_per_flock: 6), ghosts_told_of = 0
+  world.is_restless = true
+  for _ in 0..80 * ticks_per_season {
+    before = world.haunting.ghosts.map(ghost => ghost.id)
+    world.tick()
+    news = world.take_news()
+    for ghost in world.haunting.ghosts {
+      if before.has(ghost.id) { continue }
+      expect news.size == 1 and news[0].contains(ghost.feature.kind.name)
+      expect Flock.all.filter(flock => news[0].contains(flock.label)) == [ghost.flock]
+      ghosts_told_of += 1
+    }
+  }
+
+  expect ghosts_told_of > 0
+}
+
 test "fog drifts, and stays on the map" {
   var world = World(1, birds_per_flock: 1)
   world.is_restless = true
