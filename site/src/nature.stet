@@ -13,20 +13,28 @@ const elbow_room = 2300
 
 pub type Change = vanishes(Feature) | appears(FeatureKind, Place)
 
-pub fn Change.news(self) -> Text {
+// `ghosts` are the notebook's, once the change has been made.
+pub fn Change.news(self, ghosts: [Ghost]) -> Text {
   match self {
-    :vanishes(feature) if feature.kind == :tower =>
-      "A storm has toppled the tower {whereabouts(feature.at)}."
-    :vanishes(feature) => "The lake {whereabouts(feature.at)} has dried up."
-    :appears(:tower, at) => "A tower has been built {whereabouts(at)}."
-    :appears(_, at) => "A flood has left a lake {whereabouts(at)}."
+    :vanishes(feature) => {
+      flock = ghosts.last_where(it => it.feature == feature)?.flock else nearest_flock(feature.at)
+      if feature.kind == :tower {
+        "A storm has toppled the tower {on_the_way(flock)}."
+      } else {
+        "The lake {on_the_way(flock)} has dried up."
+      }
+    }
+    :appears(:tower, at) => "A tower has been built {on_the_way(nearest_flock(at))}."
+    :appears(_, at) => "A flood has left a lake {on_the_way(nearest_flock(at))}."
   }
 }
 
-fn whereabouts(place: Place) -> Text {
-  flock = Flock.all.max_by(it => it.site.point().normalize_or_zero().dot(place.point()))
+fn on_the_way(flock: Flock) -> Text { "on the way from {flock.label}" }
+
+// The flock whose straight way home passes nearest, which needn't be the one that bends there.
+fn nearest_flock(place: Place) -> Flock {
+  Flock.all.max_by(it => it.site.point().normalize_or_zero().dot(place.point()))
     else panic("there are no flocks")
-  "on the way from {flock.label}"
 }
 
 // `wild` has the ids of the features that nature may still change, oldest first.

@@ -128,7 +128,7 @@ fn World.let_nature_act(edit self) {
     :appears(kind, at) => @nature.adopt(@add(kind, at) else return)
   }
 
-  @news.push(change.news())
+  @news.push(change.news(@haunting.ghosts))
 }
 
 // Returns what has happened since this was last called.
