@@ -43,3 +43,45 @@ test "a tower that no bird had time to see doesn't change a tradition's card" {
   expect card_of("Ashby’s tower", after_a_second_tower(0))
     == "Gone 8 seasons. No living bird saw it, yet 406 bend for it."
 }
+
+fn has_a_tower_near(spot: Place, world: World) -> Bool {
+  world.colony.birds.any(bird => {
+    route = bird.memory.route else return false
+    route.landmarks.any(it => it.kind == :tower and it.at.is_within(800, spot))
+  })
+}
+
+// A tower stands some way `east` and `south` of a tradition, in units of 7 m.
+data Visit { east: i8, south: i8, ticks: u8 }
+
+test "a tradition's card agrees with the routes of the living birds" (is_lake: Bool, visit: Visit) {
+  set_time_limit(10m)
+  spot = if is_lake { Place { x: 4300, y: 500 } } else { tower_spot }
+  var world = World(1, birds_per_flock: 20)
+  run(edit world, 720)
+  world.remove(if is_lake { 4 } else { 0 })
+  run(edit world, 1008)
+  world.add(:tower, Place { x: spot.x + Int(visit.east) * 7, y: spot.y + Int(visit.south) * 7 })
+
+  // The count may be up to 24 ticks old, and so may the words.
+  var is_known = false, steady_for = 24
+  for tick in 0..7 * ticks_per_season {
+    if tick == visit.ticks { world.remove(5) }
+    world.tick()
+    was_known = replace(edit is_known, has_a_tower_near(spot, world))
+    steady_for = if is_known == was_known { steady_for + 1 } else { 1 }
+    if steady_for < 24 { continue }
+    for ghost in world.haunting.ghosts.filter(
+      it => it.fate == :tradition and it.feature.at == spot
+    ) {
+      words = if is_known and not is_lake {
+        "A tower has stood here since, and"
+      } else {
+        "No living bird saw it, yet"
+      }
+
+      expect story_of(ghost, world.colony.season())
+        .ends_with(". {words} {ghost.followers} bend for it.")
+    }
+  }
+}
