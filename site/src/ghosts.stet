@@ -1,6 +1,6 @@
 // A ghost is the place where a tower or a lake used to be, and the count of birds that still bend
 // for it. Ghosts are the viewer's bookkeeping, and no bird can see one.
-import ./bird { Flock }
+import ./bird { Bird, Flock }
 import ./colony { Colony, ticks_per_season }
 import ./land { Feature, Land }
 import ./ways { Ways }
@@ -20,7 +20,8 @@ pub type Fate = remembered | tradition | straightened(season: Int)
 
 // Birds whose rings are below `first_late_ring` were alive when it went. `trend` has the latest
 // counts of its followers, and `old_ways` are the ways that birds flew before it came. `number`
-// tells it from others of its name.
+// tells it from others of its name. A tower `is_on_a_route` if, at the last count, a living bird's
+// route had it or another in its place.
 pub data Ghost {
   key id: Int,
   feature: Feature,
@@ -33,6 +34,7 @@ pub data Ghost {
   old_ways: Ways,
   fate: Fate = :remembered,
   number: Int = 1,
+  is_on_a_route: Bool = false,
 }
 
 pub fn Ghost.title(self) -> Text {
@@ -111,6 +113,10 @@ pub fn Ghost.newest_follower(self, colony: Colony) -> Size? {
 // The ghosts take turns to be counted, so that no one tick is slow.
 fn Ghost.has_its_turn(self, tick: Int) -> Bool { (tick + @id * 3) % ticks_per_survey == 0 }
 
+fn remembers_a_tower_by(feature: Feature, bird: Bird) -> Bool {
+  bird.memory.route?.landmarks.any(it => it.kind == :tower and feature.covers(it.at)) == true
+}
+
 fn Ghost.survey(edit self, colony: Colony) {
   spec is_remembered = any bird in colony.birds { bird.ring < old @first_late_ring }
   claim @id == old @id and @feature == old @feature
@@ -124,11 +130,22 @@ fn Ghost.survey(edit self, colony: Colony) {
     @fate == (if is_remembered { old @fate } else { Fate.tradition })
   }
 
+  spec has_a_tower_here = any bird in colony.birds {
+    bird.memory.route is some(route)
+      and any it in route.landmarks { it.kind == :tower and it.at.is_within(800, old @feature.at) }
+  }
+
+  claim if @fate == :tradition {
+    @is_on_a_route == (@feature.kind == :tower and has_a_tower_here)
+  }
+
   if @fate is :straightened(_) { return }
 
   @followers = @followers_of(@feature, colony)
   if @trend.size == longest_trend { _ = @trend.remove(0) }
   @trend.push(@followers)
+  @is_on_a_route =
+    @feature.kind == :tower and colony.birds.any(bird => remembers_a_tower_by(@feature, bird))
   if @followers * 6 < @first_followers {
     @fate = :straightened(colony.season())
   } else if colony.birds.all(bird => bird.ring >= @first_late_ring) {

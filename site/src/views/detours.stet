@@ -30,6 +30,8 @@ fn story_of(ghost: Ghost, season: Int) -> Text {
 
   match ghost.fate {
     :remembered => "{gone}, and {ghost.followers} birds still bend for it."
+    :tradition if ghost.is_on_a_route =>
+      "{gone}. A tower has stood here since, and {ghost.followers} bend for it."
     :tradition => "{gone}. No living bird saw it, yet {ghost.followers} bend for it."
     :straightened(since) =>
       "The bend outlasted it by {(since - ghost.season).with_noun("season", "seasons")}."
