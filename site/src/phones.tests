@@ -1,0 +1,53 @@
+// What may lie over what, on a phone's screen.
+import shading { vec2 }
+import test_tabs { BoundingBox, BrowserTab, css, wait }
+import ./looking { open_world, pixel_of }
+import ./world { World }
+
+with test_tabs
+
+const phones: List<(Int, Int)> = [
+  (320, 520), (360, 640), (375, 553), (390, 664), (390, 800), (412, 780), (667, 375), (844, 390),
+]
+
+fn resize(tab: BrowserTab, screen: (Int, Int)) {
+  tab.resize(screen.0, screen.1)
+  wait(200ms)
+}
+
+fn are_apart(boxes: [BoundingBox], others: [BoundingBox]) -> Bool {
+  not boxes.any(box => others.any(other => box.overlaps(other)))
+}
+
+fn names_in(tab: BrowserTab) -> List<BoundingBox> {
+  names = tab.bounding_boxes(css(".site"))
+  expect names.size == 6
+  names
+}
+
+// The opening towers and lakes, each with all that it reaches, and their Remove buttons.
+fn things_in(tab: BrowserTab) -> List<BoundingBox> {
+  World(1, birds_per_flock: 1).land.features.filter(it => it.kind != :fog).flat_map(it => {
+    reach = vec2(1, 1) * F32(it.kind.radius)
+    corner = pixel_of(tab, it.at.point() - reach)
+    width = F64((pixel_of(tab, it.at.point() + reach) - corner).x)
+    [
+      BoundingBox { x: F64(corner.x), y: F64(corner.y), width, height: width },
+      tab.bounding_box("Remove {it.kind.name} {it.id + 1}"),
+    ]
+  })
+}
+
+test "on a phone, the toolbar hides no name or thing, and a finger can remove Elmstead's tower" {
+  set_time_limit(10m)
+  screen = phones[each(0..phones.size)]
+  tab = open_world(is_phone: true)
+  resize(tab, screen)
+  expect are_apart(tab.bounding_boxes(css(".tray")), names_in(tab) + things_in(tab))
+
+  button = tab.bounding_box("Remove tower 3")
+  tab.finger_down(css("canvas"), button.x + button.width / 2.0, button.y + button.height / 2.0)
+  tab.finger_up()
+  wait(200ms)
+  expect not tab.is_visible("Remove tower 3") and tab.attribute("Pause", "aria-pressed") == "false"
+}
