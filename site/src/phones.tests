@@ -51,3 +51,36 @@ test "on a phone, the toolbar hides no name or thing, and a finger can remove El
   wait(200ms)
   expect not tab.is_visible("Remove tower 3") and tab.attribute("Pause", "aria-pressed") == "false"
 }
+
+// Those phones, and a spread of others, upright and on their sides.
+fn all_screens() -> List<(Int, Int)> {
+  var screens = copy phones
+  for short in [320, 344, 360, 375, 390, 430] {
+    for long in [568, 610, 640, 660, 740, 932] { screens.extend([(short, long), (long, short)]) }
+  }
+
+  screens
+}
+
+fn is_in_view(box: BoundingBox, screen: (Int, Int)) -> Bool {
+  0.0 <= box.x <= F64(screen.0) - box.width and 0.0 <= box.y <= F64(screen.1) - box.height
+}
+
+test "on any phone, each of the toolbar's buttons suits a finger, and none of it hides anything" {
+  set_time_limit(10m)
+  tab = open_world(is_phone: true)
+  tab.click("Pause")
+
+  // Fog has the longest hint.
+  tab.click("Add fog")
+  for screen in all_screens() {
+    resize(tab, screen)
+    buttons = tab.bounding_boxes(css(".toolbar button"))
+    expect buttons.size == 8 and buttons.all(it => it.width >= 44.0 and it.height >= 44.0)
+    for k, button in buttons { expect are_apart([button], buttons[..k]) }
+
+    (parts, names) = (tab.bounding_boxes(css(".tray, .hint")) + buttons, names_in(tab))
+    expect parts.all(it => is_in_view(it, screen)) and names.all(it => it.y >= 0.0)
+    expect are_apart(parts, names + things_in(tab))
+  }
+}
