@@ -108,11 +108,14 @@ aside footer { display: flex; gap: 0.5rem; margin-top: auto; }
 @media (max-aspect-ratio: 1) {
   main { grid-template: 58% 42% / 100%; }
   aside { border-left: 0; border-top: 1px solid var(--rule); }
+  .pin .name:not(:focus) { width: 0; padding: 0; overflow: hidden; }
+  .toasts { --map-width: 100vw; --map-height: 58vh; }
+}
+
+@media (max-aspect-ratio: 1), (max-height: 500px) {
   .season { top: 0.6rem; left: 0.9rem; font-size: 1.2rem; }
   .site, .epitaph { font-size: 0.75rem; }
   .site.northern { translate: 0 -2.2rem; }
-  .pin .name:not(:focus) { width: 0; padding: 0; overflow: hidden; }
-  .toasts { --map-width: 100vw; --map-height: 58vh; }
 }
 
 /* A smaller map only has room for the newest toast. On an upright phone, that goes beside the season. */
@@ -120,6 +123,33 @@ aside footer { display: flex; gap: 0.5rem; margin-top: auto; }
   .toast:has(~ .toast) { display: none; }
 }
 
-@media (max-width: 600px) and (max-aspect-ratio: 1) {
+/* A phone's map has no room to spare, so the toolbar has a strip below it, and the hint lies over the notebook. */
+@media (max-width: 600px) and (orientation: portrait), (max-height: 500px) {
+  .stage { container-type: inline-size; --strip: 48px; }
+  .map { bottom: var(--strip); }
+  .toolbar { inset: auto 0 0; height: var(--strip); align-items: center; justify-content: space-evenly; gap: 0; }
+  .tray { gap: 0; padding: 0; border: 0; }
+  .tray button { width: 44px; height: 44px; padding: 0; }
+  .tray .wide-only { display: none; }
+  .hint { position: absolute; inset: 100% 0 auto; padding: 0.4rem 0.7rem; font-size: 0.8rem; line-height: 1.25; background: #27334f; }
+}
+
+/* The strip only holds seven buttons, so the last goes in the map's empty corner. */
+@container (max-width: 351px) {
+  .tray:last-child { position: absolute; right: 2px; bottom: 100%; }
+}
+
+@media (max-width: 600px) and (orientation: portrait) {
+  main { grid-template-rows: clamp(58%, 100vw + 4rem, 66%) minmax(0, 1fr); }
   .toasts { --width: calc(100vw - 8rem); --toasts-inset: 0.3rem 0.3rem auto auto; }
+}
+
+@media (max-height: 500px) and (orientation: landscape) {
+  main { --notebook: min(22rem, 100vw - 312px); grid-template-columns: 1fr var(--notebook); }
+  .hint { inset: auto auto 0 100%; width: var(--notebook); }
+}
+
+/* A tall phone does have room, above and below the land. */
+@media (360px <= width <= 600px) and (max-aspect-ratio: 9 / 16), (390px <= width <= 600px) and (max-aspect-ratio: 13 / 22) {
+  .hint { inset: auto 0 100%; background: none; }
 }

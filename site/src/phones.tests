@@ -46,7 +46,7 @@ test "on a phone, the toolbar hides no name or thing, and a finger can remove El
   expect are_apart(tab.bounding_boxes(css(".tray")), names_in(tab) + things_in(tab))
 
   button = tab.bounding_box("Remove tower 3")
-  tab.finger_down(css("canvas"), button.x + button.width / 2.0, button.y + button.height / 2.0)
+  tab.finger_down(css("main"), button.x + button.width / 2.0, button.y + button.height / 2.0)
   tab.finger_up()
   wait(200ms)
   expect not tab.is_visible("Remove tower 3") and tab.attribute("Pause", "aria-pressed") == "false"
