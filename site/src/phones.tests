@@ -1,6 +1,6 @@
 // What may lie over what, on a phone's screen.
 import shading { vec2 }
-import test_tabs { BoundingBox, BrowserTab, css, wait }
+import test_tabs { BoundingBox, BrowserTab, becomes_true, css, wait }
 import ./looking { open_world, pixel_of }
 import ./world { World }
 
@@ -82,5 +82,33 @@ test "on any phone, each of the toolbar's buttons suits a finger, and none of it
     (parts, names) = (tab.bounding_boxes(css(".tray, .hint")) + buttons, names_in(tab))
     expect parts.all(it => is_in_view(it, screen)) and names.all(it => it.y >= 0.0)
     expect are_apart(parts, names + things_in(tab))
+  }
+}
+
+fn expect_a_clear_toast(tab: BrowserTab, screen: (Int, Int)) {
+  toast = tab.bounding_box(css(".toast"))
+  expect is_in_view(toast, screen) and toast.width >= 200.0
+  expect are_apart([toast], tab.bounding_boxes(css(".site, .season, .tray, .hint")))
+}
+
+fn pause_at(news: Str, tab: BrowserTab) {
+  tab.click("8×")
+  expect becomes_true(10s, () => tab.is_visible(news))
+  tab.click("Pause")
+}
+
+test "on a phone, the news of a storm and of a tradition is wide, and covers no name or button" {
+  set_time_limit(10m)
+  tab = open_world(is_phone: true)
+  for news in [
+    "A storm has toppled the tower on the way from Ashby.",
+    "The last bird that knew Ashby’s tower has retired. The bend goes on.",
+  ] {
+    pause_at(news, tab)
+    for screen in phones {
+      resize(tab, screen)
+      expect tab.is_visible(news)
+      expect_a_clear_toast(tab, screen)
+    }
   }
 }
