@@ -112,3 +112,23 @@ test "on a phone, the news of a storm and of a tradition is wide, and covers no 
     }
   }
 }
+
+test "on any phone, a long toast is wide and clear, and is on the map if the phone is tall" {
+  set_time_limit(10m)
+  tab = open_world(is_phone: true)
+  tab.click("Let the land change by itself")
+  wait(2s)
+  tab.click("Remove tower 3")
+  pause_at("The last bird that knew Elmstead’s tower has retired. The bend goes on.", tab)
+  tab.click("Add fog")
+
+  // A toast stays for as long as it has the focus.
+  tab.focus("Dismiss")
+  for screen in all_screens() {
+    resize(tab, screen)
+    expect_a_clear_toast(tab, screen)
+    if screen.0 >= 360 and screen.1 >= 740 {
+      expect not tab.bounding_box(css(".toast")).overlaps(tab.bounding_box(css("aside")))
+    }
+  }
+}
