@@ -528,3 +528,22 @@ test "the news of four traditions covers no flock's name, no control and none of
     }
   }
 }
+
+test "a window that only has room for one toast shows the newest" {
+  set_time_limit(10m)
+  tab = open_world()
+  tab.click("8×")
+  expect becomes_true(8s, () => tab.has_text(css("main"), "A storm has toppled"))
+  tab.click("Pause")
+  for _ in 0..13 {
+    tab.press("f")
+    tab.press_in(css("canvas"), "enter")
+  }
+
+  for (width, height) in screens {
+    tab.resize(width, height)
+    wait(200ms)
+    expect tab.is_visible("The map is full. Remove something first.")
+    expect tab.is_visible("A storm has toppled the tower on the way from Ashby.") == (width == 1280)
+  }
+}
