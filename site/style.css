@@ -120,7 +120,7 @@ aside footer { display: flex; gap: 0.5rem; margin-top: auto; }
 
 /* A smaller map only has room for the newest toast. On an upright phone, that goes beside the season. */
 @media (max-width: 1200px), (max-height: 500px) {
-  .toast:has(~ .toast) { display: none; }
+  .toast ~ .toast { display: none; }
 }
 
 /* A phone's map has no room to spare, so the toolbar has a strip below it, and the hint lies over the notebook. */
