@@ -118,12 +118,12 @@ aside footer { display: flex; gap: 0.5rem; margin-top: auto; }
   .site.northern { translate: 0 -2.2rem; }
 }
 
-/* A smaller map only has room for the newest toast. On an upright phone, that goes beside the season. */
+/* A smaller map only has room for the newest toast. */
 @media (max-width: 1200px), (max-height: 500px) {
   .toast ~ .toast { display: none; }
 }
 
-/* A phone's map has no room to spare, so the toolbar has a strip below it, and the hint lies over the notebook. */
+/* A phone's map has no room to spare, so the toolbar has a strip below it, and the hint and the toast lie over the notebook. */
 @media (max-width: 600px) and (orientation: portrait), (max-height: 500px) {
   .stage { container-type: inline-size; --strip: 48px; }
   .map { bottom: var(--strip); }
@@ -141,15 +141,18 @@ aside footer { display: flex; gap: 0.5rem; margin-top: auto; }
 
 @media (max-width: 600px) and (orientation: portrait) {
   main { grid-template-rows: clamp(58%, 100vw + 4rem, 66%) minmax(0, 1fr); }
-  .toasts { --width: calc(100vw - 8rem); --toasts-inset: 0.3rem 0.3rem auto auto; }
+  .toasts { --width: calc(100vw - 1rem); --toasts-inset: auto 0.5rem 0.5rem auto; }
 }
 
 @media (max-height: 500px) and (orientation: landscape) {
   main { --notebook: min(22rem, 100vw - 312px); grid-template-columns: 1fr var(--notebook); }
   .hint { inset: auto auto 0 100%; width: var(--notebook); }
+  .toasts { --width: calc(var(--notebook) - 1rem); --toasts-inset: 0.5rem 0.5rem auto auto; }
 }
 
-/* A tall phone does have room, above and below the land. */
+/* A tall phone does have room: for the hint below the land, and for three lines of news beside the season. */
 @media (360px <= width <= 600px) and (max-aspect-ratio: 9 / 16), (390px <= width <= 600px) and (max-aspect-ratio: 13 / 22) {
   .hint { inset: auto 0 100%; background: none; }
+  .toasts { --width: calc(100vw - 8rem); --toasts-inset: 0.2rem 0.3rem auto auto; }
+  .toast { margin: 0; padding-block: 0.2rem; }
 }

@@ -507,7 +507,7 @@ test "the toolbar covers no zoom button" {
   }
 }
 
-test "the news of four traditions covers no flock's name, no control and none of the notebook" {
+test "the news of four traditions covers no name or control, nor the notebook if the map has room" {
   set_time_limit(10m)
   tab = open_world()
   tab.click("Let the land change by itself")
@@ -523,9 +523,13 @@ test "the news of four traditions covers no flock's name, no control and none of
     wait(200ms)
     toasts = tab.bounding_boxes(css(".toast"))
     expect toasts.size == (if width == 1280 { 3 } else { 1 })
-    for other in tab.bounding_boxes(css(".site, .season, .tray, .zoom button, aside")) {
+    for other in tab.bounding_boxes(css(".site, .season, .tray, .zoom button")) {
       expect not toasts.any(toast => overlaps(toast, other))
     }
+
+    // Only a phone on its side has no room on the map.
+    notebook = tab.bounding_box(css("aside"))
+    expect toasts.any(toast => overlaps(toast, notebook)) == (height == 390)
   }
 }
 
