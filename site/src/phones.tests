@@ -79,7 +79,8 @@ test "on any phone, each of the toolbar's buttons suits a finger, and none of it
     expect buttons.size == 8 and buttons.all(it => it.width >= 44.0 and it.height >= 44.0)
     for k, button in buttons { expect are_apart([button], buttons[..k]) }
 
-    (parts, names) = (tab.bounding_boxes(css(".tray, .hint")) + buttons, names_in(tab))
+    (parts, names) =
+      (tab.bounding_boxes(css(".tray, .hint, .zoom button")) + buttons, names_in(tab))
     expect parts.all(it => is_in_view(it, screen)) and names.all(it => it.y >= 0.0)
     expect are_apart(parts, names + things_in(tab))
   }
