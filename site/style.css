@@ -148,6 +148,7 @@ aside footer { display: flex; gap: 0.5rem; margin-top: auto; }
   main { --notebook: min(22rem, 100vw - 312px); grid-template-columns: 1fr var(--notebook); }
   .hint { inset: auto auto 0 100%; width: var(--notebook); }
   .toasts { --width: calc(var(--notebook) - 1rem); --toasts-inset: 0.5rem 0.5rem auto auto; }
+  .zoom { right: calc(50% - 4.5rem); }
 }
 
 /* A tall phone does have room: for the hint below the land, and for three lines of news beside the season. */
