@@ -401,6 +401,7 @@ test "the keys pause, choose a tool and open the help" {
   expect not tab.is_visible("Things to try")
   tab.press("?")
   expect tab.is_visible("Things to try")
+  expect tab.has_text(css(".help"), "Lay fog on the birds’ routes")
   tab.click("Close")
   expect not tab.is_visible("Things to try")
 }

@@ -57,7 +57,7 @@ pub view Help() {
         <li>"Trace a follower of a tradition, and choose its oldest lesson."</li>
         <li>"Carry a follower off its route, and see whether it still bends."</li>
         <li>"Drag a lake bit by bit, to push a flock out of its way."</li>
-        <li>"Lay fog over a tradition, so that it can’t be passed on."</li>
+        <li>"Lay fog on the birds’ routes by a tradition, so that it can’t be passed on."</li>
         <li>"Turn daring down to nothing, and see what lasts."</li>
       </ul>
       <h3>"Keys"</h3>
