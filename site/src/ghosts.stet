@@ -283,7 +283,13 @@ fn Haunting.lay_ghosts(edit self, colony: Colony, is_tried: fn(Ghost) -> Bool) {
       or (is_tried(ghost) and (old @anchors).any(it => is_on_its_spot(it.feature, ghost)))
   }
 
-  for ghost in replace(edit @ghosts, []) {
+  spec ghosts = @ghosts
+  for at, ghost in replace(edit @ghosts, []) {
+    // No ghost that's still to come has the name of one that has been kept.
+    invariant every kept in @ghosts {
+      every later in at..ghosts.size { not is_called(kept, ghosts[later], ghosts[later].number) }
+    }
+
     if is_tried(ghost) and @anchors.find_where(it => it.is_cause_of(ghost, colony)) is some(k) {
       @anchors[k].carry_on(ghost.feature, ghost.old_ways, colony)
     } else {
