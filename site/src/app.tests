@@ -7,6 +7,7 @@ import ./looking {
   is_red_roof, is_violet, is_water, is_white, look, open_world, pixel_of, point_at,
 }
 import ./place { Place }
+import ./views/line { run_until, season_in }
 
 with test_tabs
 
@@ -197,6 +198,26 @@ test "looking back shows an old season's lines and the land as it was" {
   expect tab.texts(css(".season")) == ["Season 4"] and not is_near(tab, lake, 0, is_water)
 }
 
+test "Escape, letting a bird go and unpausing don't end looking back, but a speed does" {
+  set_time_limit(10m)
+  tab = open_world()
+  tab.click("8×")
+  run_until(tab, 6)
+  tab.click("pick one for me")
+  tab.click("Pause")
+  wait(100ms)
+  tab.type("Look back", "2")
+  for step in ["escape", "Stop following", "Pause"] {
+    if step == "escape" { tab.press(step) } else { tab.click(step) }
+    wait(200ms)
+    expect season_in(tab) == 2 and tab.is_visible("Time is stopped") and tab.count(css(".pin")) == 0
+  }
+
+  expect tab.attribute("Pause", "aria-pressed") == "false"
+  tab.click("3×")
+  expect season_in(tab) == 6 and tab.is_visible("Remove tower 3")
+}
+
 test "a thing that's put down while looking back comes into view" {
   set_time_limit(10m)
   tab = open_world()
@@ -219,6 +240,26 @@ test "the page says why nothing more can be put on a full map" {
   }
 
   expect tab.is_visible("The map is full. Remove something first.")
+}
+
+test "the buttons that add things are disabled just while the map is full" {
+  set_time_limit(10m)
+  tab = open_world()
+  tools = ["Add a tower", "Add a lake", "Add fog"]
+  tab.click("Pause")
+  for _ in 0..11 {
+    tab.click("Add fog")
+    tab.press_in(css("canvas"), "enter")
+  }
+
+  wait(200ms)
+  expect tab.count(css(".pin")) == 16 and tools.all(tool => tab.is_disabled(tool))
+  tab.click("Remove tower 1")
+  wait(200ms)
+  for tool in tools {
+    tab.click(tool)
+    expect tab.attribute(tool, "aria-pressed") == "true"
+  }
 }
 
 test "however a thing is put down, it appears or the page says why not" {
@@ -392,6 +433,24 @@ test "a storm topples a tower, and its bend becomes a tradition" {
   expect tab.texts(css(".detours .fate")) == ["Tradition"]
 }
 
+test "daring birds straighten a bend, and the page says so" {
+  set_time_limit(10m)
+  tab = open_world()
+  tab.click("Let the land change by itself")
+  tab.click("8×")
+  run_until(tab, 6)
+  tab.click("Remove tower 3")
+  tab.type("Daring", "50")
+  wait(100ms)
+  trace = "Trace a follower of Elmstead’s tower"
+  expect tab.is_visible(trace) and tab.count(css(".epitaph")) == 1
+
+  news = "The bend for Elmstead’s tower has been straightened."
+  expect becomes_true(15s, () => tab.is_visible(news)) and season_in(tab) <= 16
+  expect tab.texts(css(".detours .fate")) == ["Straightened"]
+  expect not tab.is_visible(trace) and tab.count(css(".epitaph")) == 0
+}
+
 test "the keys pause, choose a tool and open the help" {
   tab = open_tab("/")
   tab.press("p")
@@ -421,6 +480,28 @@ test "a new countryside starts from the first season, with everything back in pl
   expect tab.count(css("article")) == 0 and tab.texts(css(".season")) == ["Season 1"]
   expect is_near(tab, vec2(4300, 500), 0, is_water)
     and not is_near(tab, vec2(-1200, 200), 2, is_gold)
+}
+
+test "a new countryside runs at 1×, and keeps all else that the viewer had set" {
+  set_time_limit(10m)
+  tab = open_world()
+  tab.type("Daring", "30")
+  tab.type("Tolerance", "1500")
+  tab.click("Let the land change by itself")
+  tab.press("b")
+  tab.click("Zoom in")
+  wait(2s)
+  for button in ["8×", "Pause", "Add fog"] { tab.click(button) }
+  pin = tab.bounding_box("Remove lake 2")
+  expect season_in(tab) > 1
+
+  for button in ["New countryside", "Start again"] { tab.click(button) }
+  wait(200ms)
+  expect season_in(tab) == 1 and tab.attribute("Pause", "aria-pressed") == "false"
+  expect ["1×", "Hide the birds", "Add fog"].all(it => tab.attribute(it, "aria-pressed") == "true")
+  expect tab.texts(css("output")) == ["30% of flights try a short cut", "partners split at 1,500 m"]
+  expect not tab.is_checked("Let the land change by itself")
+  expect tab.bounding_box("Remove lake 2") == pin and tab.is_enabled("Zoom out")
 }
 
 test "a new countryside asks first, and only a yes loses the world" {
@@ -466,6 +547,25 @@ test "the world and its lines come back after the GPU is lost" {
   wait(5s)
   look(tab)
   expect is_near(tab, vec2(-1200, 200), 4, is_gold) and tab.count(css(".pin")) == 4
+}
+
+// README.md gives this as a limit, so whoever mends it should take that out too.
+test "a line that's asked for while the GPU is away freezes a new countryside until Escape" {
+  set_time_limit(10m)
+  tab = open_world()
+  wait(2s)
+  tab.click("Remove lake 5")
+  wait(100ms)
+  tab.lose_gpu(missing_for: 5s)
+  for button in ["Trace a follower of Dunmere’s lake", "New countryside", "Start again"] {
+    tab.click(button)
+  }
+
+  wait(10s)
+  expect season_in(tab) == 1 and tab.is_visible("Time is stopped")
+  tab.press("escape")
+  wait(2s)
+  expect season_in(tab) > 1
 }
 
 test "on a phone, everything fits and a finger can drag a lake" {

@@ -426,6 +426,30 @@ test "a ghost is on the new spot once birds have caught up with a nudge" {
   expect counts_in(world) == [338, 315, 312]
 }
 
+// Each stay is how far south of the loft tower 1 is put, and for how many ticks.
+fn ghost_after(stays: [(Int, Int)], start: World) -> (Int, Int) {
+  var world = copy start
+  for (y, ticks) in stays {
+    world.move(0, Place { x: -4500, y })
+    for _ in 0..ticks { world.tick() }
+  }
+
+  world.remove(0)
+  ghost = only_ghost(world)
+  expect ghost.title() == "Ashby’s tower" and ghost.feature.at.x == -4500
+  (ghost.feature.at.y, ghost.followers)
+}
+
+test "birds catch up with a nudge after 72 ticks in a row on one spot" {
+  set_time_limit(5m)
+  var world = World(1)
+  run_seasons(edit world, 5)
+  expect ghost_after([(450, 71)], world) == (700, 592)
+  expect ghost_after([(450, 72)], world) == (450, 570)
+  expect ghost_after([(450, 40), (200, 0), (450, 32)], world) == (450, 570)
+  expect ghost_after([(450, 40), (200, 1), (450, 31)], world) == (700, 591)
+}
+
 // ## Anywhere, in any countryside
 // These judge by the tracks that the birds remember, and share nothing with the notebook's rule.
 

@@ -50,6 +50,18 @@ test "the news of a tower that leaves no ghost names the flock on whose way it s
   expect new_ghosts(world).is_empty()
 }
 
+test "the news of a thing that has come names the flock on whose way it stands" {
+  set_time_limit(10m)
+  for (seed, ticks, news) in [
+    (1, 1728, "A tower has been built on the way from Ashby."),
+    (1, 2880, "A tower has been built on the way from Foxley."),
+    (3, 4032, "A flood has left a lake on the way from Elmstead."),
+  ] {
+    var world = left_alone(seed, ticks)
+    expect world.take_news() == [news]
+  }
+}
+
 test "the news of a thing's going names the same flock as its ghost" (seed: u8) {
   set_time_limit(10m)
   var world = World(seed, birds_per_flock: 6), ghosts_told_of = 0

@@ -13,6 +13,22 @@ fn card_of(title: Str, world: World) -> Text {
   story_of(ghost, world.colony.season())
 }
 
+test "a tower that's moved 800 m leaves no ghost, and one that's moved 801 m leaves one at once" {
+  set_time_limit(10m)
+  var nudged = World(1)
+  run(edit nudged, 720)
+  var moved = copy nudged
+  nudged.move(0, Place { x: -4500, y: 1500 })
+  expect nudged.haunting.ghosts.is_empty()
+
+  moved.move(0, Place { x: -4500, y: 1501 })
+  ghosts = copy moved.haunting.ghosts
+  expect ghosts.map(ghost => ghost.feature.at) == [tower_spot]
+  expect card_of("Ashby’s tower", moved) == "It has just gone, and 582 birds still bend for it."
+  moved.remove(0)
+  expect moved.haunting.ghosts == ghosts
+}
+
 // Ashby's tower goes as season 6 begins. Once it's a tradition, another stands there for a while.
 fn after_a_second_tower(ticks: Int) -> World {
   var world = World(1)

@@ -13,7 +13,7 @@ pub fn season_in(tab: BrowserTab) -> Int {
   tab.texts(css(".season"))[0].strip_prefix("Season ")?.to_int() else panic("there's no season")
 }
 
-fn run_until(tab: BrowserTab, season: Int) {
+pub fn run_until(tab: BrowserTab, season: Int) {
   while season_in(tab) < season { wait(500ms) }
 }
 
@@ -129,6 +129,35 @@ test "whatever ends looking back closes the line, and a press on the map doesn't
     wait(100ms)
     expect tab.count(css(".line")) == 0 and tab.is_visible("Slide to look back")
   }
+}
+
+test "a thing stays chosen while a line is open, and putting it down returns to the present" {
+  set_time_limit(10m)
+  tab = without_the_lake(6)
+  tab.click("Pause")
+  tab.click("Add a lake")
+  for step in ["escape", "trace", "row", "slide"] {
+    match step {
+      "escape" => tab.press("escape")
+      "trace" => tab.click(trace_a_follower)
+      "row" => tab.click(teachers_in(tab)[0])
+      else => tab.type("Look back", "1")
+    }
+
+    wait(100ms)
+    expect tab.attribute("Add a lake", "aria-pressed") == "true"
+    expect tab.has_text(css(".hint"), "Press the map to put it down. Birds fly round a lake")
+    expect tab.count(css(".line")) == (if step == "escape" { 0 } else { 1 })
+    expect tab.count(css(".line [aria-current=true]")) == (if step == "row" { 1 } else { 0 })
+  }
+
+  bird = tab.texts(css(".bird h3"))
+  expect season_in(tab) == 1 and bird.size == 1
+  tab.press_in(css("canvas"), "enter")
+  wait(200ms)
+  expect tab.is_visible("Remove lake 6") and tab.count(css(".line, .hint")) == 0
+  expect season_in(tab) == 6 and tab.attribute("Pause", "aria-pressed") == "true"
+  expect tab.texts(css(".bird h3")) == bird
 }
 
 test "a bird that has no route has no line to trace" {
