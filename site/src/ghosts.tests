@@ -1,5 +1,5 @@
 import ./bird { Bird }
-import ./colony { Temperament }
+import ./colony { Temperament, ticks_per_season }
 import ./land { FeatureKind }
 import ./place { Meters, Place }
 import ./referee { lives_in }

@@ -3,7 +3,7 @@ import shading { Vec2 }
 import ./bird { Bird }
 import ./colony { Colony, Temperament, ticks_per_season }
 import ./fairness { can_get_home, is_fair_carry, is_fair_tick }
-import ./ghosts { Haunting }
+import ./haunting { Haunting }
 import ./history { History }
 import ./land { Feature, FeatureKind, Land, on_the_map }
 import ./landmarks { Countryside }
