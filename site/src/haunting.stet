@@ -1,9 +1,8 @@
 // The notebook's ghosts: when one is left, when it's counted, and when it's dropped.
-import ./anchors { Anchor, ticks_to_settle }
+import ./anchors { Anchor, Vacancy }
 import ./colony { Colony }
 import ./ghosts { Ghost, is_called }
 import ./land { Feature, Land }
-import ./ways { Ways }
 
 pub type Haunting {
   pub readonly ghosts: List<Ghost> = [],
@@ -37,8 +36,31 @@ spec fn keeps_every_ghost(before: Haunting, after: Haunting) -> Bool {
   every ghost in before.ghosts { after.ghosts.any(it => identical(it, ghost)) }
 }
 
-// Leaves a ghost for each settled feature that has gone, or has been moved off its spot. A nudge
-// changes nothing here, since no bird meets it until the next tick.
+// This is called after each tick.
+pub fn Haunting.watch(edit self, land: Land, colony: Colony) {
+  claim loses_no_bend(old self, self, land)
+
+  @follow_things(land)
+  @notice_changes(land, colony)
+  @rest_things(colony)
+  @drop_faded_ghosts(colony.season())
+  @drop_explained_ghosts(colony, ghost => ghost.has_its_turn(colony.ticks))
+  @survey_ghosts(colony)
+}
+
+// ## The things that stand
+
+fn Haunting.follow_things(edit self, land: Land) {
+  claim identical(@ghosts, old @ghosts)
+  claim every anchor in @anchors {
+    if land.features.any(it => it.id == anchor.feature.id) { land.features.has(anchor.feature) }
+  }
+
+  for edit anchor in @anchors { anchor.follow(land) }
+}
+
+// Leaves a ghost for each thing that has gone, or has been moved off its spot, and anchors each
+// that's new. A nudge changes nothing here, since no bird meets it until the next tick.
 pub fn Haunting.notice_changes(edit self, land: Land, colony: Colony) {
   claim keeps_every_ghost(old self, self)
   claim every anchor in @anchors {
@@ -48,20 +70,49 @@ pub fn Haunting.notice_changes(edit self, land: Land, colony: Colony) {
   }
 
   first_new_id = @next_id
-  for anchor in replace(edit @anchors, []) {
-    if anchor.holds(land, colony.ticks) { @anchors.push(anchor) } else { @let_go(anchor, colony) }
-  }
+  vacancies = @anchors.filter(anchor => not anchor.holds(land)).map(anchor => anchor.vacancy())
+  @anchors.retain(anchor => anchor.holds(land))
+  for vacancy in vacancies { @leave_ghost(vacancy, colony) }
 
   for feature in land.features {
     if feature.kind == :fog or @anchors.any(anchor => anchor.feature.id == feature.id) { continue }
     @anchors.push(Anchor(feature, colony))
   }
 
-  @lay_ghosts(colony, ghost => ghost.id >= first_new_id)
+  @drop_explained_ghosts(colony, ghost => ghost.id >= first_new_id)
 }
 
-// A bend isn't pointless while it has a cause. That takes a count, so only some ghosts are tried.
-fn Haunting.lay_ghosts(edit self, colony: Colony, is_tried: fn(Ghost) -> Bool) {
+fn Haunting.rest_things(edit self, colony: Colony) {
+  claim keeps_every_ghost(old self, self)
+  claim @anchors.map(it => it.feature) == old @anchors.map(it => it.feature)
+
+  for k in 0..@anchors.size {
+    if @anchors[k].rest_if_caught_up(colony) is some(vacancy) { @leave_ghost(vacancy, colony) }
+  }
+}
+
+// ## The ghosts
+
+// There's none if too few birds bend for each of the spots.
+fn Haunting.leave_ghost(edit self, vacancy: Vacancy, colony: Colony) {
+  claim keeps_every_ghost(old self, self) and identical(@anchors, old @anchors)
+
+  for spot in vacancy.spots {
+    var ghost = Ghost.of(@next_id, spot, vacancy.old_ways, colony) else continue
+    ghost.number = ghost.free_number(@ghosts)
+    @next_id += 1
+    @ghosts.push(ghost)
+    return
+  }
+}
+
+fn Haunting.drop_faded_ghosts(edit self, season: Int) {
+  @ghosts.retain(ghost => not ghost.has_faded(season))
+}
+
+// A bend isn't pointless while it has a cause, so its ghost goes, and the cause inherits the bend.
+// Finding one takes a count, so only some ghosts are tried.
+fn Haunting.drop_explained_ghosts(edit self, colony: Colony, is_tried: fn(Ghost) -> Bool) {
   claim @anchors.map(it => it.feature) == old @anchors.map(it => it.feature)
   claim every ghost in old @ghosts {
     @ghosts.any(it => identical(it, ghost))
@@ -76,64 +127,14 @@ fn Haunting.lay_ghosts(edit self, colony: Colony, is_tried: fn(Ghost) -> Bool) {
     }
 
     if is_tried(ghost) and @anchors.find_where(it => it.is_cause_of(ghost, colony)) is some(k) {
-      @anchors[k].carry_on(ghost.feature, ghost.old_ways, colony)
+      @anchors[k].inherit_bend(ghost.feature, ghost.old_ways, colony)
     } else {
       @ghosts.push(ghost)
     }
   }
 }
 
-fn Haunting.let_go(edit self, anchor: Anchor, colony: Colony) {
-  claim keeps_every_ghost(old self, self) and identical(@anchors, old @anchors)
-
-  if not anchor.is_settled(colony.ticks) { return }
-  for spot in anchor.spots() {
-    if @raise(spot, anchor.old_ways, colony) { return }
-  }
-}
-
-// Returns whether enough birds bend for the feature to leave a ghost.
-fn Haunting.raise(edit self, feature: Feature, old_ways: Ways, colony: Colony) -> ignorable Bool {
-  var ghost = Ghost.of(@next_id, feature, old_ways, colony) else return false
-  ghost.number = ghost.free_number(@ghosts)
-  @next_id += 1
-  @ghosts.push(ghost)
-  true
-}
-
-fn Haunting.bring_to_rest(edit self, edit anchor: Anchor, colony: Colony) {
-  claim keeps_every_ghost(old self, self) and anchor.feature == old anchor.feature
-
-  was = replace(edit anchor.rested, anchor.feature)
-  anchor.put = none
-
-  // Nudges add up to a move.
-  if not anchor.first.covers(anchor.feature.at) {
-    old_ways = replace(edit anchor.old_ways, Ways.of(colony))
-    @raise(replace(edit anchor.first, anchor.feature), old_ways, colony)
-    anchor.carry_on(was, old_ways, colony)
-  }
-}
-
-// This is called after each tick.
-pub fn Haunting.watch(edit self, land: Land, colony: Colony) {
-  claim loses_no_bend(old self, self, land)
-
-  for edit anchor in @anchors { anchor.follow(land, colony.ticks - 1) }
-  prove every anchor in @anchors {
-    if land.features.any(it => it.id == anchor.feature.id) { land.features.has(anchor.feature) }
-  }
-
-  @notice_changes(land, colony)
-  prove every anchor in @anchors { land.features.has(anchor.feature) }
-  var anchors = replace(edit @anchors, [])
-  for edit anchor in anchors {
-    if colony.ticks - anchor.moved == ticks_to_settle { @bring_to_rest(edit anchor, colony) }
-  }
-
-  @anchors = anchors
-  @ghosts.retain(ghost => not ghost.has_faded(colony.season()))
-  @lay_ghosts(colony, ghost => ghost.has_its_turn(colony.ticks))
+fn Haunting.survey_ghosts(edit self, colony: Colony) {
   for edit ghost in @ghosts {
     if ghost.has_its_turn(colony.ticks) { ghost.survey(colony) }
   }
