@@ -34,7 +34,7 @@ view Page() {
   <main class="dark" on.keydown={help.press_key(event)}>
     <div class="stage">
       <MapView/>
-      <p class="season">"Season {controls.past_season else session.season}"</p>
+      <p class="season">"Season {controls.outlook.past_season() else session.season}"</p>
       <Toolbar/>
     </div>
     <aside>

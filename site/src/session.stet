@@ -24,7 +24,6 @@ pub var camera = Camera {}
 pub var features: List<Feature> = []
 pub var ghosts: List<Ghost> = []
 pub var followed: Profile? = none
-pub var traced: Trace? = none
 pub var separations = 0
 pub var season = 1
 pub var first_kept_season = 1
@@ -34,7 +33,7 @@ pub type Request =
   | move(id: Int, to: Place)
   | remove(id: Int)
   | follow(near: Vec2, reach: F32)
-  | let_go
+  | stop_following
   | carry(to: Place)
   | trace_line
   | trace_follower(ghost_id: Int)
@@ -61,7 +60,7 @@ pub fn follow_any() {
 
 pub fn start_again() {
   controls.play_at(1)
-  controls.stop_carrying()
+  controls.act(:call_off)
   ask(:start_again(Random.below(1_000_000)))
 }
 
@@ -116,10 +115,8 @@ fn draw(canvas: HTMLCanvasElement, world: World, lines: Lines, seconds: F32) {
     camera: @camera,
     seconds,
     shows_birds: controls.shows_birds,
-    past_season: controls.past_season,
+    outlook: controls.outlook,
     followed: @followed_perch,
-    is_line_open: controls.is_line_open,
-    chosen_row: controls.chosen_row,
   })
 }
 
@@ -136,14 +133,13 @@ fn grant(edit world: World, request: Request) {
     :move(id, to) => world.move(id, to)
     :remove(id) => world.remove(id)
     // A stray press on the map mustn't change whose line is open, or who's being carried.
-    :follow(point, reach) => if not controls.is_line_open and not controls.is_carrying {
+    :follow(point, reach) => if controls.outlook is not :line(_) and controls.hand != :bird {
       flying = pigeons.in_the_air(world, @followed_perch)
       @followed_perch = pigeons.bird_near(flying, @camera.zoom, point, reach)
     }
-    :let_go => {
+    :stop_following => {
       @followed_perch = none
-      controls.close_line()
-      controls.stop_carrying()
+      controls.act(:call_off)
     }
     :carry(to) => world.carry(@followed_perch else return, to)
     :trace_line => open_line(world, @followed_perch else return)
@@ -160,9 +156,9 @@ fn grant(edit world: World, request: Request) {
 
 // The world stands still while a line is open, so it's only traced once.
 fn open_line(world: World, perch: Size) {
-  line = Trace.of(world, perch) else return
-  (@followed_perch, @traced) = (perch, line)
-  controls.open_line()
+  traced = Trace.of(world, perch) else return
+  @followed_perch = perch
+  controls.act(:open_line(traced))
   Window.focus("line")
   Window.scroll_to("line")
 }

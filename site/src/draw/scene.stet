@@ -2,6 +2,7 @@
 import browser
 import gpu
 import graphics { Frame, RenderPass }
+import ../activity { Outlook }
 import ../camera { Camera }
 import ../ghosts { Ghost }
 import ../land { Feature }
@@ -15,22 +16,21 @@ import ./pigeons { Pigeon }
 import ./spotlight { Mark }
 import ./weather
 
-// What the viewer has chosen to see. `past_season` is none while they're watching the present, and
-// `followed` is a bird's perch. That bird's line may be open, and one of its rows chosen.
+// What the viewer has chosen to see. `followed` is a bird's perch.
 pub data Viewing {
   camera: Camera,
   seconds: F32,
   shows_birds: Bool,
-  past_season: Int?,
+  outlook: Outlook,
   followed: Size?,
-  is_line_open: Bool,
-  chosen_row: Int?,
 }
 
 fn Viewing.brightness_of_lines(self) -> F32 {
-  if @is_line_open { return 0.1 }
-  if @past_season is not none { return 1 }
-  if @followed is none { 0.8 } else { 0.5 }
+  match @outlook {
+    :present => if @followed is none { 0.8 } else { 0.5 }
+    :past(_) => 1
+    :line(_) => 0.1
+  }
 }
 
 pub fn draw(canvas: HTMLCanvasElement, world: World, lines: Lines, viewing: Viewing) {
@@ -43,29 +43,30 @@ pub fn draw(canvas: HTMLCanvasElement, world: World, lines: Lines, viewing: View
     zoom: viewing.camera.zoom,
   }
 
-  is_todays_land = viewing.past_season is none
-  is_present = is_todays_land and not viewing.is_line_open
-  features = world.features_in(viewing.past_season else world.colony.season())
-  ghosts = world.haunting.ghosts.filter(_ => is_todays_land)
-  followed = if is_present { viewing.followed } else { none }
+  past_season = viewing.outlook.past_season()
+  features = world.features_in(past_season else world.colony.season())
+  ghosts = world.haunting.ghosts.filter(_ => past_season is none)
   frame.render_to_screen(paint.dusk, (edit pass) => {
     pass.camera = rectangle
     draw_ground(edit pass, world.land.countryside, features, look)
-    lines.draw(edit pass, world, viewing.past_season, viewing.brightness_of_lines(), look)
+    lines.draw(edit pass, world, past_season, viewing.brightness_of_lines(), look)
 
     // A new lake would be lost under the old lines that cross it, so they're sunk beneath the
     // water.
     draw_lakes(edit pass, features, 0.8, look)
-    if is_present and viewing.shows_birds {
-      draw_pigeons(edit pass, pigeons.in_the_air(world, followed), look)
+    if viewing.shows_birds and not viewing.outlook.is_looking_back() {
+      draw_pigeons(edit pass, pigeons.in_the_air(world, viewing.followed), look)
     }
 
     draw_rings(edit pass, ghosts, look)
     draw_buildings(edit pass, buildings.tall(features, ghosts), look)
     draw_fog(edit pass, features, look)
-    if followed is some(perch) { draw_marks(edit pass, spotlight.marks(world, perch), look) }
-    if viewing.is_line_open and viewing.followed is some(perch) {
-      draw_marks(edit pass, spotlight.line_marks(world, perch, viewing.chosen_row), look)
+    perch = viewing.followed else return
+    match viewing.outlook {
+      :present => draw_marks(edit pass, spotlight.marks(world, perch), look)
+      :past(_) => {}
+      :line(line) =>
+        draw_marks(edit pass, spotlight.line_marks(world, perch, line.chosen_row), look)
     }
   })
 }

@@ -6,7 +6,6 @@ import ../profile { Profile }
 import ../session
 import ../world
 import ./line { LineOfTeachers }
-import ./map
 
 fn schooling_of(bird: Profile) -> Text {
   teacher = bird.teacher else return "It has had no teacher."
@@ -32,7 +31,7 @@ pub view BirdCard() {
           <button
             class="ghost icon small"
             aria-label="Stop following"
-            on.click={session.ask(:let_go)}
+            on.click={session.ask(:stop_following)}
           >
             <Icon name={icons.x}/>
           </button>
@@ -42,8 +41,8 @@ pub view BirdCard() {
         </p>
         <Route bird={bird}/>
         if not controls.is_looking_back { <Carry bird={bird}/> }
-        if controls.is_line_open and session.traced is some(traced) {
-          <LineOfTeachers name={bird.name} traced={traced}/>
+        if controls.outlook is :line(open) {
+          <LineOfTeachers name={bird.name} traced={open.traced.value} chosen_row={open.chosen_row}/>
         } else if bird.energy is not none {
           <button class="small" on.click={session.ask(:trace_line)}>"Trace its line"</button>
         }
@@ -60,7 +59,7 @@ pub view BirdCard() {
 
 view Route(bird: Profile) {
   if bird.energy is some(energy) {
-    is_drawn = controls.is_line_open or not controls.is_looking_back
+    is_drawn = controls.outlook is not :past(_)
     <p>
       "Its way home{if is_drawn { ", in white," } else { "" }} cost {energy.with_commas()} energy:"
     </p>
@@ -87,10 +86,10 @@ view Carry(bird: Profile) {
   <div class="carry">
     <button
       class="small"
-      aria-pressed={controls.is_carrying}
+      aria-pressed={controls.hand == :bird}
       aria-describedby="carry-note"
       disabled={bird.is_in_basket}
-      on.click={map.toggle_carrying()}
+      on.click={controls.act(:toggle_carrying)}
     >
       "Carry it"
     </button>

@@ -3,7 +3,6 @@ import widgets/dialog { Dialog }
 import widgets/shortcuts { Command, Listener, Sheet }
 import ../controls
 import ../land { FeatureKind }
-import ./map
 
 type Action = pause | hide_birds | choose(FeatureKind) | explain
 
@@ -22,15 +21,12 @@ var is_open = false
 pub fn open() { @is_open = true }
 
 pub fn press_key(event: KeyEvent) {
-  if event.key == "Escape" {
-    controls.close_line()
-    controls.stop_carrying()
-  }
+  if event.key == "Escape" { controls.act(:call_off) }
 
   match @listener.press(event, commands) else return {
     :pause => controls.toggle_pause()
     :hide_birds => controls.toggle_birds()
-    :choose(kind) => map.choose_tool(kind)
+    :choose(kind) => controls.act(:choose_thing(kind))
     :explain => open()
   }
 }

@@ -18,11 +18,15 @@ fn ending_of(traced: Trace) -> Text {
 
 fn is_kept(season: Int) -> Bool { season >= session.first_kept_season }
 
-pub view LineOfTeachers(name: Str, traced: Trace) {
+pub view LineOfTeachers(name: Str, traced: Trace, chosen_row: Int?) {
   <div class="line" id="line" tabindex="-1" role="group" aria-label="{name}’s line">
     <header>
       <h4>"{name}’s line"</h4>
-      <button class="ghost icon small" aria-label="Close the line" on.click={controls.close_line()}>
+      <button
+        class="ghost icon small"
+        aria-label="Close the line"
+        on.click={controls.act(:return_to_present)}
+      >
         <Icon name={icons.x}/>
       </button>
     </header>
@@ -34,14 +38,14 @@ pub view LineOfTeachers(name: Str, traced: Trace) {
       <p>
         "Choose a teacher to look back at its lesson. Older ones are drawn wider and bluer. “Shared” counts this bird’s landmarks on each."
       </p>
-      <Lessons rows={traced.rows}/>
+      <Lessons rows={traced.rows} chosen_row={chosen_row}/>
     }
     <p class="ending">{ending_of(traced)}</p>
   </div>
 }
 
 // The order is the line itself, so no column sorts.
-view Lessons(rows: List<Row>) {
+view Lessons(rows: List<Row>, chosen_row: Int?) {
   live columns = [
     column("teacher", "Teacher", sortable: false, cell_class: "wrap"),
     column("season", "Season", sortable: false),
@@ -55,7 +59,12 @@ view Lessons(rows: List<Row>) {
     view cell(row, field) {
       if field == "teacher" {
         index = rows.find(row) else return
-        <Teacher row={row} index={index} color={spotlight.color_of_row(index, rows.size)}/>
+        <Teacher
+          row={row}
+          index={index}
+          is_chosen={index == chosen_row}
+          color={spotlight.color_of_row(index, rows.size)}
+        />
       } else {
         "{@table.cell_text(row, field)}"
       }
@@ -63,16 +72,14 @@ view Lessons(rows: List<Row>) {
   </data_table.Table>
 }
 
-view Teacher(row: Row, index: Int, color: Rgb) {
-  live is_chosen = controls.chosen_row == index
-
+view Teacher(row: Row, index: Int, is_chosen: Bool, color: Rgb) {
   // The row may be at the notebook's edge, with what's said about it out of sight.
   fn choose() {
-    controls.choose_row(index, if is_kept(row.season) { row.season } else { none })
+    controls.act(:choose_row(index, if is_kept(row.season) { row.season } else { none }))
     Window.scroll_into_view("row-note-{index}")
   }
 
-  <button class="plain row-link" aria-current={@is_chosen} on.click={choose()}>
+  <button class="plain row-link" aria-current={is_chosen} on.click={choose()}>
     <span
       class="swatch"
       style.background-color="color(srgb-linear {color.r} {color.g} {color.b})"
@@ -83,7 +90,7 @@ view Teacher(row: Row, index: Int, color: Rgb) {
     <small class="witness">"The last of this line to know {title}"</small>
   }
   <small id="row-note-{index}" role="status">
-    if @is_chosen and not is_kept(row.season) {
+    if is_chosen and not is_kept(row.season) {
       "Season {row.season} is no longer kept, so this is today’s land."
     }
   </small>

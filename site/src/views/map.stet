@@ -8,13 +8,10 @@ import ../bird { Flock }
 import ../camera { closest_zoom }
 import ../controls
 import ../ghosts { Ghost }
-import ../land { Feature, FeatureKind }
+import ../land { Feature }
 import ../place { Place }
 import ../session
 import ./detours
-
-// What the next press on the map will put down.
-pub var tool: FeatureKind? = none
 
 // `offset` leads from the pointer to the middle of the feature that it holds.
 data Grip { id: Int, offset: Vec2 }
@@ -27,19 +24,7 @@ var is_over_feature = false
 // that could be a "Remove" button that has only just appeared.
 var is_touch_spent = false
 
-// The next press puts down a thing or a bird, and it's never both.
-live is_placing = @tool is not none or controls.is_carrying
-
-pub fn choose_tool(kind: FeatureKind) {
-  controls.return_to_present()
-  controls.stop_carrying()
-  @tool = if @tool == kind { none } else { kind }
-}
-
-pub fn toggle_carrying() {
-  @tool = none
-  controls.toggle_carrying()
-}
+live is_placing = controls.hand != :empty
 
 fn point_under(event: PointerEvent) -> Vec2 {
   session.camera.point_under(vec2(F32(event.x), F32(event.y)))
@@ -55,15 +40,13 @@ fn feature_at(point: Vec2) -> Feature? {
 }
 
 fn put_down(point: Vec2) {
-  if controls.is_carrying {
-    controls.stop_carrying()
-    session.ask(:carry(Place.nearest_to(point)))
-    return
+  match controls.hand {
+    :empty => return
+    :thing(kind) => session.ask(:add(kind, Place.nearest_to(point)))
+    :bird => session.ask(:carry(Place.nearest_to(point)))
   }
 
-  kind = @tool.take() else return
-  controls.return_to_present()
-  session.ask(:add(kind, Place.nearest_to(point)))
+  controls.act(:put_down)
 }
 
 fn press(event: PointerEvent) {
@@ -148,10 +131,10 @@ pub view MapView() {
         </Marker>
       }
     }
-    if session.has_gpu == true and controls.past_season is none {
+    if session.has_gpu == true and controls.outlook.past_season() is none {
       for ghost in session.ghosts if ghost.fate is not :straightened(_) { <Epitaph ghost={ghost}/> }
     }
-    if session.has_gpu == true and not controls.is_looking_back and not controls.is_carrying {
+    if session.has_gpu == true and not controls.is_looking_back and controls.hand != :bird {
       for feature in session.features key feature.id {
         <Marker at={feature.at.point()}><Pin feature={feature}/></Marker>
       }
@@ -185,7 +168,7 @@ fn clear_spot_by(feature: Feature) -> Vec2 {
 // On a map as small as a phone's, the words would be wider than the bend, so there's just a number.
 // They'd hide an open line's lessons too.
 view Epitaph(ghost: Ghost) {
-  live is_brief = session.camera.meters_per_pixel() > 30 or controls.is_line_open
+  live is_brief = session.camera.meters_per_pixel() > 30 or controls.outlook is :line(_)
 
   <Marker at={if @is_brief { clear_spot_by(ghost.feature) } else { ghost.feature.at.point() }}>
     <span class="epitaph {detours.class_of(ghost.fate)}" class.brief={@is_brief}>

@@ -4,7 +4,7 @@ import ../session
 
 // The key to the lines' colors is also a slider, which picks out one season.
 pub view Layers() {
-  live shown = controls.past_season else session.season
+  live shown = controls.outlook.past_season() else session.season
 
   <section>
     <h2>"Flight lines"</h2>
@@ -16,13 +16,9 @@ pub view Layers() {
         min={session.first_kept_season}
         max={session.season}
         value={@shown}
-        on.input={
-          if value < session.season {
-            controls.look_back_to(value)
-          } else {
-            controls.return_to_present()
-          }
-        }
+        on.input={controls.act(
+          if value < session.season { :look_back_to(value) } else { :return_to_present }
+        )}
       />
       <div class="ends">
         <span>"Season {session.first_kept_season}"</span>

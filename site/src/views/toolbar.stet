@@ -4,7 +4,6 @@ import ../controls
 import ../land { FeatureKind }
 import ../session
 import ../world { most_features }
-import ./map
 
 table effect_of(kind: FeatureKind) -> Str {
   :tower => "A tower draws birds from afar, and its warm air saves them energy."
@@ -14,9 +13,9 @@ table effect_of(kind: FeatureKind) -> Str {
 
 pub view Toolbar() {
   <div class="toolbar">
-    if map.tool is some(kind) {
+    if controls.hand is :thing(kind) {
       <p class="hint" role="status">"Press the map to put it down. {effect_of(kind)}"</p>
-    } else if controls.is_carrying and session.followed is some(bird) {
+    } else if controls.hand == :bird and session.followed is some(bird) {
       <p class="hint" role="status">"Press the map to put {bird.name} down."</p>
     }
     <div class="tray" role="group" aria-label="Change the land">
@@ -62,10 +61,10 @@ view Tool(kind: FeatureKind, name: Str, children: view()) {
   <button
     class="ghost"
     aria-label={name}
-    aria-pressed={map.tool == kind}
+    aria-pressed={controls.hand == :thing(kind)}
     data-tip={effect_of(kind)}
     disabled={session.features.size >= most_features}
-    on.click={map.choose_tool(kind)}
+    on.click={controls.act(:choose_thing(kind))}
   >
     children()
     <span class="wide-only">{kind.label}</span>
