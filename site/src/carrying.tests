@@ -4,15 +4,15 @@ import ./land { FeatureKind }
 import ./place { Place, loft }
 import ./profile { Profile }
 import ./referee { Life, expect_fair_tick, lives_in }
-import ./tracing { cleared_world, perch_of, run_to_end_of }
 import ./world { World }
+import ./world_helpers { Spot, haunted_world, perch_of, run_ticks, run_to_end_of, tick_fairly }
 
 const old_lake = Place { x: 4300, y: 500 }
 const behind_the_lake = Place { x: 8400, y: 1000 }
 
 // Both towers and both lakes went as season 6 began, and season 13 is ending.
-fn haunted_world() -> World {
-  var world = cleared_world(World(1))
+fn world_of_traditions() -> World {
+  var world = haunted_world(1)
   run_to_end_of(edit world, 13)
   world
 }
@@ -52,7 +52,7 @@ fn passing(track: [Place]) -> Int {
 
 test "a pair that's put down behind a lake that has gone still goes round it, to the north" {
   set_time_limit(5m)
-  var world = haunted_world()
+  var world = world_of_traditions()
   (rowan, linnet) = (perch_of(7586, world), perch_of(7841, world))
   expect world.colony.ticks == 1871
     and world.colony.birds[rowan].place() == Place { x: 6591, y: -166 }
@@ -64,7 +64,7 @@ test "a pair that's put down behind a lake that has gone still goes round it, to
 
 test "another pair goes round it to the south" {
   set_time_limit(5m)
-  var world = haunted_world()
+  var world = world_of_traditions()
   (alder, umber) = (perch_of(7801, world), perch_of(7560, world))
   expect carry(edit world, alder, behind_the_lake, behind_the_lake) == [7560, 7801]
   track = fly_home(edit world, alder)
@@ -74,7 +74,7 @@ test "another pair goes round it to the south" {
 
 test "a pair that was nearly home has all its strokes again, from the edge of the map" {
   set_time_limit(5m)
-  var world = haunted_world()
+  var world = world_of_traditions()
   (vesper, clover) = (perch_of(6923, world), perch_of(6667, world))
   flight = copy world.colony.birds[vesper].memory.flight
   expect flight.track.size - 1 == 94 and flight.place() == Place { x: 187, y: 43 }
@@ -86,7 +86,7 @@ test "a pair that was nearly home has all its strokes again, from the edge of th
 
 test "a bird that has no partner is carried alone, and pays for being alone" {
   set_time_limit(5m)
-  var world = haunted_world()
+  var world = world_of_traditions()
   (hazel, corner) = (perch_of(7431, world), Place { x: 8400, y: 5400 })
   expect carry(edit world, hazel, corner, corner) == [7431]
   world.tick()
@@ -96,7 +96,7 @@ test "a bird that has no partner is carried alone, and pays for being alone" {
 
 test "a bird that's put down in a lake pays for the water, and gets home" {
   set_time_limit(5m)
-  var world = haunted_world()
+  var world = world_of_traditions()
   (rowan, middle) = (perch_of(7586, world), Place { x: 8400, y: -3000 })
   world.add(:lake, middle)
   expect carry(edit world, rowan, middle, middle) == [7586, 7841]
@@ -107,7 +107,7 @@ test "a bird that's put down in a lake pays for the water, and gets home" {
 
 test "a bird in its basket isn't carried, and with none carried the ghosts are as they always were" {
   set_time_limit(5m)
-  var world = haunted_world()
+  var world = world_of_traditions()
   thistle = perch_of(7965, world)
   expect world.haunting.ghosts.map(ghost => ghost.followers) == [401, 306, 270, 276]
   expect world.colony.is_in_basket(thistle)
@@ -146,17 +146,6 @@ test "a bird that's carried again and again retires only when it gets home" {
   expect world.colony.birds[0].first_season == world.colony.season()
 }
 
-fn tick_fairly(edit world: World) {
-  (before, land) = (copy world.colony, copy world.land)
-  world.tick()
-  expect_fair_tick(before, world.colony, land)
-}
-
-// This reaches a little past the edge of the map.
-data Spot { east: i8, south: i8 }
-
-fn Spot.place(self) -> Place { Place { x: Int(@east) * 70, y: Int(@south) * 45 } }
-
 type Perch = Int where 0 <= it < 24
 
 data Errand { perch: Perch, to: Spot, kind: FeatureKind, thing: Spot, ticks: u8 }
@@ -174,7 +163,7 @@ test "any bird can be carried anywhere, and gets home unless it meets fog" (
 
   for errand in errands {
     world.add(errand.kind, errand.thing.place())
-    for _ in 0..errand.ticks { world.tick() }
+    run_ticks(edit world, errand.ticks)
     (perch, to) = (errand.perch, errand.to.place())
     spot = Place { x: to.x.clamp(-8400, 8400), y: to.y.clamp(-5400, 5400) }
     is_flying =

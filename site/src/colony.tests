@@ -1,14 +1,8 @@
 import shading { vec2 }
 import ./land { Feature, FeatureKind }
-import ./landmarks { Countryside }
 import ./place { loft }
 import ./referee { expect_fair_tick, lives_in }
-
-fn bare_land() -> Land { Land { countryside: Countryside(1) } }
-
-fn run_seasons(edit colony: Colony, land: Land, seasons: Int) {
-  for _ in 0..seasons * ticks_per_season { colony.tick(land) }
-}
+import ./world_helpers { Upheaval, bare_land, bare_world, run_seasons, run_to_end_of, tick_fairly }
 
 test "founders find their own way home within a season" {
   var colony = Colony(1, 10)
@@ -18,14 +12,13 @@ test "founders find their own way home within a season" {
 }
 
 test "each season, newcomers replace the oldest fifth and nobody else" {
-  var colony = Colony(1, 10)
-  land = bare_land()
-  for _ in 1..ticks_per_season { colony.tick(land) }
+  var world = bare_world(1, birds_per_flock: 10)
+  run_to_end_of(edit world, 1)
   for season in 2..=8 {
-    staying = lives_in(colony).filter(it => it.first_season > season - 5).map(it => it.ring)
-    run_seasons(edit colony, land, 1)
-    expect colony.birds.count(bird => bird.first_season == season) == 12
-    expect colony.birds.count(bird => staying.has(bird.ring)) == 48
+    staying = lives_in(world.colony).filter(it => it.first_season > season - 5).map(it => it.ring)
+    run_seasons(edit world, 1)
+    expect world.colony.birds.count(bird => bird.first_season == season) == 12
+    expect world.colony.birds.count(bird => staying.has(bird.ring)) == 48
   }
 }
 
@@ -89,8 +82,6 @@ test "a bird that flies alone pays more for it" {
   expect paired.birds[0].memory.flight.energy == 10 and paired.birds[1].memory.flight.energy == 10
 }
 
-data Upheaval { kind: FeatureKind, x: i8, y: i8, ticks: u8 }
-
 // It takes five birds in a flock for one to retire in the second season.
 type FlockSize = Int where 1 <= it <= 6
 
@@ -98,37 +89,29 @@ data Trial { seed: u8, flock_size: FlockSize, is_touchy: Bool, upheavals: [Uphea
 
 test "no bird is lost or cheated, however the land changes" (trial: Trial) {
   set_time_limit(3m)
-  var colony = Colony(trial.seed, trial.flock_size), land = bare_land()
-  if trial.is_touchy { colony.temperament.tolerance = 100 }
-  for id, change in trial.upheavals {
-    at = Place { x: Int(change.x) * 60, y: Int(change.y) * 40 }
-    land.features.push(Feature { id, kind: change.kind, at })
-    if land.features.size > 4 { _ = land.features.remove(0) }
-    for _ in 0..Int(change.ticks) / 3 { tick_fairly(edit colony, land) }
+  var world = bare_world(trial.seed, birds_per_flock: trial.flock_size)
+  if trial.is_touchy { world.set_temperament(Temperament { tolerance: 100 }) }
+  for change in trial.upheavals {
+    world.add(change.kind, change.place())
+    if world.land.features.size > 4 { world.remove(world.land.features[0].id) }
+    for _ in 0..Int(change.ticks) / 3 { tick_fairly(edit world) }
   }
-}
-
-fn tick_fairly(edit colony: Colony, land: Land) {
-  before = copy colony
-  colony.tick(land)
-  expect_fair_tick(before, colony, land)
 }
 
 // Random runs are short and their flocks are small. This one sees every founder out, and its
 // baskets are full enough to release several pairs at once.
 test "no bird is lost or cheated in a lifetime among towers, lakes and fog" {
   set_time_limit(3m)
-  var colony = Colony(1, 51), land = bare_land()
-  colony.temperament = Temperament { daring: 0.3, tolerance: 300 }
-  for id, flock in Flock.all {
-    at = Place.nearest_to(flock.site.point() * 0.5)
-    land.features.push(Feature { id, kind: FeatureKind.all[id % 3], at })
+  var world = bare_world(1, birds_per_flock: 51)
+  world.set_temperament(Temperament { daring: 0.3, tolerance: 300 })
+  for k, flock in Flock.all {
+    world.add(FeatureKind.all[k % 3], Place.nearest_to(flock.site.point() * 0.5))
   }
 
   // Birds can't keep off a lake that has the loft in it.
-  land.features.push(Feature { id: 6, kind: :lake, at: Place { x: 500, y: 0 } })
-  for _ in 0..7 * ticks_per_season { tick_fairly(edit colony, land) }
-  expect colony.separations > 0 and colony.birds.all(bird => bird.first_season > 1)
+  world.add(:lake, Place { x: 500, y: 0 })
+  for _ in 0..7 * ticks_per_season { tick_fairly(edit world) }
+  expect world.colony.separations > 0 and world.colony.birds.all(bird => bird.first_season > 1)
 }
 
 // The longer flights take, the more newcomers are still on their first as a season ends.
@@ -161,15 +144,14 @@ test "three quarters of a flock have a route even if every flight takes 138 stro
 }
 
 test "birds go round a lake that's put down on the route that they know" {
-  var colony = Colony(1, 40), land = bare_land()
-  run_seasons(edit colony, land, 3)
-  lake = Feature { id: 0, kind: :lake, at: Place { x: each(-2200, -2000), y: -2700 } }
-  land.features.push(lake)
-  run_seasons(edit colony, land, 1)
+  var world = bare_world(1, birds_per_flock: 40)
+  run_seasons(edit world, 3)
+  world.add(:lake, Place { x: each(-2200, -2000), y: -2700 })
+  run_seasons(edit world, 1)
   var strokes_over_water = 0
   for _ in 0..ticks_per_season {
-    colony.tick(land)
-    strokes_over_water += colony.birds.count(bird => lake.covers(bird.place()))
+    world.tick()
+    strokes_over_water += world.colony.birds.count(bird => world.land.is_under(:lake, bird.place()))
   }
 
   expect strokes_over_water == 0

@@ -1,21 +1,20 @@
+// These run whole worlds, so they test anchors.stet and haunting.stet too.
 import ./bird { Bird }
 import ./colony { Temperament, ticks_per_season }
 import ./land { FeatureKind }
 import ./place { Meters, Place }
 import ./referee { lives_in }
 import ./world { World }
-
-const tower_spot = Place { x: -4500, y: 700 }
-const lake_spot = Place { x: 4300, y: 750 }
-
-fn run_seasons(edit world: World, seasons: Int) {
-  for _ in 0..seasons * ticks_per_season { world.tick() }
+import ./world_helpers {
+  bare_world, first_added, haunted_world, lake_2, run_seasons, run_ticks, run_to_end_of,
+  second_added, tower_1, tower_3, tower_spot,
 }
 
-// A world in which the birds have had five seasons to get used to one feature, whose id is 5.
+const lake_spot = Place { x: 4300, y: 750 }
+
+// A world in which the birds have had five seasons to get used to one feature, the first added.
 fn settled_world(kind: FeatureKind, at: Place) -> World {
-  var world = World(1, birds_per_flock: 30)
-  for id in 0..5 { world.remove(id) }
+  var world = bare_world(1, birds_per_flock: 30)
   world.add(kind, at)
   run_seasons(edit world, 5)
   world
@@ -36,7 +35,7 @@ fn knows_a_tower(bird: Bird) -> Bool {
 
 test "a bend outlives the tower that caused it, and every bird that saw the tower" {
   var world = settled_world(:tower, tower_spot)
-  world.remove(5)
+  world.remove(first_added)
   expect only_ghost(world).title() == "Ashby’s tower"
 
   run_seasons(edit world, 4)
@@ -50,15 +49,14 @@ test "a bend outlives the tower that caused it, and every bird that saw the towe
 
 test "birds go on flying round a lake that dried up before they hatched" {
   var world = settled_world(:lake, lake_spot)
-  world.remove(5)
+  world.remove(first_added)
   run_seasons(edit world, 12)
   ghost = only_ghost(world)
   expect ghost.title() == "Dunmere’s lake" and ghost.fate == :tradition and ghost.followers > 15
 }
 
 test "few birds bend at those spots if nothing was ever there" {
-  var world = World(1, birds_per_flock: 30)
-  for id in 0..5 { world.remove(id) }
+  var world = bare_world(1, birds_per_flock: 30)
   straight = Ways.of(world.colony)
   run_seasons(edit world, 17)
   expect followers_of(Feature { id: 0, kind: :tower, at: tower_spot }, straight, world) < 5
@@ -67,7 +65,7 @@ test "few birds bend at those spots if nothing was ever there" {
 
 test "daring birds straighten a detour, and its ghost then fades" {
   var world = settled_world(:tower, Place { x: 1200, y: 3500 })
-  world.remove(5)
+  world.remove(first_added)
   world.set_temperament(Temperament { daring: 0.5 })
   run_seasons(edit world, 11)
   expect only_ghost(world).fate is :straightened(_)
@@ -77,7 +75,7 @@ test "daring birds straighten a detour, and its ghost then fades" {
 
 test "fog that covers a tradition wipes it out" {
   var world = settled_world(:lake, lake_spot)
-  world.remove(5)
+  world.remove(first_added)
   for (x, y) in [(6000, 0), (4300, -500), (4300, 1900)] { world.add(:fog, Place { x, y }) }
   run_seasons(edit world, 8)
   expect only_ghost(world).followers < 10
@@ -85,40 +83,39 @@ test "fog that covers a tradition wipes it out" {
 
 test "a nudge leaves no ghost, a move does, and moving back lays it" {
   var world = settled_world(:lake, lake_spot)
-  world.move(5, Place { x: 4300, y: 1200 })
+  world.move(first_added, Place { x: 4300, y: 1200 })
   expect world.haunting.ghosts.is_empty()
 
-  world.move(5, Place { x: 7000, y: 4000 })
+  world.move(first_added, Place { x: 7000, y: 4000 })
   expect only_ghost(world).feature.at == lake_spot
 
-  world.move(5, lake_spot)
+  world.move(first_added, lake_spot)
   run_seasons(edit world, 1)
   expect world.haunting.ghosts.is_empty()
 }
 
 test "a lake that's nudged off the old way and removed at once leaves a ghost where it rested" {
   var world = settled_world(:lake, lake_spot)
-  world.move(5, Place { x: 4300, y: 1700 })
-  world.remove(5)
+  world.move(first_added, Place { x: 4300, y: 1700 })
+  world.remove(first_added)
   expect only_ghost(world).feature.at == lake_spot
 }
 
 test "a new lake that's nudged before it has rested leaves its ghost where it was put" {
-  var world = World(1, birds_per_flock: 30)
-  for id in 0..5 { world.remove(id) }
+  var world = bare_world(1, birds_per_flock: 30)
   put = Place { x: -1950, y: -2350 }
   world.add(:lake, put)
-  for _ in 0..70 { world.tick() }
-  world.move(5, Place { x: -1750, y: -2500 })
-  for _ in 0..40 { world.tick() }
-  world.remove(5)
+  run_ticks(edit world, 70)
+  world.move(first_added, Place { x: -1750, y: -2500 })
+  run_ticks(edit world, 40)
+  world.remove(first_added)
   expect only_ghost(world).feature.at == put
 }
 
 test "a lake that's drawn out of a flock's way bit by bit leaves its ghost behind" {
   var world = settled_world(:lake, lake_spot)
   for step in 1..=10 {
-    world.move(5, Place { x: 4300, y: 750 + 250 * step })
+    world.move(first_added, Place { x: 4300, y: 750 + 250 * step })
     run_seasons(edit world, 1)
   }
 
@@ -128,23 +125,23 @@ test "a lake that's drawn out of a flock's way bit by bit leaves its ghost behin
 test "a flock that's pushed too gently for its routes to get wet still bends for the lake" {
   var world = settled_world(:lake, lake_spot)
   for step in 1..=20 {
-    world.move(5, Place { x: 4300, y: 750 - 100 * step })
+    world.move(first_added, Place { x: 4300, y: 750 - 100 * step })
     run_seasons(edit world, 2)
   }
 
-  world.remove(5)
+  world.remove(first_added)
   last_spot = Place { x: 4300, y: -1250 }
   expect world.haunting.ghosts.any(ghost => ghost.feature.at == last_spot and ghost.followers > 15)
 }
 
 test "a lake that's put back in its own bend leaves a ghost again" {
   var world = settled_world(:lake, lake_spot)
-  world.remove(5)
+  world.remove(first_added)
   world.add(:lake, lake_spot)
   run_seasons(edit world, 2)
   expect world.haunting.ghosts.is_empty()
 
-  world.remove(6)
+  world.remove(second_added)
   expect only_ghost(world).title() == "Dunmere’s lake" and only_ghost(world).followers > 20
 }
 
@@ -153,32 +150,32 @@ test "a bend isn't pointless while a twin of its cause stands on the spot" {
   var world = settled_world(kind, spot)
   world.add(kind, spot)
   run_seasons(edit world, 1)
-  world.remove(5)
+  world.remove(first_added)
   expect world.haunting.ghosts.is_empty()
 
   run_seasons(edit world, 7)
   expect world.haunting.ghosts.is_empty()
-  world.remove(6)
+  world.remove(second_added)
   expect only_ghost(world).fate == :remembered and only_ghost(world).followers > 20
 }
 
 test "a tradition outlasts a lake that only stands at its edge" {
   var world = settled_world(:lake, lake_spot)
-  world.remove(5)
+  world.remove(first_added)
   run_seasons(edit world, 7)
   world.add(:lake, Place { x: 4300, y: 1700 })
   run_seasons(edit world, 1)
-  world.remove(6)
+  world.remove(second_added)
   expect world.haunting.ghosts.any(it => it.feature.at == lake_spot and it.fate == :tradition)
 }
 
 test "a lake that a flock only comes to go round later leaves a ghost" {
   var world = settled_world(:tower, tower_spot)
   world.add(:lake, Place { x: -4400, y: -1100 })
-  world.remove(5)
+  world.remove(first_added)
   world.set_temperament(Temperament { daring: 0.5 })
   run_seasons(edit world, 15)
-  world.remove(6)
+  world.remove(second_added)
   expect world.haunting.ghosts.any(
     ghost => ghost.title() == "Ashby’s lake" and ghost.followers > 15
   )
@@ -188,29 +185,28 @@ test "fog leaves no ghost, and nor does a tower that no bird went to" {
   for kind in [FeatureKind.fog, FeatureKind.tower] {
     var world =
       settled_world(kind, if kind == :fog { lake_spot } else { Place { x: 8000, y: 5000 } })
-    world.remove(5)
+    world.remove(first_added)
     expect world.haunting.ghosts.is_empty()
   }
 }
 
 test "a lake that has stood for under half a season leaves no ghost, though birds went round it" {
-  var world = World(1, birds_per_flock: 30)
-  for id in 0..5 { world.remove(id) }
-  for _ in 0..15 { world.tick() }
+  var world = bare_world(1, birds_per_flock: 30)
+  run_ticks(edit world, 15)
   world.add(:lake, Place { x: -1950, y: -2350 })
-  for _ in 0..71 { world.tick() }
+  run_ticks(edit world, 71)
   var longer = copy world
-  world.remove(5)
+  world.remove(first_added)
   expect world.haunting.ghosts.is_empty()
 
-  for _ in 0..2 { longer.tick() }
-  longer.remove(5)
+  run_ticks(edit longer, 2)
+  longer.remove(first_added)
   expect only_ghost(longer).title() == "Birchover’s lake"
 }
 
 test "a bend is a tradition within two seconds of its last witness retiring, and not before" {
   var world = settled_world(:lake, lake_spot), ticks_unwitnessed = 0
-  world.remove(5)
+  world.remove(first_added)
   witnesses = Set.of(world.colony.birds.map(bird => bird.ring))
   while only_ghost(world).fate == :remembered and ticks_unwitnessed <= 24 {
     world.tick()
@@ -221,8 +217,7 @@ test "a bend is a tradition within two seconds of its last witness retiring, and
 }
 
 test "a tradition stays in the notebook, however many ghosts come after it" {
-  var world = World(1, birds_per_flock: 30)
-  for id in 0..5 { world.remove(id) }
+  var world = bare_world(1, birds_per_flock: 30)
   for flock in Flock.all {
     for along in [0.72, 0.38] {
       world.add(:lake, Place.nearest_to(flock.site.point() * F32(along)))
@@ -230,18 +225,19 @@ test "a tradition stays in the notebook, however many ghosts come after it" {
   }
 
   run_seasons(edit world, 5)
-  (first, later) = ([5, 6, 11, 12, 15, 16], [7, 8, 9, 10, 13, 14])
+  first = [0, 1, 6, 7, 10, 11].map(k => first_added + k)
+  later = [2, 3, 4, 5, 8, 9].map(k => first_added + k)
   for id in first { world.remove(id) }
   run_seasons(edit world, 7)
   expect world.haunting.ghosts.count(ghost => ghost.fate == :tradition) == 6
 
   for id in later { world.remove(id) }
-  expect world.haunting.ghosts.map(ghost => ghost.feature.id) == first[..] + later
+  expect world.haunting.ghosts.map(ghost => ghost.feature.id) == first + later
 }
 
 test "a tower that's built beside an old route bends it" {
   var world = settled_world(:fog, Place { x: 8000, y: 5000 })
-  tower = Feature { id: 6, kind: :tower, at: Place { x: 1200, y: 3300 } }
+  tower = Feature { id: second_added, kind: :tower, at: Place { x: 1200, y: 3300 } }
   old_ways = Ways.of(world.colony)
   expect followers_of(tower, Ways.of(Colony(1, 30)), world) < 8
   world.add(:tower, tower.at)
@@ -253,9 +249,9 @@ test "birds fly just as they would if nobody kept a notebook" {
   var world = settled_world(:lake, lake_spot)
   var unwatched = copy world.colony
   for season in 0..8 {
-    if season == 0 { world.move(5, Place { x: 4300, y: 2000 }) }
+    if season == 0 { world.move(first_added, Place { x: 4300, y: 2000 }) }
     if season == 2 { world.add(:tower, tower_spot) }
-    if season == 5 { world.remove(6) }
+    if season == 5 { world.remove(second_added) }
     run_seasons(edit world, 1)
     for _ in 0..ticks_per_season { unwatched.tick(world.land) }
     expect lives_in(world.colony) == lives_in(unwatched) and not world.haunting.ghosts.is_empty()
@@ -270,7 +266,7 @@ fn after_a_visit(kind: FeatureKind, at: Place) -> World {
   run_seasons(edit world, 5)
   world.add(kind, at)
   run_seasons(edit world, 5)
-  world.remove(5)
+  world.remove(first_added)
   world
 }
 
@@ -306,16 +302,15 @@ test "a lake on a straight way home that no bird takes leaves no ghost" {
 
 test "a lake that's dragged bit by bit leaves a ghost where it last stood" {
   set_time_limit(5m)
-  var world = World(1)
-  for id in 0..5 { world.remove(id) }
+  var world = bare_world(1)
   world.add(:lake, Place { x: -1700, y: -2900 })
   run_seasons(edit world, 5)
   for step in 1..=8 {
-    world.move(5, Place { x: -1700 - 190 * step, y: -2900 + 160 * step })
+    world.move(first_added, Place { x: -1700 - 190 * step, y: -2900 + 160 * step })
     run_seasons(edit world, 2)
   }
 
-  world.remove(5)
+  world.remove(first_added)
   ghost = world.haunting.ghosts.last() else panic("there should be a ghost")
   expect ghost.feature.at == Place { x: -3220, y: -1620 }
   expect ghost.title() == "Birchover’s lake (2)" and ghost.followers >= 100
@@ -327,9 +322,7 @@ test "a lake that's dragged bit by bit leaves a ghost where it last stood" {
 
 test "each of the opening towers and lakes leaves a tradition" {
   set_time_limit(5m)
-  var world = World(1)
-  run_seasons(edit world, 5)
-  for id in [0, 1, 2, 4] { world.remove(id) }
+  var world = haunted_world(1)
   titles = ["Ashby’s tower", "Coldwell’s lake", "Elmstead’s tower", "Dunmere’s lake"]
   expect world.haunting.ghosts.map(ghost => ghost.title()).join(", ") == titles.join(", ")
   expect world.haunting.ghosts.all(ghost => ghost.followers >= 300)
@@ -347,22 +340,21 @@ fn titles_in(world: World) -> Text { world.haunting.ghosts.map(ghost => ghost.ti
 
 test "a ghost whose name is taken gets a number, and keeps it when the other has faded" {
   set_time_limit(5m)
-  var world = World(1)
-  for id in 0..5 { world.remove(id) }
+  var world = bare_world(1)
   run_seasons(edit world, 5)
   for y in [-700, 1100] { world.add(:lake, Place { x: 4000, y }) }
   run_seasons(edit world, 12)
-  for id in [6, 5] { world.remove(id) }
+  for id in [second_added, first_added] { world.remove(id) }
   expect titles_in(world) == "Dunmere’s lake, Dunmere’s lake (2)"
   expect world.haunting.ghosts.map(ghost => ghost.feature.at.y) == [1100, -700]
 
-  for _ in 1..18 * ticks_per_season { world.tick() }
+  run_to_end_of(edit world, 35)
   expect titles_in(world) == "Dunmere’s lake (2)" and world.colony.season() == 35
 }
 
 test "a ghost's number is the lowest that no ghost of its flock and kind has" {
   var world = settled_world(:lake, lake_spot)
-  world.remove(5)
+  world.remove(first_added)
   ghost = only_ghost(world)
   for (taken, free) in [("", 1), ("2", 1), ("1", 2), ("3 1", 2), ("2 1 3", 4)] {
     namesakes = taken.words().list().map(word => Ghost { ..ghost, number: word.to_int() else 0 })
@@ -378,9 +370,9 @@ test "a ghost's number is the lowest that no ghost of its flock and kind has" {
 // Three steps of 250 m each, as the arrow keys make: tower 1 north, lake 2 east and tower 3 south.
 fn nudge_three(edit world: World) {
   for step in 1..=3 {
-    world.move(0, Place { x: -4500, y: 700 - 250 * step })
-    world.move(1, Place { x: 2700 + 250 * step, y: -2700 })
-    world.move(2, Place { x: 1200, y: 3500 + 250 * step })
+    world.move(tower_1, Place { x: -4500, y: 700 - 250 * step })
+    world.move(lake_2, Place { x: 2700 + 250 * step, y: -2700 })
+    world.move(tower_3, Place { x: 1200, y: 3500 + 250 * step })
   }
 }
 
@@ -388,8 +380,8 @@ fn after_nudges(ticks: Int) -> World {
   var world = World(1)
   run_seasons(edit world, 5)
   nudge_three(edit world)
-  for _ in 0..ticks { world.tick() }
-  for id in 0..3 { world.remove(id) }
+  run_ticks(edit world, ticks)
+  for id in [tower_1, lake_2, tower_3] { world.remove(id) }
   world
 }
 
@@ -430,11 +422,11 @@ test "a ghost is on the new spot once birds have caught up with a nudge" {
 fn ghost_after(stays: [(Int, Int)], start: World) -> (Int, Int) {
   var world = copy start
   for (y, ticks) in stays {
-    world.move(0, Place { x: -4500, y })
-    for _ in 0..ticks { world.tick() }
+    world.move(tower_1, Place { x: -4500, y })
+    run_ticks(edit world, ticks)
   }
 
-  world.remove(0)
+  world.remove(tower_1)
   ghost = only_ghost(world)
   expect ghost.title() == "Ashby’s tower" and ghost.feature.at.x == -4500
   (ghost.feature.at.y, ghost.followers)
@@ -555,8 +547,8 @@ test "a ghost is where its thing last stood for half a season" (cause: Cause, st
   var spot = cause.spot, caught_up_with = cause.spot, stood = 5 * ticks_per_season
   for stay in stays {
     to = stay.at.of(cause.spot)
-    world.move(5, to)
-    for _ in 0..stay.ticks { world.tick() }
+    world.move(first_added, to)
+    run_ticks(edit world, stay.ticks)
     if stay.ticks > 0 {
       (spot, stood) = (to, stay.ticks + (if to == spot { stood } else { 0 }))
     }
@@ -564,7 +556,7 @@ test "a ghost is where its thing last stood for half a season" (cause: Cause, st
     if stood >= 72 { caught_up_with = spot }
 
     var removed = copy world
-    removed.remove(5)
+    removed.remove(first_added)
     expect only_ghost(removed).feature.at == caught_up_with
   }
 }
@@ -578,16 +570,15 @@ test "nudging things just before removing them changes nothing in the notebook" 
 ) {
   set_time_limit(10m)
   (kind, spot) = (twins.cause.kind, twins.cause.spot)
-  var plain = World(1, birds_per_flock: 30)
-  for id in 0..5 { plain.remove(id) }
+  var plain = bare_world(1, birds_per_flock: 30)
   for at in [spot, twins.second.of(spot)] { plain.add(kind, at) }
   run_seasons(edit plain, 5)
-  plain.move(5, twins.earlier.at.of(spot))
-  for _ in 0..twins.earlier.ticks { plain.tick() }
+  plain.move(first_added, twins.earlier.at.of(spot))
+  run_ticks(edit plain, twins.earlier.ticks)
 
   var nudged = copy plain
-  for k, nudge in nudges { nudged.move(5 + k, nudge.of(spot)) }
-  for id in [5, 6] {
+  for k, nudge in nudges { nudged.move(first_added + k, nudge.of(spot)) }
+  for id in [first_added, second_added] {
     plain.remove(id)
     nudged.remove(id)
     expect nudged.haunting.ghosts == plain.haunting.ghosts

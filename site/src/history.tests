@@ -1,11 +1,11 @@
 import ./bird { Flock }
 import ./colony { ticks_per_season }
-import ./landmarks { Countryside }
 import ./place { Place }
 import ./world { World }
+import ./world_helpers { bare_land, run_ticks, tower_1 }
 
 fn history_after(ticks: Int) -> History {
-  land = Land { countryside: Countryside(1) }
+  land = bare_land()
   var colony = Colony(1, 2), history = History()
   for _ in 0..ticks {
     colony.tick(land)
@@ -24,9 +24,9 @@ test "a logged bird leaves an unbroken line from its basket" {
 test "a logged bird that's carried leaves no line across the gap" {
   var world = World(1, birds_per_flock: 2)
   spot = Place { x: 8000, y: 5000 }
-  for _ in 0..each(20, 21) { world.tick() }
+  run_ticks(edit world, each(20, 21))
   world.carry(0, spot)
-  for _ in 0..20 { world.tick() }
+  run_ticks(edit world, 20)
   segments = world.history.layers[0].segments
   expect segments.any(it => it.from == spot.point())
   expect segments.all(it => (it.to - it.from).length() <= 200)
@@ -43,7 +43,7 @@ test "the lines are the tracks of one bird in fifteen" {
   var world = World(1, birds_per_flock: 20), expected = List<Segment>()
 
   // By then every bird has set out, and none is home.
-  for _ in 0..40 { world.tick() }
+  run_ticks(edit world, 40)
   for perch in [0, 15, 30, 45, 60, 75, 90, 105] {
     points = world.colony.birds[perch].memory.flight.track.map(place => place.point())
     for k in 2..points.size - 1 by 2 {
@@ -60,7 +60,7 @@ test "a past season has the land as it was when that season ended" {
   for season in 1..=3 {
     // That leaves the season one more tick.
     while world.colony.ticks < season * ticks_per_season - 2 { world.tick() }
-    world.move(0, Place { x: season * 1000, y: 0 })
+    world.move(tower_1, Place { x: season * 1000, y: 0 })
   }
 
   expect [1, 2, 3].map(season => world.features_in(season)[0].at.x) == [1000, 2000, 3000]

@@ -5,9 +5,8 @@ import ./colony { Temperament, ticks_per_season }
 import ./flight { Flight }
 import ./place { Place }
 import ./world { World }
-
-fn run_seasons(edit world: World, seasons: Int) {
-  for _ in 0..seasons * ticks_per_season { world.tick() }
+import ./world_helpers {
+  bare_world, clear_the_land, first_added, fog_4, lake_2, lake_5, run_seasons, second_added,
 }
 
 fn routes_of(flock: Flock, world: World) -> List<Flight> {
@@ -30,8 +29,7 @@ fn is_mostly_dry(flock: Flock, world: World) -> Bool {
 
 // The land is bare until these lakes come, as season 6 begins. They then stand for twelve seasons.
 fn after_twelve_seasons(lakes: [(Int, Int)]) -> World {
-  var world = World(1)
-  for id in 0..5 { world.remove(id) }
+  var world = bare_world(1)
   run_seasons(edit world, 5)
   for (x, y) in lakes { world.add(:lake, Place { x, y }) }
   run_seasons(edit world, 5)
@@ -48,7 +46,7 @@ test "birds go round two lakes that overlap, and hand the bend down once they've
   var world = after_twelve_seasons([(4000, -700), (4000, 1100)])
   expect is_mostly_dry(:dunmere, world)
 
-  for id in [5, 6] { world.remove(id) }
+  for id in [first_added, second_added] { world.remove(id) }
   expect world.haunting.ghosts.any(it => it.title() == "Dunmere’s lake" and it.followers >= 150)
   run_seasons(edit world, 7)
   expect world.haunting.ghosts.any(it => it.fate == :tradition and it.followers >= 100)
@@ -149,10 +147,8 @@ data Trial { seed: u8, floods: [Flood; 2], keeps_towers: Bool, is_touchy: Bool }
 test "no arrangement of lakes strands a bird, or leaves a flock short of routes" (trial: Trial) {
   set_time_limit(10m)
   var world = World(trial.seed)
-  for id in 0..5 {
-    if not (trial.keeps_towers and id is 0 | 2) { world.remove(id) }
-  }
-
+  for id in [lake_2, fog_4, lake_5] { world.remove(id) }
+  if not trial.keeps_towers { clear_the_land(edit world) }
   if trial.is_touchy {
     world.set_temperament(Temperament { daring: 0.5, tolerance: 100 })
   }
@@ -197,8 +193,7 @@ fn has_a_plain_dry_way(flock: Flock, lakes: [Place]) -> Bool {
 }
 
 fn expect_dry_where_plain(seed: Int, lakes: [Place]) {
-  var world = World(seed, birds_per_flock: 60)
-  for id in 0..5 { world.remove(id) }
+  var world = bare_world(seed, birds_per_flock: 60)
   run_seasons(edit world, 3)
   for lake in lakes { world.add(:lake, lake) }
   run_seasons(edit world, 8)

@@ -1,7 +1,7 @@
 import ./colony { ticks_per_season }
-import ./land { FeatureKind }
 import ./place { Place }
 import ./world { World }
+import ./world_helpers { Upheaval, bare_world, run_seasons, run_to_end_of }
 
 fn lines_in(world: World) -> List<Line> {
   var lines = List<Line>()
@@ -14,16 +14,15 @@ fn lines_in(world: World) -> List<Line> {
 
 test "as the first season ends, most birds are founders, and ten have been taught" {
   var world = World(1)
-  for _ in 1..ticks_per_season { world.tick() }
+  run_to_end_of(edit world, 1)
   lines = lines_in(world)
   expect lines.count(line => line.lessons.is_empty() and line.more == 0) == 2066
   expect lines.count(line => line.lessons.size == 1) == 10 and 2400 - lines.size == 324
 }
 
 test "every newcomer has a teacher, so the generations mount up" {
-  var world = World(1, birds_per_flock: 20)
-  for id in 0..5 { world.remove(id) }
-  for _ in 0..10 * ticks_per_season { world.tick() }
+  var world = bare_world(1, birds_per_flock: 20)
+  run_seasons(edit world, 10)
   lines = lines_in(world)
   expect lines.size >= 96 and lines.all(line => line.lessons.size >= 2 and line.generation() >= 3)
 }
@@ -84,8 +83,6 @@ fn Annals.follow(edit self, edit world: World, ticks: Int) {
 
 type FlockSize = Int where 1 <= it <= 8
 
-data Upheaval { kind: FeatureKind, x: i8, y: i8, ticks: u8 }
-
 data Trial { seed: u8, flock_size: FlockSize, upheavals: [Upheaval; 8] }
 
 test "each line is what the model saw, however the land changes" (trial: Trial) {
@@ -94,7 +91,7 @@ test "each line is what the model saw, however the land changes" (trial: Trial) 
   world.is_restless = true
   for id, change in trial.upheavals {
     world.remove(id)
-    world.add(change.kind, Place { x: Int(change.x) * 60, y: Int(change.y) * 40 })
+    world.add(change.kind, change.place())
     annals.follow(edit world, Int(change.ticks))
   }
 }
@@ -120,8 +117,7 @@ test "each line is what the model saw, wherever newcomers are carried" (
 // Dunmere's way round this wall leaves no strokes to spare, and then runs into fog.
 test "a flight that doesn't get home teaches nothing" {
   set_time_limit(5m)
-  var world = World(1, birds_per_flock: 10), annals = Annals {}
-  for id in 0..5 { world.remove(id) }
+  var world = bare_world(1, birds_per_flock: 10), annals = Annals {}
   for k in -2..=2 {
     world.add(:lake, Place { x: 2200, y: 100 + k * 1600 })
     world.add(:fog, Place { x: k.abs() * 900, y: k * 1500 })
@@ -133,7 +129,7 @@ test "a flight that doesn't get home teaches nothing" {
 
 test "a newcomer that has nobody to follow is a founder, whoever had its perch" {
   var world = World(1, birds_per_flock: 1)
-  for _ in 0..7 * ticks_per_season { world.tick() }
+  run_seasons(edit world, 7)
   expect world.colony.birds.all(bird => bird.ring >= 6)
   expect lines_in(world).map(line => line.generation()) == [1, 1, 1, 1, 1, 1]
 }

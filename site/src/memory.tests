@@ -1,12 +1,11 @@
 import ./land { Feature }
 import ./landmarks { Countryside, Landmark }
 import ./place { loft }
+import ./world_helpers { bare_land }
 
 const site = Place { x: 3000, y: 0 }
 const bend = Place { x: 1500, y: 1500 }
 const tower = Landmark { kind: :tower, at: bend }
-
-fn bare_land() -> Land { Land { countryside: Countryside(1) } }
 
 fn land_with_tower() -> Land {
   Land { countryside: Countryside(1), features: [Feature { id: 0, kind: :tower, at: bend }] }

@@ -1,25 +1,25 @@
 import ./world { World }
+import ./world_helpers { clear_the_land, first_added, fog_4, run_seasons, run_ticks, tower_1 }
 
-// Returns the news.
-fn run_seasons(edit world: World, seasons: Int) -> List<Text> {
-  for _ in 0..seasons * ticks_per_season { world.tick() }
+fn news_of_the_next(edit world: World, seasons: Int) -> List<Text> {
+  run_seasons(edit world, seasons)
   world.take_news()
 }
 
 test "left alone, the land goes on making detours and taking their causes away" {
   var world = World(1, birds_per_flock: 10)
   world.is_restless = true
-  expect run_seasons(edit world, 4) == ["A storm has toppled the tower on the way from Ashby."]
-  expect run_seasons(edit world, 4) == ["The lake on the way from Coldwell has dried up."]
-  expect run_seasons(edit world, 40).size >= 7
-  expect world.haunting.ghosts.any(ghost => ghost.feature.id > 4)
+  expect news_of_the_next(edit world, 4) == ["A storm has toppled the tower on the way from Ashby."]
+  expect news_of_the_next(edit world, 4) == ["The lake on the way from Coldwell has dried up."]
+  expect news_of_the_next(edit world, 40).size >= 7
+  expect world.haunting.ghosts.any(ghost => ghost.feature.id >= first_added)
 }
 
 // A full-size world that has been left alone, with the news of that last tick still to be taken.
 fn left_alone(seed: Int, ticks: Int) -> World {
   var world = World(seed)
   world.is_restless = true
-  for _ in 1..ticks { world.tick() }
+  run_ticks(edit world, ticks - 1)
   _ = world.take_news()
   world.tick()
   world
@@ -86,7 +86,7 @@ test "fog drifts, and stays on the map" {
   world.is_restless = true
   for _ in 0..60 {
     before = world.land.features.filter(it => it.kind == :fog)[0].at
-    _ = run_seasons(edit world, 1)
+    run_seasons(edit world, 1)
     after = world.land.features.filter(it => it.kind == :fog)[0].at
     expect not after.is_within(300, before) and after.x.abs() <= 8400 and after.y.abs() <= 5400
   }
@@ -104,25 +104,25 @@ test "fog is still on the map after twenty minutes" {
 test "nature leaves alone what the viewer has placed" {
   var world = World(1, birds_per_flock: 2)
   world.is_restless = true
-  world.move(0, Place { x: -4000, y: 900 })
-  world.move(3, Place { x: 0, y: -4000 })
+  world.move(tower_1, Place { x: -4000, y: 900 })
+  world.move(fog_4, Place { x: 0, y: -4000 })
   world.add(:lake, Place { x: -3000, y: 2000 })
-  placed = world.land.features.filter(feature => feature.id is 0 | 3 | 5)
-  _ = run_seasons(edit world, 40)
+  placed = world.land.features.filter(feature => [tower_1, fog_4, first_added].has(feature.id))
+  run_seasons(edit world, 40)
   expect placed.size == 3 and placed.all(feature => world.land.features.has(feature))
 }
 
 test "the land stays as it is unless it's restless" {
   var world = World(1, birds_per_flock: 2)
   before = copy world.land.features
-  expect run_seasons(edit world, 9).is_empty() and world.land.features == before
+  expect news_of_the_next(edit world, 9).is_empty() and world.land.features == before
 }
 
 test "what comes by itself keeps away from the ghosts" (seed: u8) {
   set_time_limit(5m)
   var world = World(seed, birds_per_flock: 3), arrivals_among_ghosts = 0
-  _ = run_seasons(edit world, 3)
-  for id in 0..5 { world.remove(id) }
+  run_seasons(edit world, 3)
+  clear_the_land(edit world)
   world.is_restless = true
   for _ in 0..13 * ticks_per_season {
     before = world.land.features.map(feature => feature.id)

@@ -1,4 +1,4 @@
-import ./colony { ticks_per_season }
+import ./world_helpers { run_seasons, tower_1 }
 
 test "a profile names the bird's partner, and marks a landmark that has gone" {
   var world = World(1, birds_per_flock: 2)
@@ -7,15 +7,15 @@ test "a profile names the bird's partner, and marks a landmark that has gone" {
   expect newcomer.name == "Alder 0" and newcomer.partner == "Bramble 1" and newcomer.age == 1
   expect newcomer.stops.is_empty() and newcomer.energy is none
 
-  for _ in 0..ticks_per_season { world.tick() }
+  run_seasons(edit world, 1)
   expect Profile.of(world, 0).age == 2 and not Profile.of(world, 0).stops.any(stop => stop.is_gone)
-  world.remove(0)
+  world.remove(tower_1)
   expect Profile.of(world, 0).stops.filter(it => it.is_gone).map(it => it.landmark.kind) == [:tower]
 }
 
 test "a profile lists the route's landmarks in order, and marks those that are under water" {
   var world = World(1, birds_per_flock: 2)
-  for _ in 0..ticks_per_season { world.tick() }
+  run_seasons(edit world, 1)
   route = copy world.colony.birds[0].memory.route else panic("there should be a route")
   flooded = route.landmarks[0]
   world.add(:lake, flooded.at)

@@ -1,26 +1,5 @@
-import ./colony { ticks_per_season }
-import ./ghosts { Ghost }
 import ./profile { Profile }
-
-pub fn run_to_end_of(edit world: World, season: Int) {
-  while world.colony.ticks < season * ticks_per_season - 1 { world.tick() }
-}
-
-// Both towers and both lakes have gone as season 6 begins.
-pub fn cleared_world(take world: World) -> World {
-  run_to_end_of(edit world, 5)
-  world.tick()
-  for id in [0, 1, 2, 4] { world.remove(id) }
-  world
-}
-
-fn ghost_called(title: Str, world: World) -> Ghost {
-  world.haunting.ghosts.first_where(it => it.title() == title) else panic("there's no such ghost")
-}
-
-pub fn perch_of(ring: Int, world: World) -> Size {
-  world.colony.birds.find_where(bird => bird.ring == ring) else panic("it isn't alive")
-}
+import ./world_helpers { ghost_called, haunted_world, perch_of, run_to_end_of }
 
 fn trace_of(perch: Size, world: World) -> Trace {
   Trace.of(world, perch) else panic("it has no route")
@@ -54,7 +33,7 @@ test "a founder's line has no rows, and a bird that has no route has no line" {
 
 test "a row keeps the route that its teacher had then, and a witness is the last to know" {
   set_time_limit(5m)
-  var world = cleared_world(World(1))
+  var world = haunted_world(1)
   run_to_end_of(edit world, 6)
   ivy = perch_of(3749, world)
   expect Profile.of(world, ivy).name == "Ivy 3749" and Profile.of(world, ivy).flock == :birchover
@@ -74,7 +53,7 @@ test "a row keeps the route that its teacher had then, and a witness is the last
 
 test "a follower's line leads back to the last that knew the lake, until that row is dropped" {
   set_time_limit(10m)
-  var world = cleared_world(World(1))
+  var world = haunted_world(1)
   run_to_end_of(edit world, 13)
   (thistle, short) = trace_a_follower("Dunmere’s lake", world)
   expect thistle.name == "Thistle 7965" and thistle.stops.size == 20
@@ -109,7 +88,7 @@ test "a follower's line leads back to the last that knew the lake, until that ro
 // This goes by who really was alive, and not by the order of the rings.
 test "the one that's marked is the nearest that was alive when the thing went" (seed: u8) {
   set_time_limit(5m)
-  var world = cleared_world(World(seed, birds_per_flock: 15))
+  var world = haunted_world(seed, birds_per_flock: 15)
   witnesses = Set.of(world.colony.birds.map(bird => name_of(bird.ring)))
   for season in 6..=16 {
     run_to_end_of(edit world, season)
@@ -132,7 +111,7 @@ test "the one that's marked is the nearest that was alive when the thing went" (
 }
 
 test "the birds that a ghost counts are the ones that keep off its lake" {
-  var world = cleared_world(World(1, birds_per_flock: 30))
+  var world = haunted_world(1, birds_per_flock: 30)
   lake = ghost_called("Dunmere’s lake", world)
   var counted = 0
   for perch, bird in world.colony.birds {
@@ -146,7 +125,7 @@ test "the birds that a ghost counts are the ones that keep off its lake" {
 }
 
 test "a ghost has no follower to trace if no bird that has a route bends for it" {
-  world = cleared_world(World(1, birds_per_flock: 30))
+  world = haunted_world(1, birds_per_flock: 30)
   lake = ghost_called("Dunmere’s lake", world)
   expect lake.newest_follower(world.colony) is not none
   expect lake.newest_follower(World(1, birds_per_flock: 30).colony) is none

@@ -1,9 +1,10 @@
 import ./bird { Flock }
 import ./referee { expect_fair_tick, lives_in }
+import ./world_helpers { Spot, lake_5, run_seasons, run_ticks, run_to_end_of, tower_1 }
 
 test "a feature can't be put out of reach, and the map holds only so many" {
   var world = World(1, birds_per_flock: 2)
-  world.move(0, Place { x: -50_000, y: 100 })
+  world.move(tower_1, Place { x: -50_000, y: 100 })
   expect world.land.features[0].at == Place { x: -8400, y: 100 }
   for _ in 0..30 { world.add(:fog, Place { x: 0, y: 90_000 }) }
   expect world.land.features.size == 16 and world.land.features[15].at.y == 5400
@@ -11,7 +12,7 @@ test "a feature can't be put out of reach, and the map holds only so many" {
 
 test "a feature's id is never used again" {
   var world = World(1, birds_per_flock: 2)
-  world.remove(4)
+  world.remove(lake_5)
   expect world.add(:tower, Place { x: 0, y: 0 }) == 5
   expect world.land.features.map(feature => feature.id) == [0, 1, 2, 3, 5]
 }
@@ -39,11 +40,6 @@ test "all 2,400 birds of the opening world fly over its real towers, lakes and f
 
   expect world.land.features.size == 4
 }
-
-// This reaches a little past the edge of the map.
-data Spot { east: i8, south: i8 }
-
-fn Spot.place(self) -> Place { Place { x: Int(@east) * 70, y: Int(@south) * 45 } }
 
 // The first five are the opening features'.
 type FeatureId = Int where 0 <= it <= 7
@@ -84,9 +80,9 @@ test "birds fly over the real land, whatever the viewer does" (seed: u8, turns: 
 test "at full size, a fifth of each flock is new each season, and has soon learned the way" {
   set_time_limit(5m)
   var world = World(1)
-  for _ in 1..ticks_per_season { world.tick() }
+  run_to_end_of(edit world, 1)
   for season in 2..=7 {
-    for _ in 0..ticks_per_season { world.tick() }
+    run_seasons(edit world, 1)
     birds = world.colony.birds
     for flock in Flock.all {
       expect birds.count(bird => bird.flock == flock and bird.first_season == season) == 80
@@ -101,6 +97,6 @@ test "a second is twelve ticks, however it's cut into frames" {
   (framed.is_restless, ticked.is_restless) = (true, true)
   frames = each(1, 4, 64)
   for _ in 0..60 * frames { framed.pass_time(1 / F32(frames)) }
-  for _ in 0..60 * 12 { ticked.tick() }
+  run_ticks(edit ticked, 60 * 12)
   expect lives_in(framed.colony) == lives_in(ticked.colony) and framed.land == ticked.land
 }

@@ -1,4 +1,5 @@
 import ../bird { Flock }
+import ../world_helpers { run_ticks }
 
 fn centers_of(flying: [Pigeon], zoom: F32) -> List<Vec2> {
   flying.map(pigeon => pigeon.quad(Look { seconds: 0, pixel: 1, point: 1, zoom }).center)
@@ -15,7 +16,7 @@ test "a press picks the nearest bird, if one is in reach" {
 
 test "either bird of a pair can be pressed" {
   var world = World(1, birds_per_flock: 2)
-  for _ in 0..10 { world.tick() }
+  run_ticks(edit world, 10)
   flying = in_the_air(world, each(none, 0, 1))
   ashby = centers_of(flying, 8).filter(point => point.x < -6000)
   expect ashby.map(point => bird_near(flying, 8, point, 75)) == [0, 1]

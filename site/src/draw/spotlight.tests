@@ -1,5 +1,5 @@
-import ../colony { ticks_per_season }
 import ../profile { Profile }
+import ../world_helpers { run_ticks, run_to_end_of }
 
 // The places that the lines of one color lead to, in order.
 fn stops_in(marks: [Mark], color: Rgb) -> List<Vec2> {
@@ -12,7 +12,7 @@ fn stops_of(landmarks: [Landmark]) -> List<Vec2> {
 
 fn grown_world() -> World {
   var world = World(1, birds_per_flock: 10)
-  for _ in 1..15 * ticks_per_season { world.tick() }
+  run_to_end_of(edit world, 15)
   world
 }
 
@@ -50,7 +50,7 @@ test "a carried bird's green track and its ring of sight begin again where it's 
   expect marks(world, perch).filter(mark => mark.color == learning)
     == [ring(spot.point(), 400, learning)]
 
-  for _ in 0..10 { world.tick() }
+  run_ticks(edit world, 10)
   track = marks(world, perch).filter(mark => mark.color == learning and mark.radius == 0)
   expect track.size == 9 and track[0].from == spot.point()
   expect track.all(mark => (mark.to - mark.from).length() <= 100)

@@ -1,44 +1,40 @@
 import ../colony { ticks_per_season }
 import ../place { Place }
 import ../world { World }
-
-const tower_spot = Place { x: -4500, y: 700 }
-
-fn run(edit world: World, ticks: Int) {
-  for _ in 0..ticks { world.tick() }
+import ../world_helpers {
+  first_added, ghost_called, lake_5, run_seasons, run_ticks, tower_1, tower_spot,
 }
 
 fn card_of(title: Str, world: World) -> Text {
-  ghost = world.haunting.ghosts.first_where(it => it.title() == title) else panic("no {title}")
-  story_of(ghost, world.colony.season())
+  story_of(ghost_called(title, world), world.colony.season())
 }
 
 test "a tower that's moved 800 m leaves no ghost, and one that's moved 801 m leaves one at once" {
   set_time_limit(10m)
   var nudged = World(1)
-  run(edit nudged, 720)
+  run_seasons(edit nudged, 5)
   var moved = copy nudged
-  nudged.move(0, Place { x: -4500, y: 1500 })
+  nudged.move(tower_1, Place { x: -4500, y: 1500 })
   expect nudged.haunting.ghosts.is_empty()
 
-  moved.move(0, Place { x: -4500, y: 1501 })
+  moved.move(tower_1, Place { x: -4500, y: 1501 })
   ghosts = copy moved.haunting.ghosts
   expect ghosts.map(ghost => ghost.feature.at) == [tower_spot]
   expect card_of("Ashby’s tower", moved) == "It has just gone, and 582 birds still bend for it."
-  moved.remove(0)
+  moved.remove(tower_1)
   expect moved.haunting.ghosts == ghosts
 }
 
 // Ashby's tower goes as season 6 begins. Once it's a tradition, another stands there for a while.
 fn after_a_second_tower(ticks: Int) -> World {
   var world = World(1)
-  run(edit world, 720)
-  world.remove(0)
-  run(edit world, 1008)
+  run_seasons(edit world, 5)
+  world.remove(tower_1)
+  run_seasons(edit world, 7)
   world.add(:tower, tower_spot)
-  run(edit world, ticks)
-  world.remove(5)
-  run(edit world, ticks_per_season)
+  run_ticks(edit world, ticks)
+  world.remove(first_added)
+  run_seasons(edit world, 1)
   world
 }
 
@@ -49,7 +45,7 @@ test "a tradition's card says that a tower has stood there since, until no bird 
     == "Gone 8 seasons. A tower has stood here since, and 430 bend for it."
   expect world.haunting.ghosts.map(ghost => ghost.fate) == [Fate.tradition]
 
-  run(edit world, 864)
+  run_seasons(edit world, 6)
   expect card_of("Ashby’s tower", world)
     == "Gone 14 seasons. No living bird saw it, yet 340 bend for it."
 }
@@ -74,15 +70,15 @@ test "a tradition's card agrees with the routes of the living birds" (is_lake: B
   set_time_limit(10m)
   spot = if is_lake { Place { x: 4300, y: 500 } } else { tower_spot }
   var world = World(1, birds_per_flock: 20)
-  run(edit world, 720)
-  world.remove(if is_lake { 4 } else { 0 })
-  run(edit world, 1008)
+  run_seasons(edit world, 5)
+  world.remove(if is_lake { lake_5 } else { tower_1 })
+  run_seasons(edit world, 7)
   world.add(:tower, Place { x: spot.x + Int(visit.east) * 7, y: spot.y + Int(visit.south) * 7 })
 
   // The count may be up to 24 ticks old, and so may the words.
   var is_known = false, steady_for = 24
   for tick in 0..7 * ticks_per_season {
-    if tick == visit.ticks { world.remove(5) }
+    if tick == visit.ticks { world.remove(first_added) }
     world.tick()
     was_known = replace(edit is_known, has_a_tower_near(spot, world))
     steady_for = if is_known == was_known { steady_for + 1 } else { 1 }

@@ -1,17 +1,14 @@
 import test_tabs { css, wait }
-import ../colony { ticks_per_season }
 import ../looking { open_world, pixel_of }
-import ../world { World }
+import ../world_helpers { haunted_world, run_seasons }
 
 // A phone's pixel is 45 m, so this is 26 of them across and 14 down.
 const half_a_label = vec2(585, 315)
 
 test "a brief label hides under a tenth of the routes that it counts" {
   set_time_limit(5m)
-  var world = World(1)
-  for _ in 0..5 * ticks_per_season { world.tick() }
-  for id in [0, 1, 2, 4] { world.remove(id) }
-  for _ in 0..7 * ticks_per_season { world.tick() }
+  var world = haunted_world(1)
+  run_seasons(edit world, 7)
   expect world.haunting.ghosts.size == 4
   for ghost in world.haunting.ghosts {
     spot = clear_spot_by(ghost.feature)
