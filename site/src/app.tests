@@ -2,12 +2,11 @@ import shading { Vec2, vec2 }
 import test_tabs { BoundingBox, TestColor, becomes_true, css, open_tab, wait }
 import ./bird { Flock }
 import ./landmarks { Countryside }
-import ./looking {
+import ./page_helpers {
   colors_near, drag, is_field, is_fog, is_ghostly, is_gold, is_lamp, is_near, is_newcomer,
-  is_red_roof, is_violet, is_water, is_white, look, open_world, pixel_of, point_at,
+  is_red_roof, is_violet, is_water, is_white, look, open_world, run_until, season_in,
 }
 import ./place { Place }
-import ./views/line { run_until, season_in }
 
 with test_tabs
 
@@ -566,89 +565,4 @@ test "a line that's asked for while the GPU is away freezes a new countryside un
   tab.press("escape")
   wait(2s)
   expect season_in(tab) > 1
-}
-
-test "on a phone, everything fits and a finger can drag a lake" {
-  set_time_limit(10m)
-  tab = open_world()
-  tab.resize(390, 800)
-  wait(100ms)
-  for control in ["Add a tower", "Hide the birds"] {
-    box = tab.bounding_box(control)
-    expect box.x >= 0.0 and box.x + box.width <= 390.0
-  }
-
-  (from, to) = (pixel_of(tab, vec2(2700, -3200)), pixel_of(tab, vec2(6500, 2500)))
-  tab.finger_down(css("canvas"), F64(from.x), F64(from.y))
-  tab.finger_move(css("canvas"), F64(to.x), F64(to.y))
-  tab.finger_up()
-  look(tab)
-  expect is_near(tab, vec2(6500, 3000), 0, is_water)
-}
-
-fn overlaps(a: BoundingBox, b: BoundingBox) -> Bool {
-  a.x < b.x + b.width and b.x < a.x + a.width and a.y < b.y + b.height and b.y < a.y + a.height
-}
-
-const screens: List<(Int, Int)> = [
-  (1280, 800), (1280, 600), (1000, 640), (1000, 1100), (844, 390), (390, 844), (390, 660),
-]
-
-test "the toolbar covers no zoom button" {
-  set_time_limit(10m)
-  tab = open_world()
-  for (width, height) in screens {
-    tab.resize(width, height)
-    expect tab.is_visible("Zoom in") == (width > 390)
-    if width == 390 { continue }
-    for button in tab.bounding_boxes(css(".zoom button")) {
-      expect button.y >= 0.0
-      expect not tab.bounding_boxes(css(".tray")).any(tray => overlaps(tray, button))
-    }
-  }
-}
-
-test "the news of four traditions covers no name or control, nor the notebook if the map has room" {
-  set_time_limit(10m)
-  tab = open_world()
-  tab.click("Let the land change by itself")
-  tab.click("8×")
-  wait(5s)
-  tab.click("Pause")
-  for thing in ["tower 1", "lake 2", "tower 3", "lake 5"] { tab.click("Remove {thing}") }
-  tab.click("8×")
-  while tab.texts(css(".fate")).count(fate => fate == "Tradition") < 4 { wait(300ms) }
-  tab.click("Pause")
-  for (width, height) in screens {
-    tab.resize(width, height)
-    wait(200ms)
-    toasts = tab.bounding_boxes(css(".toast"))
-    expect toasts.size == (if width == 1280 { 3 } else { 1 })
-    for other in tab.bounding_boxes(css(".site, .season, .tray, .zoom button")) {
-      expect not toasts.any(toast => overlaps(toast, other))
-    }
-
-    // Only a phone on its side has no room on the map.
-    notebook = tab.bounding_box(css("aside"))
-    expect toasts.any(toast => overlaps(toast, notebook)) == (height == 390)
-  }
-}
-
-test "a window that only has room for one toast shows the newest" {
-  set_time_limit(10m)
-  tab = open_world()
-  tab.click("8×")
-  expect becomes_true(8s, () => tab.has_text(css("main"), "A storm has toppled"))
-  tab.click("Pause")
-  for _ in 0..13 {
-    tab.press("f")
-    tab.press_in(css("canvas"), "enter")
-  }
-
-  for (width, height) in screens {
-    tab.resize(width, height)
-    wait(200ms)
-    expect tab.is_visible("The map is full. Remove something first.")
-    expect tab.is_visible("A storm has toppled the tower on the way from Ashby.") == (width == 1280)
-  }
 }

@@ -2,8 +2,7 @@
 import shading { Vec2, direction, vec2 }
 import test_tabs { BrowserTab, becomes_true, css, wait }
 import ../bird { Flock }
-import ../looking { drag, is_near, is_newcomer, look, open_world }
-import ./line { season_in }
+import ../page_helpers { drag, is_near, is_newcomer, look, open_world, pick_an_old_hand, season_in }
 
 with test_tabs
 
@@ -18,15 +17,6 @@ fn follow_an_old_hand(tab: BrowserTab) {
   while season_in(tab) < 4 { wait(200ms) }
   tab.click("Pause")
   pick_an_old_hand(tab)
-}
-
-fn pick_an_old_hand(tab: BrowserTab) {
-  while not tab.is_visible("Trace its line") {
-    if tab.is_visible("Stop following") { tab.click("Stop following") }
-    wait(100ms)
-    tab.click("pick one for me")
-    wait(100ms)
-  }
 }
 
 fn is_waiting(tab: BrowserTab) -> Bool {

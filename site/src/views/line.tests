@@ -1,21 +1,14 @@
 import shading { vec2 }
 import test_tabs { BrowserTab, TestColor, css, wait }
-import ../looking {
+import ../page_helpers {
   colors_near, colors_south_of, drag, is_near, is_water, is_white, look, open_world,
+  pick_an_old_hand, run_until, season_in,
 }
 
 with test_tabs
 
 const lake = vec2(4300, 500)
 const trace_a_follower = "Trace a follower of Dunmere’s lake"
-
-pub fn season_in(tab: BrowserTab) -> Int {
-  tab.texts(css(".season"))[0].strip_prefix("Season ")?.to_int() else panic("there's no season")
-}
-
-pub fn run_until(tab: BrowserTab, season: Int) {
-  while season_in(tab) < season { wait(500ms) }
-}
 
 // Dunmere's lake has gone as this season began, and the world is running at 8×.
 fn without_the_lake(season: Int) -> BrowserTab {
@@ -176,13 +169,7 @@ test "every row of a long line can be read and chosen, whether or not its season
   tab = without_the_lake(6)
   run_until(tab, 66)
   tab.click("Pause")
-  while not tab.is_visible("Trace its line") {
-    if tab.is_visible("Stop following") { tab.click("Stop following") }
-    wait(100ms)
-    tab.click("pick one for me")
-    wait(100ms)
-  }
-
+  pick_an_old_hand(tab)
   tab.click("Trace its line")
   wait(100ms)
   (now, teachers, seasons) = (season_in(tab), teachers_in(tab), numbers_in(tab, 2))

@@ -1,5 +1,5 @@
 import test_tabs { css, wait }
-import ../looking { open_world, pixel_of }
+import ../page_helpers { open_world, pixel_of }
 import ../world_helpers { haunted_world, run_seasons }
 
 // A phone's pixel is 45 m, so this is 26 of them across and 14 down.

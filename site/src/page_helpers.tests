@@ -1,4 +1,4 @@
-// Helpers for the page's tests: steps on the map, and the colors to look for in it.
+// Helpers for the page's tests: steps to take on it, and the colors to look for in its map.
 import shading { Vec2, vec2 }
 import test_tabs { BrowserTab, TestColor, css, open_blank_tab, wait }
 import ./camera { Camera }
@@ -19,6 +19,24 @@ pub fn open_world(is_phone: Bool = false) -> BrowserTab {
   tab.set_gpu_drawing(false)
   wait(300ms)
   tab
+}
+
+pub fn season_in(tab: BrowserTab) -> Int {
+  tab.texts(css(".season"))[0].strip_prefix("Season ")?.to_int() else panic("there's no season")
+}
+
+pub fn run_until(tab: BrowserTab, season: Int) {
+  while season_in(tab) < season { wait(500ms) }
+}
+
+// Follows a bird that has a route.
+pub fn pick_an_old_hand(tab: BrowserTab) {
+  while not tab.is_visible("Trace its line") {
+    if tab.is_visible("Stop following") { tab.click("Stop following") }
+    wait(100ms)
+    tab.click("pick one for me")
+    wait(100ms)
+  }
 }
 
 pub fn look(tab: BrowserTab) {

@@ -1,10 +1,15 @@
-// What may lie over what, on a phone's screen.
+// What may lie over what, on screens of all sizes.
 import shading { vec2 }
 import test_tabs { BoundingBox, BrowserTab, becomes_true, css, wait }
-import ./looking { open_world, pixel_of }
+import ./page_helpers { is_near, is_water, look, open_world, pixel_of }
 import ./world { World }
 
 with test_tabs
+
+// Wide windows, an upright one, and phones both ways up.
+const screens: List<(Int, Int)> = [
+  (1280, 800), (1280, 600), (1000, 640), (1000, 1100), (844, 390), (390, 844), (390, 660),
+]
 
 const phones: List<(Int, Int)> = [
   (320, 520), (360, 640), (375, 553), (390, 664), (390, 800), (412, 780), (667, 375), (844, 390),
@@ -38,6 +43,80 @@ fn things_in(tab: BrowserTab) -> List<BoundingBox> {
   })
 }
 
+// ## Any screen
+
+test "the toolbar covers no zoom button" {
+  set_time_limit(10m)
+  tab = open_world()
+  for (width, height) in screens {
+    tab.resize(width, height)
+    expect tab.is_visible("Zoom in") == (width > 390)
+    if width == 390 { continue }
+    buttons = tab.bounding_boxes(css(".zoom button"))
+    expect buttons.all(it => it.y >= 0.0) and are_apart(buttons, tab.bounding_boxes(css(".tray")))
+  }
+}
+
+test "the news of four traditions covers no name or control, nor the notebook if the map has room" {
+  set_time_limit(10m)
+  tab = open_world()
+  tab.click("Let the land change by itself")
+  tab.click("8×")
+  wait(5s)
+  tab.click("Pause")
+  for thing in ["tower 1", "lake 2", "tower 3", "lake 5"] { tab.click("Remove {thing}") }
+  tab.click("8×")
+  while tab.texts(css(".fate")).count(fate => fate == "Tradition") < 4 { wait(300ms) }
+  tab.click("Pause")
+  for (width, height) in screens {
+    resize(tab, (width, height))
+    toasts = tab.bounding_boxes(css(".toast"))
+    expect toasts.size == (if width == 1280 { 3 } else { 1 })
+    expect are_apart(toasts, tab.bounding_boxes(css(".site, .season, .tray, .zoom button")))
+
+    // Only a phone on its side has no room on the map.
+    expect are_apart(toasts, [tab.bounding_box(css("aside"))]) == (height != 390)
+  }
+}
+
+test "a window that only has room for one toast shows the newest" {
+  set_time_limit(10m)
+  tab = open_world()
+  tab.click("8×")
+  expect becomes_true(8s, () => tab.has_text(css("main"), "A storm has toppled"))
+  tab.click("Pause")
+  for _ in 0..13 {
+    tab.press("f")
+    tab.press_in(css("canvas"), "enter")
+  }
+
+  for (width, height) in screens {
+    resize(tab, (width, height))
+    expect tab.is_visible("The map is full. Remove something first.")
+    expect tab.is_visible("A storm has toppled the tower on the way from Ashby.") == (width == 1280)
+  }
+}
+
+// ## Phones
+
+test "on a phone, everything fits and a finger can drag a lake" {
+  set_time_limit(10m)
+  tab = open_world()
+  tab.resize(390, 800)
+  wait(100ms)
+  for control in ["Add a tower", "Hide the birds"] {
+    box = tab.bounding_box(control)
+    expect box.x >= 0.0 and box.x + box.width <= 390.0
+  }
+
+  (from, to) = (pixel_of(tab, vec2(2700, -3200)), pixel_of(tab, vec2(6500, 2500)))
+  tab.finger_down(css("canvas"), F64(from.x), F64(from.y))
+  tab.finger_move(css("canvas"), F64(to.x), F64(to.y))
+  tab.finger_up()
+  look(tab)
+  expect is_near(tab, vec2(6500, 3000), 0, is_water)
+}
+
 test "on a phone, the toolbar hides no name or thing, and a finger can remove Elmstead's tower" {
   set_time_limit(10m)
   screen = phones[each(0..phones.size)]
@@ -53,13 +132,13 @@ test "on a phone, the toolbar hides no name or thing, and a finger can remove El
 }
 
 // Those phones, and a spread of others, upright and on their sides.
-fn all_screens() -> List<(Int, Int)> {
-  var screens = copy phones
+fn all_phones() -> List<(Int, Int)> {
+  var all = copy phones
   for short in [320, 344, 360, 375, 390, 430] {
-    for long in [568, 610, 640, 660, 740, 932] { screens.extend([(short, long), (long, short)]) }
+    for long in [568, 610, 640, 660, 740, 932] { all.extend([(short, long), (long, short)]) }
   }
 
-  screens
+  all
 }
 
 fn is_in_view(box: BoundingBox, screen: (Int, Int)) -> Bool {
@@ -73,7 +152,7 @@ test "on any phone, each of the toolbar's buttons suits a finger, and none of it
 
   // Fog has the longest hint.
   tab.click("Add fog")
-  for screen in all_screens() {
+  for screen in all_phones() {
     resize(tab, screen)
     buttons = tab.bounding_boxes(css(".toolbar button"))
     expect buttons.size == 8 and buttons.all(it => it.width >= 44.0 and it.height >= 44.0)
@@ -125,11 +204,11 @@ test "on any phone, a long toast is wide and clear, and is on the map if the pho
 
   // A toast stays for as long as it has the focus.
   tab.focus("Dismiss")
-  for screen in all_screens() {
+  for screen in all_phones() {
     resize(tab, screen)
     expect_a_clear_toast(tab, screen)
     if screen.0 >= 360 and screen.1 >= 740 {
-      expect not tab.bounding_box(css(".toast")).overlaps(tab.bounding_box(css("aside")))
+      expect are_apart([tab.bounding_box(css(".toast"))], [tab.bounding_box(css("aside"))])
     }
   }
 }
