@@ -1,4 +1,5 @@
-// The buttons that float over the foot of the map.
+// The buttons at the foot of the map. They float over it in a window, and have a strip of their own
+// below it on a phone.
 import icons { Icon }
 import ../controls
 import ../land { FeatureKind }
@@ -43,7 +44,7 @@ pub view Toolbar() {
         </button>
       }
     </div>
-    <div class="tray">
+    <div class="tray hide-birds">
       <button
         class="ghost icon"
         aria-label="Hide the birds"
