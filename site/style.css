@@ -99,7 +99,7 @@ aside footer { display: flex; gap: 0.5rem; margin-top: auto; }
 .help dl { display: grid; grid-template-columns: 1fr 1fr; column-gap: 2rem; }
 .help h2 { outline: none; }
 
-/* These are the colors of draw/lines.stet, from the oldest layer to the newest. */
+/* These are the colors of draw/flight_lines.stet, from the oldest layer to the newest. */
 .spectrum { appearance: none; height: 1.5rem; background: linear-gradient(to right, #1fd1d1, #2b9dff 22%, #6a6cff 42%, #c44dff 60%, #ff4f81 77%, #ff8a4c 91%, #ffd166) center / 100% 8px no-repeat; cursor: pointer; }
 .spectrum::-webkit-slider-thumb { appearance: none; width: 10px; height: 22px; border: 2px solid var(--dusk); border-radius: 5px; background: white; }
 .spectrum::-moz-range-thumb { width: 6px; height: 18px; border: 2px solid var(--dusk); border-radius: 5px; background: white; }

@@ -10,7 +10,7 @@ import ./place { Place }
 
 with test_tabs
 
-test "founders fly out over the fields" {
+test "the first birds fly out over the fields" {
   set_time_limit(10m)
   tab = open_world()
   look(tab)

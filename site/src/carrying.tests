@@ -123,7 +123,7 @@ test "a newcomer that's carried has no route and no teacher until it has flown t
   world.carry(4, each(loft, Place { x: -600, y: 0 }))
   _ = fly_home(edit world, 4)
   world.tick()
-  expect world.line_of(4) is none and Profile.of(world, 4).energy is none
+  expect world.line_of(4) is none and Profile.of(world, 4).route is none
   expect world.colony.birds[teacher].memory.route == route
 
   track = fly_home(edit world, 4)

@@ -78,7 +78,7 @@ pub fn Colony.is_in_basket(self, perch: Size) -> Bool {
   @baskets[Int(@birds[perch].flock)].has(perch)
 }
 
-// The founders are of every age, and none of them knows the way.
+// The first birds are of every age, and none of them knows the way.
 pub fn Colony.new(seed: Int, flock_size: Size) -> Colony {
   claim every bird in result.birds { bird.memory.route is none }
   claim every bird in result.birds { not bird.memory.is_displaced() }

@@ -4,7 +4,7 @@ import ./place { loft }
 import ./referee { expect_fair_tick, lives_in }
 import ./world_helpers { Upheaval, bare_land, bare_world, run_seasons, run_to_end_of, tick_fairly }
 
-test "founders find their own way home within a season" {
+test "the first birds find their own way home within a season" {
   var colony = Colony(1, 10)
   expect not colony.birds.any(bird => bird.knows_the_way())
   for _ in 1..ticks_per_season { colony.tick(bare_land()) }
@@ -98,7 +98,7 @@ test "no bird is lost or cheated, however the land changes" (trial: Trial) {
   }
 }
 
-// Random runs are short and their flocks are small. This one sees every founder out, and its
+// Random runs are short and their flocks are small. This one sees all the first birds out, and its
 // baskets are full enough to release several pairs at once.
 test "no bird is lost or cheated in a lifetime among towers, lakes and fog" {
   set_time_limit(3m)

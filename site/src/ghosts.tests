@@ -81,7 +81,7 @@ test "fog that covers a tradition wipes it out" {
   expect only_ghost(world).followers < 10
 }
 
-test "a nudge leaves no ghost, a move does, and moving back lays it" {
+test "a nudge leaves no ghost, a move does, and moving back drops it" {
   var world = settled_world(:lake, lake_spot)
   world.move(first_added, Place { x: 4300, y: 1200 })
   expect world.haunting.ghosts.is_empty()

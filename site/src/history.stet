@@ -36,7 +36,7 @@ fn History.begin(edit self, season: Int) {
   @layers.push(Layer { season })
 }
 
-// A bird is drawn a stroke behind where it is, so its line stops there too.
+// A bird is drawn a stroke behind where it is, so its flight line stops there too.
 fn latest_segment(bird: Bird) -> Segment? {
   track = bird.memory.flight.track
   if track.size < 4 or track.size % 2 == 1 { return none }

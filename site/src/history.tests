@@ -15,13 +15,13 @@ fn history_after(ticks: Int) -> History {
   history
 }
 
-test "a logged bird leaves an unbroken line from its basket" {
-  line = history_after(41).layers[0].segments
-  expect line.size == 20 and line[0].from == Flock.ashby.site.point()
-  for k in 1..line.size { expect line[k].from == line[k - 1].to }
+test "a logged bird leaves an unbroken flight line from its basket" {
+  segments = history_after(41).layers[0].segments
+  expect segments.size == 20 and segments[0].from == Flock.ashby.site.point()
+  for k in 1..segments.size { expect segments[k].from == segments[k - 1].to }
 }
 
-test "a logged bird that's carried leaves no line across the gap" {
+test "a logged bird that's carried leaves no flight line across the gap" {
   var world = World(1, birds_per_flock: 2)
   spot = Place { x: 8000, y: 5000 }
   run_ticks(edit world, each(20, 21))
@@ -39,7 +39,7 @@ test "the latest 24 seasons are kept, in order" {
   expect history.layer_of(6) is none and history.layer_of(31) is none
 }
 
-test "the lines are the tracks of one bird in fifteen" {
+test "the flight lines are the tracks of one bird in fifteen" {
   var world = World(1, birds_per_flock: 20), expected = List<Segment>()
 
   // By then every bird has set out, and none is home.

@@ -124,7 +124,7 @@ test "birds get home past a row of lakes right across the map" {
 type Length = Int where 2 <= it <= 8
 type Spacing = Int where 1400 <= it <= 2200
 
-// A line of lakes, which makes a wall, a cup or a ring according to how much it curls.
+// A row of lakes, which makes a wall, a cup or a ring according to how much it curls.
 data Chain { length: Length, spacing: Spacing, bearing: i8, curl: i8 }
 
 fn Chain.lakes(self, middle: Vec2) -> List<Place> {

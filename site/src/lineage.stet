@@ -12,8 +12,8 @@ const most_lessons = 20
 pub data Lesson { teacher: Int, season: Int, landmarks: List<Landmark>, energy: Int }
 
 // A bird's own lesson, then its teacher's, and so on. There were `more` before the last of these. A
-// founder has none at all. Lines share their lessons, so a retired bird's last as long as they're
-// needed.
+// founder, which is any bird that found its first route untaught, has none at all. Lines share
+// their lessons, so a retired bird's last as long as they're needed.
 pub type Line { pub readonly lessons: List<Frozen<Lesson>> = [], pub readonly more: Int = 0 }
   // It never holds over twenty lessons, and drops none until it has that many.
   claim @lessons.size <= 20 and (@more == 0 or (@more > 0 and @lessons.size == 20))

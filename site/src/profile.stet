@@ -1,5 +1,5 @@
 // What the viewer is told about the bird that they're following.
-import ./bird { Flock, lifespan }
+import ./bird { Bird, Flock, lifespan }
 import ./land { Land }
 import ./landmarks { Landmark }
 import ./world { World }
@@ -15,8 +15,10 @@ pub fn name_of(ring: Int) -> Text { "{names[ring.floor_mod(names.size)]} {ring}"
 // A landmark that a bird remembers. It `is_gone` if it has been moved, removed or flooded since.
 pub data Stop { landmark: Landmark, is_gone: Bool }
 
-// `age` counts seasons from 1. `energy` is what the remembered route cost, if there is one. It
-// `is_displaced` from when it's carried until that flight ends.
+// The route that a bird remembers, and the `energy` that it cost.
+pub data Route { stops: List<Stop>, energy: Int }
+
+// `age` counts seasons from 1. It `is_displaced` from when it's carried until that flight ends.
 pub data Profile {
   name: Text,
   flock: Flock,
@@ -25,8 +27,7 @@ pub data Profile {
   teacher: Text?,
   partner: Text?,
   has_partners_route: Bool,
-  stops: List<Stop>,
-  energy: Int?,
+  route: Route?,
   is_in_basket: Bool,
   is_displaced: Bool,
 }
@@ -35,12 +36,6 @@ pub fn Profile.of(world: World, perch: Size) -> Profile {
   colony = world.colony
   bird = colony.birds[perch]
   line = world.line_of(perch)
-  var stops = List<Stop>()
-  if bird.memory.route is some(route) {
-    stops =
-      route.landmarks.map(landmark => Stop { landmark, is_gone: is_gone(world.land, landmark) })
-  }
-
   Profile {
     name: name_of(bird.ring),
     flock: bird.flock,
@@ -50,11 +45,16 @@ pub fn Profile.of(world: World, perch: Size) -> Profile {
     partner: colony.partner(perch).map(other => name_of(colony.birds[other].ring)),
     has_partners_route: colony.partner(perch) is some(other)
       and colony.birds[other].knows_the_way(),
-    stops,
-    energy: bird.memory.route?.energy,
+    route: Route.of(bird, world.land),
     is_in_basket: colony.is_in_basket(perch),
     is_displaced: bird.memory.is_displaced(),
   }
+}
+
+fn Route.of(bird: Bird, land: Land) -> Route? {
+  flight = try bird.memory.route
+  stops = flight.landmarks.map(landmark => Stop { landmark, is_gone: is_gone(land, landmark) })
+  Route { stops, energy: flight.energy }
 }
 
 fn is_gone(land: Land, landmark: Landmark) -> Bool {

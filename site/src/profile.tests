@@ -1,16 +1,18 @@
 import ./world_helpers { run_seasons, tower_1 }
 
+fn route_of(world: World) -> Route { Profile.of(world, 0).route else panic("it has no route") }
+
 test "a profile names the bird's partner, and marks a landmark that has gone" {
   var world = World(1, birds_per_flock: 2)
   world.tick()
   newcomer = Profile.of(world, 0)
   expect newcomer.name == "Alder 0" and newcomer.partner == "Bramble 1" and newcomer.age == 1
-  expect newcomer.stops.is_empty() and newcomer.energy is none
+  expect newcomer.route is none
 
   run_seasons(edit world, 1)
-  expect Profile.of(world, 0).age == 2 and not Profile.of(world, 0).stops.any(stop => stop.is_gone)
+  expect Profile.of(world, 0).age == 2 and not route_of(world).stops.any(stop => stop.is_gone)
   world.remove(tower_1)
-  expect Profile.of(world, 0).stops.filter(it => it.is_gone).map(it => it.landmark.kind) == [:tower]
+  expect route_of(world).stops.filter(it => it.is_gone).map(it => it.landmark.kind) == [:tower]
 }
 
 test "a profile lists the route's landmarks in order, and marks those that are under water" {
@@ -20,10 +22,10 @@ test "a profile lists the route's landmarks in order, and marks those that are u
   flooded = route.landmarks[0]
   world.add(:lake, flooded.at)
 
-  profile = Profile.of(world, 0)
-  expect profile.stops.map(stop => stop.landmark) == route.landmarks
-  expect profile.energy == route.energy and profile.stops[0].is_gone
-  expect profile.stops.all(stop => stop.is_gone == stop.landmark.at.is_within(1000, flooded.at))
+  shown = route_of(world)
+  expect shown.stops.map(stop => stop.landmark) == route.landmarks
+  expect shown.energy == route.energy and shown.stops[0].is_gone
+  expect shown.stops.all(stop => stop.is_gone == stop.landmark.at.is_within(1000, flooded.at))
 }
 
 test "a profile names a teacher once the flight with it is over, and not before" {

@@ -9,7 +9,7 @@ import widgets/toasts
 import ./bird { Flock }
 import ./camera { Camera }
 import ./controls
-import ./draw/lines { Lines }
+import ./draw/flight_lines { FlightLines }
 import ./draw/pigeons
 import ./draw/scene { Viewing }
 import ./ghosts { Ghost }
@@ -44,7 +44,7 @@ var followed_perch: Size? = none
 var requests: List<Request> = []
 
 // The GPU's copies of the flight lines are no use once it has been lost, or the world is new.
-var are_lines_stale = false
+var are_flight_lines_stale = false
 
 pub fn move_camera(motion: Motion) {
   (pixel, shift) = (vec2(F32(motion.x), F32(motion.y)), vec2(F32(motion.dx), F32(motion.dy)))
@@ -70,7 +70,7 @@ task find_gpu {
     @has_gpu = await gpu.start()
     if @has_gpu == true {
       await gpu.lost()
-      (@has_gpu, @are_lines_stale) = (none, true)
+      (@has_gpu, @are_flight_lines_stale) = (none, true)
     }
 
     await sleep(2s)
@@ -79,7 +79,7 @@ task find_gpu {
 
 // The world is kept on the CPU, so it outlasts a lost GPU, and waits for the next.
 pub fn play(canvas: HTMLCanvasElement) {
-  var world = World(1), lines = Lines(), seconds: F32 = 0
+  var world = World(1), flight_lines = FlightLines(), seconds: F32 = 0
   var last_frame = await Window.next_frame()
   loop {
     now = await Window.next_frame()
@@ -90,12 +90,12 @@ pub fn play(canvas: HTMLCanvasElement) {
     if @has_gpu != true { continue }
 
     advance(edit world, elapsed)
-    if replace(edit @are_lines_stale, false) { lines = Lines() }
-    lines.update(world.history)
+    if replace(edit @are_flight_lines_stale, false) { flight_lines = FlightLines() }
+    flight_lines.update(world.history)
 
     // An F32 would grow too coarse to animate by if the page were left open for a day.
     seconds = modulo(seconds + elapsed, 3600)
-    draw(canvas, world, lines, seconds)
+    draw(canvas, world, flight_lines, seconds)
   }
 }
 
@@ -108,10 +108,10 @@ fn advance(edit world: World, elapsed: F32) {
   for news in world.take_news() { toasts.show(news) }
 }
 
-fn draw(canvas: HTMLCanvasElement, world: World, lines: Lines, seconds: F32) {
+fn draw(canvas: HTMLCanvasElement, world: World, flight_lines: FlightLines, seconds: F32) {
   @camera.pixels = vec2(F32(canvas.client_width), F32(canvas.client_height))
   graphics.resize_to_display(canvas)
-  scene.draw(canvas, world, lines, Viewing {
+  scene.draw(canvas, world, flight_lines, Viewing {
     camera: @camera,
     seconds,
     shows_birds: controls.shows_birds,
@@ -150,7 +150,8 @@ fn grant(edit world: World, request: Request) {
         none => toasts.show("No bird with a route of its own bends for {ghost.title()}.")
       }
     }
-    :start_again(seed) => (world, @followed_perch, @are_lines_stale) = (World(seed), none, true)
+    :start_again(seed) =>
+      (world, @followed_perch, @are_flight_lines_stale) = (World(seed), none, true)
   }
 }
 

@@ -38,7 +38,7 @@ test "a row keeps the route that its teacher had then, and a witness is the last
   ivy = perch_of(3749, world)
   expect Profile.of(world, ivy).name == "Ivy 3749" and Profile.of(world, ivy).flock == :birchover
   expect trace_of(ivy, world).text() == "(Nutmeg 3203, 5, 814, 5) (Nutmeg 622, 3, 772, 6)"
-  expect Profile.of(world, perch_of(3203, world)).energy == 680
+  expect Profile.of(world, perch_of(3203, world)).route?.energy == 680
 
   lake = ghost_called("Dunmere’s lake", world)
   var witnesses = 0
@@ -56,7 +56,7 @@ test "a follower's line leads back to the last that knew the lake, until that ro
   var world = haunted_world(1)
   run_to_end_of(edit world, 13)
   (thistle, short) = trace_a_follower("Dunmere’s lake", world)
-  expect thistle.name == "Thistle 7965" and thistle.stops.size == 20
+  expect thistle.name == "Thistle 7965" and thistle.route?.stops.size == 20
   expect short.text()
     == "(Mabel 5928, 13, 910, 20) (Acorn 5679, 9, 920, 20) (Mabel 3608, 9, 910, 19) (Kipper 3345, 4, 910, 18) (Clover 1592, 4, 900, 16)"
   expect short.marks() == "3: Dunmere’s lake" and short.more == 0

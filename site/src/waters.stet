@@ -8,7 +8,7 @@ const radius = F32(FeatureKind.lake.radius)
 const berth: F32 = radius + 160
 const warning: F32 = 2600
 
-// A bird reckons that the way along a shore is this much longer than a straight line.
+// A bird reckons that the way along a shore is this much longer than the straight way.
 const roundabout: F32 = 1.3
 
 // A way home that leaves less than this to spare, in meters, is a close thing.

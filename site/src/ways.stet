@@ -95,20 +95,20 @@ fn offset_of(track: Track, flock: Flock, spot: Place) -> Int {
 // `before`.
 data Passing { perch: Size, now: Int, before: Int, old_track: Int }
 
-// Birds retire and swap routes, so a flock's old and new tracks are each lined up from one side to
-// the other, and those that have the same place in line are compared.
+// Birds retire and swap routes, so a flock's old and new tracks are each put in order from one side
+// to the other, and those that have the same place in the order are compared.
 fn Ways.passings(self, spot: Place, flock: Flock, colony: Colony) -> List<Passing> {
   // What's beyond the loft is on neither side of a flock's way.
   if flock.site.point().dot(spot.point()) <= 0 { return [] }
 
   tracks = @flocks[Int(flock)].value
-  old_line = List.filled_by(tracks.size, k => (offset_of(tracks[k], flock, spot), k)).sorted()
-  line = tracks_of(flock, colony)
+  old_order = List.filled_by(tracks.size, k => (offset_of(tracks[k], flock, spot), k)).sorted()
+  order = tracks_of(flock, colony)
     .map(((perch, track)) => (offset_of(track, flock, spot), perch))
     .sorted()
-  List.filled_by(line.size, k => {
-    (before, old_track) = old_line[k * old_line.size / line.size]
-    (now, perch) = line[k]
+  List.filled_by(order.size, k => {
+    (before, old_track) = old_order[k * old_order.size / order.size]
+    (now, perch) = order[k]
     Passing { perch, now, before, old_track }
   })
 }

@@ -19,7 +19,7 @@ pub fn box(at: Vec2, center: Vec2, half_size: Vec2) -> F32 {
   max(abs(at.x - center.x) - half_size.x, abs(at.y - center.y) - half_size.y)
 }
 
-// A line with round ends, whose radius changes evenly along it.
+// A bar with round ends, whose radius changes evenly along it.
 pub fn taper(at: Vec2, from: Vec2, to: Vec2, from_radius: F32, to_radius: F32) -> F32 {
   along = saturate((at - from).dot(to - from) / (to - from).length_squared())
   (at - from.mix(to, along)).length() - from_radius - (to_radius - from_radius) * along

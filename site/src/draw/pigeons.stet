@@ -80,7 +80,7 @@ pub fn Pigeon.color_at(self, uv: Vec2, look: Look) -> Rgba {
   tail = taper(at, vec2(-0.1, 0), vec2(-0.55, 0.04), 0.09, 0.1)
   shape = min(wing, min(body, tail))
 
-  // A dark edge keeps a bird clear against the bright lines.
+  // A dark edge keeps a bird clear against the bright flight lines.
   var sketch = Sketch { blur: look.pixel / max(@half_span(look.zoom), 1) }
   sketch.wash(paint.dusk, saturate(0.6 - shape * 3) * 0.8)
   sketch.fill(shape, @color * (1 - at.y * 0.3))

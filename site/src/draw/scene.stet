@@ -10,7 +10,7 @@ import ../landmarks { Countryside }
 import ../world { World }
 import ./buildings { Building }
 import ./fields
-import ./lines { Lines }
+import ./flight_lines { FlightLines }
 import ./paint { Look }
 import ./pigeons { Pigeon }
 import ./spotlight { Mark }
@@ -25,7 +25,7 @@ pub data Viewing {
   followed: Size?,
 }
 
-fn Viewing.brightness_of_lines(self) -> F32 {
+fn Viewing.brightness_of_flight_lines(self) -> F32 {
   match @outlook {
     :present => if @followed is none { 0.8 } else { 0.5 }
     :past(_) => 1
@@ -33,7 +33,7 @@ fn Viewing.brightness_of_lines(self) -> F32 {
   }
 }
 
-pub fn draw(canvas: HTMLCanvasElement, world: World, lines: Lines, viewing: Viewing) {
+pub fn draw(canvas: HTMLCanvasElement, world: World, flight_lines: FlightLines, viewing: Viewing) {
   frame = Frame.new(canvas)
   rectangle = viewing.camera.rectangle()
   look = Look {
@@ -49,10 +49,10 @@ pub fn draw(canvas: HTMLCanvasElement, world: World, lines: Lines, viewing: View
   frame.render_to_screen(paint.dusk, (edit pass) => {
     pass.camera = rectangle
     draw_ground(edit pass, world.land.countryside, features, look)
-    lines.draw(edit pass, world, past_season, viewing.brightness_of_lines(), look)
+    flight_lines.draw(edit pass, world, past_season, viewing.brightness_of_flight_lines(), look)
 
-    // A new lake would be lost under the old lines that cross it, so they're sunk beneath the
-    // water.
+    // A new lake would be lost under the old flight lines that cross it, so they're sunk beneath
+    // the water.
     draw_lakes(edit pass, features, 0.8, look)
     if viewing.shows_birds and not viewing.outlook.is_looking_back() {
       draw_pigeons(edit pass, pigeons.in_the_air(world, viewing.followed), look)
@@ -66,7 +66,7 @@ pub fn draw(canvas: HTMLCanvasElement, world: World, lines: Lines, viewing: View
       :present => draw_marks(edit pass, spotlight.marks(world, perch), look)
       :past(_) => {}
       :line(line) =>
-        draw_marks(edit pass, spotlight.line_marks(world, perch, line.chosen_row), look)
+        draw_marks(edit pass, spotlight.lesson_marks(world, perch, line.chosen_row), look)
     }
   })
 }

@@ -1,5 +1,5 @@
 // Marks the bird that's being followed: the landmarks that it remembers, joined in order, its
-// partner's, the flight that it's on, and how far it can see. Or else, the lessons of its line.
+// partner's, the flight that it's on, and how far it can see. Or else, the lessons of its teachers.
 import shading { Quad, Rgb, Rgba, Vec2, abs, rgb }
 import ../bird { Bird }
 import ../colony { Colony }
@@ -7,7 +7,7 @@ import ../land { sight }
 import ../landmarks { Landmark }
 import ../place { Place }
 import ../world { World }
-import ./lines
+import ./flight_lines
 import ./paint { Look, Sketch, taper }
 import ./pigeons
 
@@ -19,18 +19,18 @@ const partners = rgb(1, 0.03, 0.5)
 
 const fine: F32 = 0.8
 
-// A mark is the outline at `radius` from a line. So it's the line itself if that's 0.0, and a
-// circle if the line has no length. `half_width` is in CSS pixels, on a map of the usual size.
+// A mark is the outline at `radius` from a straight bar. So it's the bar itself if that's 0.0, and
+// a circle if the bar has no length. `half_width` is in CSS pixels, on a map of the usual size.
 pub data Mark { from: Vec2, to: Vec2, radius: F32, color: Rgb, half_width: F32 = fine }
 
-fn line(from: Vec2, to: Vec2, color: Rgb) -> Mark { Mark { from, to, radius: 0, color } }
+fn bar(from: Vec2, to: Vec2, color: Rgb) -> Mark { Mark { from, to, radius: 0, color } }
 
 fn ring(at: Vec2, radius: F32, color: Rgb) -> Mark { Mark { from: at, to: at, radius, color } }
 
 // Joins a route's landmarks in order, from the release site to the loft.
 fn way_home(site: Place, landmarks: [Landmark], color: Rgb, half_width: F32) -> List<Mark> {
   stops = [site.point()] + landmarks.map(it => it.at.point()) + [Vec2.zero()]
-  List.filled_by(stops.size - 1, k => Mark { ..line(stops[k], stops[k + 1], color), half_width })
+  List.filled_by(stops.size - 1, k => Mark { ..bar(stops[k], stops[k + 1], color), half_width })
 }
 
 fn own_route(bird: Bird) -> List<Mark> {
@@ -53,7 +53,7 @@ pub fn marks(world: World, perch: Size) -> List<Mark> {
   var marks = partners_route(world.colony, perch) + own_route(bird)
   flight = bird.memory.flight
   for k in 2..flight.track.size {
-    marks.push(line(flight.track[k - 2].point(), flight.track[k - 1].point(), learning))
+    marks.push(bar(flight.track[k - 2].point(), flight.track[k - 1].point(), learning))
   }
 
   for landmark in flight.landmarks { marks.push(ring(landmark.at.point(), 70, learning)) }
@@ -61,13 +61,13 @@ pub fn marks(world: World, perch: Size) -> List<Mark> {
   marks
 }
 
-// However many `rows` a line has, they run from gold to blue.
+// However many `rows` a line of teachers has, they run from gold to blue.
 pub fn color_of_row(row: Int, rows: Int) -> Rgb {
-  lines.color_of(0.8 * F32(row) / F32(max(rows - 1, 1)))
+  flight_lines.color_of(0.8 * F32(row) / F32(max(rows - 1, 1)))
 }
 
 // Lessons mostly share their landmarks, so each older one is wider, and shows round the newer ones.
-pub fn line_marks(world: World, perch: Size, chosen_row: Int?) -> List<Mark> {
+pub fn lesson_marks(world: World, perch: Size, chosen_row: Int?) -> List<Mark> {
   bird = world.colony.birds[perch]
   lessons = world.line_of(perch)?.lessons else return []
   widening = min(1.2, 5 / F32(max(lessons.size, 1)))
@@ -92,7 +92,7 @@ pub fn Mark.quad(self, look: Look) -> Quad {
 }
 
 pub fn Mark.color_at(self, point: Vec2, look: Look) -> Rgba {
-  // The nudge gives a circle's line a length to divide by.
+  // The nudge gives a circle's bar a length to divide by.
   distance = abs(taper(point, @from, @to + 0.1, @radius, @radius))
 
   // On a small map, a wide mark would hide its own bends.

@@ -1,7 +1,7 @@
 import ../profile { Profile }
 import ../world_helpers { run_ticks, run_to_end_of }
 
-// The places that the lines of one color lead to, in order.
+// The places that the bars of one color lead to, in order.
 fn stops_in(marks: [Mark], color: Rgb) -> List<Vec2> {
   marks.filter(mark => mark.color == color and mark.radius == 0).map(mark => mark.to)
 }
@@ -19,7 +19,7 @@ fn grown_world() -> World {
 test "each lesson has its own color, and the older it is, the wider and the farther back" {
   world = grown_world()
   lessons = world.line_of(0)?.lessons else panic("there should be a line")
-  marks = line_marks(world, 0, none)
+  marks = lesson_marks(world, 0, none)
   expect lessons.size >= 4
   expect stops_in(marks, remembered)
     == stops_of(world.colony.birds[0].memory.route?.landmarks else [])
@@ -35,7 +35,7 @@ test "each lesson has its own color, and the older it is, the wider and the fart
 test "a chosen lesson is the only one that keeps its color" {
   world = grown_world()
   lessons = world.line_of(0)?.lessons else panic("there should be a line")
-  marks = line_marks(world, 0, 2)
+  marks = lesson_marks(world, 0, 2)
   for row, lesson in lessons {
     stops = stops_in(marks, color_of_row(row, lessons.size))
     expect stops == (if row == 2 { stops_of(lesson.landmarks) } else { [] })
@@ -62,7 +62,7 @@ test "a partner's route is drawn just when the card names it, and never with a l
   for perch in 0..world.colony.birds.size {
     stops = stops_in(marks(world, perch), partners)
     expect stops.is_empty() != Profile.of(world, perch).has_partners_route
-    expect stops_in(line_marks(world, perch, none), partners).is_empty()
+    expect stops_in(lesson_marks(world, perch, none), partners).is_empty()
     partner = world.colony.birds[world.colony.partner(perch) else continue]
     route = partner.memory.route else continue
     expect stops == stops_of(route.landmarks)

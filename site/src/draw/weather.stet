@@ -99,7 +99,7 @@ pub fn Patch.ring_at(self, point: Vec2, look: Look) -> Rgba {
   at = point - @at
   outside = at.length() - @radius
   dashes = smoothstep(-0.3, 0.1, sin(at.y.atan2(at.x) * 28 + look.seconds))
-  line = saturate((look.point * 0.7 - abs(outside)) / look.pixel + 0.5) * dashes
+  outline = saturate((look.point * 0.7 - abs(outside)) / look.pixel + 0.5) * dashes
   haze = smoothstep(-@radius, 0, outside) * smoothstep(look.pixel, 0, outside) * 0.03
-  paint.ghostly.opaque() * ((line * 0.65 + haze) * @strength)
+  paint.ghostly.opaque() * ((outline * 0.65 + haze) * @strength)
 }

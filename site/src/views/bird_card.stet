@@ -5,7 +5,7 @@ import ../controls
 import ../profile { Profile }
 import ../session
 import ../world
-import ./line { LineOfTeachers }
+import ./line_of_teachers { LineOfTeachers }
 
 fn schooling_of(bird: Profile) -> Text {
   teacher = bird.teacher else return "It has had no teacher."
@@ -39,11 +39,11 @@ pub view BirdCard() {
         <p>
           "Season {bird.age} of its {lifespan}. {schooling_of(bird)} {company_of(bird, not controls.is_looking_back)}"
         </p>
-        <Route bird={bird}/>
+        <WayHome bird={bird}/>
         if not controls.is_looking_back { <Carry bird={bird}/> }
         if controls.outlook is :line(open) {
           <LineOfTeachers name={bird.name} traced={open.traced.value} chosen_row={open.chosen_row}/>
-        } else if bird.energy is not none {
+        } else if bird.route is not none {
           <button class="small" on.click={session.ask(:trace_line)}>"Trace its line"</button>
         }
       </article>
@@ -57,14 +57,14 @@ pub view BirdCard() {
   </section>
 }
 
-view Route(bird: Profile) {
-  if bird.energy is some(energy) {
+view WayHome(bird: Profile) {
+  if bird.route is some(route) {
     is_drawn = controls.outlook is not :past(_)
     <p>
-      "Its way home{if is_drawn { ", in white," } else { "" }} cost {energy.with_commas()} energy:"
+      "Its way home{if is_drawn { ", in white," } else { "" }} cost {route.energy.with_commas()} energy:"
     </p>
     <ol class="stops">
-      for k, stop in bird.stops key k {
+      for k, stop in route.stops key k {
         <li>
           if stop.is_gone {
             <del>{stop.landmark.kind.label}</del>

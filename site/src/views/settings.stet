@@ -2,7 +2,7 @@
 import ../controls
 import ../session
 
-// The key to the lines' colors is also a slider, which picks out one season.
+// The key to the flight lines' colors is also a slider, which picks out one season.
 pub view Layers() {
   live shown = controls.outlook.past_season() else session.season
 

@@ -20,11 +20,11 @@ pub fn color_of(age: F32) -> Rgb {
 }
 
 // The GPU's copies of the layers, by season, so that each is only sent again if it has grown.
-pub type Lines { buffers: Map<Int, gpu.Buffer<Segment>> = Map() }
+pub type FlightLines { buffers: Map<Int, gpu.Buffer<Segment>> = Map() }
 
-pub fn Lines.new() -> Lines { Lines {} }
+pub fn FlightLines.new() -> FlightLines { FlightLines {} }
 
-pub fn Lines.update(edit self, history: History) {
+pub fn FlightLines.update(edit self, history: History) {
   @buffers.retain((season, _) => history.layer_of(season) is not none)
   for layer in history.layers {
     if @buffers.get(layer.season)?.size != layer.segments.size {
@@ -34,7 +34,7 @@ pub fn Lines.update(edit self, history: History) {
 }
 
 // If a season is `chosen`, only its layer has the `brightness`, over a shadow of the rest.
-pub fn Lines.draw(
+pub fn FlightLines.draw(
   self,
   edit pass: RenderPass,
   world: World,
@@ -63,7 +63,7 @@ pub fn Lines.draw(
   )
 }
 
-fn Lines.draw_layer(
+fn FlightLines.draw_layer(
   self,
   edit pass: RenderPass,
   layer: Layer,
@@ -77,7 +77,7 @@ fn Lines.draw_layer(
     segments,
     :alpha,
     segment => {
-      // The ends are square, so that a line isn't brighter at its joints.
+      // The ends are square, so that a flight line isn't brighter at its joints.
       half = (segment.to - segment.from) / 2
       down = half.normalize_or_zero().perpendicular() * half_width
       Quad { center: segment.from + half, across: half, down }
@@ -86,7 +86,7 @@ fn Lines.draw_layer(
   )
 }
 
-test "lines cool from gold through violet to blue as they age" {
+test "flight lines cool from gold through violet to blue as they age" {
   (new, middling, old_one) = (color_of(0), color_of(0.4), color_of(0.8))
   expect new.r > new.g > new.b
     and middling.b > middling.r > middling.g
