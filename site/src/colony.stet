@@ -18,6 +18,10 @@ part phases
 
 pub const ticks_per_season = 144
 
+// On each tick, a basket starts an outing for every so many birds in it, or part of that many.
+const waiting_birds_per_release = 24
+const most_releases_per_tick = 3
+
 // `daring` is the share of outings that try a short cut. Partners whose routes are more than
 // `tolerance` meters apart separate.
 pub data Temperament { daring: F64 = 0.05, tolerance: F32 = 700 }
@@ -235,7 +239,8 @@ fn Colony.send_out(edit self) {
 fn Colony.release(edit self, flock: Flock) {
   claim is_regrouped(old self, self)
 
-  for _ in 0..min(@baskets[Int(flock)].size.ceil_div(24), 3) {
+  releases = @baskets[Int(flock)].size.ceil_div(waiting_birds_per_release)
+  for _ in 0..min(releases, most_releases_per_tick) {
     lead = @baskets[Int(flock)].first_where(perch => not @waits_for_teacher(perch)) else return
     if @partner(lead) is none and @match_for(lead) is some(other) { @introduce(lead, other) }
     @launch(lead, flock)

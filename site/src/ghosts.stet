@@ -5,8 +5,17 @@ import ./colony { Colony }
 import ./land { Feature }
 import ./ways { Ways }
 
+// Each ghost is counted this often, and a few ticks apart from the one that was left before it.
 const ticks_per_survey = 24
+const ticks_between_turns = 3
+
 const longest_trend = 240
+
+// A bend is worth watching if one bird in this many flies it.
+const most_birds_per_follower = 50
+
+// A bend is straightened once its followers have fallen by more than this factor.
+const fall_to_straighten = 6
 
 // A straightened detour stays on show for this many seasons.
 const seasons_to_fade = 8
@@ -56,7 +65,7 @@ pub fn Ghost.free_number(self, others: [Ghost]) -> Int {
 }
 
 pub fn is_worth_watching(followers: Int, colony: Colony) -> Bool {
-  followers * 50 >= colony.birds.size
+  followers * most_birds_per_follower >= colony.birds.size
 }
 
 // Returns none if too few birds bend for the feature.
@@ -110,7 +119,9 @@ pub fn Ghost.newest_follower(self, colony: Colony) -> Size? {
 }
 
 // The ghosts take turns to be counted, so that no one tick is slow.
-pub fn Ghost.has_its_turn(self, tick: Int) -> Bool { (tick + @id * 3) % ticks_per_survey == 0 }
+pub fn Ghost.has_its_turn(self, tick: Int) -> Bool {
+  (tick + @id * ticks_between_turns) % ticks_per_survey == 0
+}
 
 fn remembers_a_tower_by(feature: Feature, bird: Bird) -> Bool {
   bird.memory.route?.landmarks.any(it => it.kind == :tower and feature.covers(it.at)) == true
@@ -145,7 +156,7 @@ pub fn Ghost.survey(edit self, colony: Colony) {
   @trend.push(@followers)
   @is_on_a_route =
     @feature.kind == :tower and colony.birds.any(bird => remembers_a_tower_by(@feature, bird))
-  if @followers * 6 < @first_followers {
+  if @followers * fall_to_straighten < @first_followers {
     @fate = :straightened(colony.season())
   } else if colony.birds.all(bird => bird.ring >= @first_late_ring) {
     @fate = :tradition

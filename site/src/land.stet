@@ -17,9 +17,17 @@ pub data Feature { id: Int, kind: FeatureKind, at: Place }
 
 pub fn Feature.covers(self, place: Place) -> Bool { place.is_within(@kind.radius, @at) }
 
-// Keeps a feature where the viewer can still reach it.
+// The map is the part of the countryside that's this near to the loft. All of it is in view with no
+// zoom, and a bird can fly home from any of it.
+const map_half_width = 8400
+const map_half_height = 5400
+
+// Whatever is put down goes here, be it a feature or a carried bird.
 pub fn on_the_map(place: Place) -> Place {
-  Place { x: place.x.clamp(-8400, 8400), y: place.y.clamp(-5400, 5400) }
+  Place {
+    x: place.x.clamp(-map_half_width, map_half_width),
+    y: place.y.clamp(-map_half_height, map_half_height),
+  }
 }
 
 pub data Land { countryside: Countryside, features: List<Feature> = [] }

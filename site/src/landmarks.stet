@@ -14,7 +14,7 @@ pub table LandmarkKind | label: Str {
 // A bird knows a landmark by its look and its place, so the memory outlasts the thing itself.
 pub data Landmark { kind: LandmarkKind, at: Place }
 
-// The map reaches this far from the loft.
+// The countryside reaches this far from the loft, which is past the edge of the map (land.stet).
 pub const half_width = 10_000
 pub const half_height = 7000
 
@@ -26,7 +26,7 @@ const common_kinds: List<LandmarkKind> = [
   :oak, :oak, :oak, :copse, :copse, :barn, :cottage, :haystack,
 ]
 
-// The map is cut into square plots, and each has one fixed landmark.
+// The countryside is cut into square plots, and each has one fixed landmark.
 pub type Countryside { pub readonly landmarks: List<Landmark> }
   where landmarks.size == columns * rows
 

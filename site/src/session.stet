@@ -28,6 +28,9 @@ pub var separations = 0
 pub var season = 1
 pub var first_kept_season = 1
 
+// As the reach of a request to follow, this many meters takes in the whole map.
+pub const any_distance: F32 = 20_000
+
 pub type Request =
   | add(FeatureKind, Place)
   | move(id: Int, to: Place)
@@ -55,7 +58,7 @@ pub fn ask(request: Request) { @requests.push(request) }
 
 // Follows a bird that has just set out, so that its whole flight can be watched.
 pub fn follow_any() {
-  ask(:follow(Flock.all[Random.below(Flock.all.size)].site.point(), 20_000))
+  ask(:follow(Flock.all[Random.below(Flock.all.size)].site.point(), any_distance))
 }
 
 pub fn start_again() {

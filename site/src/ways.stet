@@ -14,6 +14,15 @@ const wander = 200
 // A route that's this near to the middle of a lake runs along its shore.
 const shore = 1300
 
+// One that's this near goes through the lake, and doesn't just clip its edge.
+const deep_water = 800
+
+// A route that's this near to a tower's spot goes by it already, so the tower can't draw it aside.
+const beside_a_tower = 600
+
+// A tower has only drawn a route aside if that now comes nearer than this.
+const reach_of_a_tower = 900
+
 // The one rule for who bends for what. It's given how far from the feature's middle a route passes
 // `now`, and how far it passed `before` the feature came. One side is positive, and one negative.
 fn bends_for(kind: FeatureKind, before: Int, now: Int) -> Bool {
@@ -43,8 +52,8 @@ fn bends_for(kind: FeatureKind, before: Int, now: Int) -> Bool {
 
   if (now - before).abs() <= wander { return false }
   match kind {
-    :tower => before.abs() > 600 and now.abs() < min(before.abs() / 2, 900)
-    :lake => now.abs() > 800 and before * now.sign() < kind.radius
+    :tower => before.abs() > beside_a_tower and now.abs() < min(before.abs() / 2, reach_of_a_tower)
+    :lake => now.abs() > deep_water and before * now.sign() < kind.radius
     :fog => false
   }
 }

@@ -13,6 +13,15 @@ import ../place { Place }
 import ../session
 import ./detours
 
+// A press takes in whatever is within this many pixels.
+const pixels_of_a_finger: F32 = 30
+
+// A map that has more meters to a pixel than this has no room for a ghost's words.
+const coarsest_scale_for_words: F32 = 30
+
+// An arrow key moves a thing this many meters.
+const key_step: F32 = 250
+
 // `offset` leads from the pointer to the middle of the feature that it holds.
 data Grip { id: Int, offset: Vec2 }
 
@@ -30,10 +39,13 @@ fn point_under(event: PointerEvent) -> Vec2 {
   session.camera.point_under(vec2(F32(event.x), F32(event.y)))
 }
 
+// In meters, at the present zoom.
+fn reach_of_a_finger() -> F32 { session.camera.meters_per_pixel() * pixels_of_a_finger }
+
 // Where features overlap, the one whose middle is nearest wins. Even a small one suits a finger.
 fn feature_at(point: Vec2) -> Feature? {
   if controls.is_looking_back { return none }
-  finger = session.camera.meters_per_pixel() * 30
+  finger = reach_of_a_finger()
   session.features
     .filter(it => (it.at.point() - point).length() < max(F32(it.kind.radius), finger))
     .min_by(it => it.at.squared_distance(Place.nearest_to(point)))
@@ -78,7 +90,7 @@ fn move(event: PointerEvent) {
 fn lift(event: PointerEvent) {
   @grip = none
   if @pointers.lift(event) {
-    session.ask(:follow(point_under(event), session.camera.meters_per_pixel() * 30))
+    session.ask(:follow(point_under(event), reach_of_a_finger()))
   }
 }
 
@@ -93,7 +105,7 @@ fn press_key(event: KeyEvent) {
     if @is_placing {
       put_down(camera.center + vec2(0, -1500) / camera.zoom)
     } else {
-      session.ask(:follow(camera.center, 20_000))
+      session.ask(:follow(camera.center, session.any_distance))
     }
   }
 
@@ -168,7 +180,8 @@ fn clear_spot_by(feature: Feature) -> Vec2 {
 // On a map as small as a phone's, the words would be wider than the bend, so there's just a number.
 // They'd hide an open line's lessons too.
 view Epitaph(ghost: Ghost) {
-  live is_brief = session.camera.meters_per_pixel() > 30 or controls.outlook is :line(_)
+  live is_brief =
+    session.camera.meters_per_pixel() > coarsest_scale_for_words or controls.outlook is :line(_)
 
   <Marker at={if @is_brief { clear_spot_by(ghost.feature) } else { ghost.feature.at.point() }}>
     <span class="epitaph {detours.class_of(ghost.fate)}" class.brief={@is_brief}>
@@ -202,5 +215,5 @@ fn nudge(feature: Feature, event: KeyEvent) {
   }
 
   event.prevent_default()
-  session.ask(:move(feature.id, Place.nearest_to(feature.at.point() + step * 250)))
+  session.ask(:move(feature.id, Place.nearest_to(feature.at.point() + step * key_step)))
 }
