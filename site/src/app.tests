@@ -10,6 +10,27 @@ import ./place { Place }
 
 with test_tabs
 
+test "README.md's example works as it's written" {
+  set_time_limit(10m)
+  tab = open_world()
+  tab.click("Let the land change by itself")
+  expect becomes_true(59s, () => season_in(tab) == 6)
+  tab.click("Remove tower 3")
+  wait(100ms)
+  expect tab.texts(css(".detours h3")) == ["Elmstead’s tower"]
+  expect tab.texts(css(".detours .fate")) == ["In living memory"]
+
+  tab.click("3×")
+  wait(15s)
+  expect not tab.is_visible("Tradition") and becomes_true(10s, () => tab.is_visible("Tradition"))
+  tab.click("Trace a follower of Elmstead’s tower")
+  wait(100ms)
+  expect tab.is_visible("Time is stopped") and tab.count(css(".line .row-link")) > 1
+  expect tab.texts(css(".witness")) == ["The last of this line to know Elmstead’s tower"]
+  tab.press("escape")
+  expect tab.count(css(".line")) == 0 and tab.is_visible("Slide to look back")
+}
+
 test "the first birds fly out over the fields" {
   set_time_limit(10m)
   tab = open_world()
