@@ -1,5 +1,5 @@
 import shading { Vec2, vec2 }
-import test_tabs { BoundingBox, TestColor, becomes_true, css, open_tab, wait }
+import test_tabs { TestColor, becomes_true, css, open_tab, wait }
 import ./bird { Flock }
 import ./landmarks { Countryside }
 import ./page_helpers {

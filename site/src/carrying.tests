@@ -3,7 +3,7 @@ import ./colony { Temperament, ticks_per_season }
 import ./land { FeatureKind }
 import ./place { Place, loft }
 import ./profile { Profile }
-import ./referee { Life, expect_fair_tick, lives_in }
+import ./referee { Life, lives_in }
 import ./world { World }
 import ./world_helpers { Spot, haunted_world, perch_of, run_ticks, run_to_end_of, tick_fairly }
 

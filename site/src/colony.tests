@@ -1,7 +1,7 @@
 import shading { vec2 }
-import ./land { Feature, FeatureKind }
+import ./land { FeatureKind }
 import ./place { loft }
-import ./referee { expect_fair_tick, lives_in }
+import ./referee { lives_in }
 import ./world_helpers { Upheaval, bare_land, bare_world, run_seasons, run_to_end_of, tick_fairly }
 
 test "the first birds find their own way home within a season" {
